@@ -1,24 +1,67 @@
 // Who is calling, and what they may do. A handler's first parameter is one of the checks below.
+import codec
+import error
 import server/auth
 import server/config
 import server/http { SignedIn }
 import server/verbs { NoDatabase }
+import ./state { database, Grant, Program }
 
-pub data Client { id: Text }
+// An admin's token comes from a setting. Everyone else has a key that an admin issued.
+pub type Role = admin | holder(Grant)
+pub data Client { id: Text, role: Role }
 
 pub fn sign_in(request: http.SignInRequest, admins: config.Tokens) -> auth.SignIn<Client> {
-  auth.by_proof_lookup_with_id(
-    auth.verify_token(request.bearer(), admins),
-    proof => :found(Client { id: "admin:{proof.id}" }, 0),
-    client => client.id,
-  )
+  if auth.verify_token(request.bearer(), admins) is some(proof) {
+    return auth.by_proof_lookup_with_id(
+      proof,
+      admin => :found(Client { id: "admin:{admin.id}", role: :admin }, 0),
+      client => client.id,
+    )
+  }
+
+  auth.by_hash_with_id(request.bearer(), hash => find_holder(codec.hex(hash)), client => client.id)
 }
 
+fn find_holder(token_hash: Str) -> auth.LookupResult<Client> {
+  (id, key) = database.state().keys.find(it => it.token_hash, token_hash) else return :unknown
+  :found(Client { id: "holder:{id}", role: :holder(key.grant) }, 0)
+}
+
+fn permit(is_allowed: Bool) {
+  if not is_allowed {
+    fail error.forbidden("your key isn't for this", code: "not_allowed")
+  }
+}
+
+// Manages keys and the panel.
 pub check Admin { pub caller: SignedIn<Client> }
 
 pub Admin is verbs.Caller<Client> {
   checks = ["admin"]
   fn admit(take by: SignedIn<Client>, _given: (), edit _tx: NoDatabase) -> Admin {
+    permit(by.id.role is :admin)
     Admin { caller: by }
+  }
+}
+
+// Says what the programs are and when they aired. An admin may too, to correct a mistake.
+pub check Playout { pub caller: SignedIn<Client> }
+
+pub Playout is verbs.Caller<Client> {
+  checks = ["playout"]
+  fn admit(take by: SignedIn<Client>, _given: (), edit _tx: NoDatabase) -> Playout {
+    permit(by.id.role is :admin | :holder(:playout))
+    Playout { caller: by }
+  }
+}
+
+pub fn may_list(role: Role, program: Program) -> Bool {
+  // A producer sees their own programs and no others.
+  claim if role is :holder(:producer(own)) { result == (program.producer == own.producer) }
+
+  match role {
+    :admin | :holder(:playout | :researcher) => true
+    :holder(:producer(own)) => program.producer == own.producer
   }
 }

@@ -6,15 +6,17 @@ import server/config
 import server/http
 import server/saved_state
 import ./access { Client }
+import ./api_keys
 import ./programs
 import ./state { database }
 
 fn add_routes(edit router: http.Router<Client>) {
+  api_keys.add_routes(edit router)
   programs.add_routes(edit router)
   router.health("/healthz", () => true)
 }
 
-fn main() {
+pub fn main() {
   system.private_file_modes()  // so that this machine's other users can't read what it saves
   host = settings.host("HOST") else "127.0.0.1"
   port = settings.port("PORT") else 8080

@@ -1,20 +1,35 @@
 // The catalog of programs. A program is one piece of content, such as an episode, however often it
 // airs.
 import json { Json }
-import server/http { Request, Response }
+import server/http { Request, Response, SignedIn }
 import server/verbs { Verbs }
-import ./access { Admin, Client }
+import ./access { Client, Playout }
+import ./paging { Listing, Wanted }
 import ./names { Name, Title }
 import ./state { database, Program }
 
 pub fn add_routes(edit router: http.Router<Client>) {
+  router.read("GET /programs", list)
   router.write("PUT /programs/:program", put_program)
 }
 
 data ProgramBody is Json { title: Title, producer: Name }
 
-fn put_program(admin: Admin, request: Request, program: Name, body: ProgramBody) -> Response {
-  database.write(request, admin.caller, (state, _) => {
+data ProgramView is Json { id: Text, title: Text, producer: Text }
+
+fn list(caller: SignedIn<Client>, request: Request, wanted: Wanted) -> Listing<ProgramView> {
+  database.read(request, state => {
+    page = state.programs.all().page(wanted.cursor, wanted.limit, (id, program) => {
+      if not access.may_list(caller.id.role, program) { return none }
+      ProgramView { id, title: program.title, producer: program.producer }
+    })
+
+    Listing { items: page.items, next: page.next }
+  })
+}
+
+fn put_program(playout: Playout, request: Request, program: Name, body: ProgramBody) -> Response {
+  database.write(request, playout.caller, (state, _) => {
     state.programs.put(program, Program { title: body.title, producer: body.producer })
     http.empty(204)
   })

@@ -1,0 +1,31 @@
+import server/scenarios { anonymous }
+import ./scenes { add_program, admin, playout, producer, researcher, with_server }
+
+with scenarios
+
+test "playout and admins add programs, and nobody else can" {
+  with_server(() => {
+    news = `{"title":"The News","producer":"newsroom"}`
+    expect admin().put("/programs/news", news).status() == 204
+    expect playout().put("/programs/news", news).status() == 204
+    expect anonymous().put("/programs/news", news).status() == 401
+    expect researcher().put("/programs/news", news).status() == 403
+    expect producer("newsroom").put("/programs/news", news).status() == 403
+    expect admin().put("/programs/News", news).status() == 404
+    expect admin().put("/programs/news", `{"title":"","producer":"newsroom"}`).status() == 400
+  })
+}
+
+test "a producer's list has only their own programs, on every page" {
+  with_server(() => {
+    for id in ["a", "c"] { add_program(id, "fjord") }
+    for id in ["b", "d"] { add_program(id, "newsroom") }
+    expect researcher().get("/programs").int_at("items.size") == 4
+
+    fjord = producer("fjord")
+    first = fjord.get("/programs?limit=1")
+    expect first.json_at("items") == `[{"id":"a","title":"The a","producer":"fjord"}]`
+    rest = fjord.get("/programs?cursor={first.text_at("next")}")
+    expect rest.body == `{"items":[{"id":"c","title":"The c","producer":"fjord"}],"next":null}`
+  })
+}

@@ -1,0 +1,35 @@
+// Helpers for the tests that run the real server on a simulated network, disk and clock. Each scene
+// begins on the morning of 2027-03-01.
+import json
+import server/scenarios { Reply, TestClient, as_user }
+import ./main
+
+const admin_token = "the-token-of-the-admin"
+
+pub fn with_server(scene: fn()) {
+  scenarios.run(main.main, settings: ["ADMIN_TOKENS=ada:{admin_token}"], scene)
+}
+
+pub fn admin() -> TestClient {
+  as_user("ada").with_header("authorization", "Bearer {admin_token}")
+}
+
+pub fn issue_key(label: Str, grant: Str) -> Reply {
+  admin().post("/keys", "\{\"label\":\"{label}\",\"grant\":{grant}}")
+}
+
+pub fn holder_of(issued: Reply) -> TestClient {
+  as_user(issued.text_at("label")).with_header("authorization", "Bearer {issued.text_at("token")}")
+}
+
+pub fn playout() -> TestClient { holder_of(issue_key("playout", `{"role":"playout"}`)) }
+pub fn researcher() -> TestClient { holder_of(issue_key("researcher", `{"role":"researcher"}`)) }
+
+pub fn producer(name: Str) -> TestClient {
+  holder_of(issue_key(name, json.object().put("role", "producer").put("producer", name).finish()))
+}
+
+pub fn add_program(id: Str, made_by: Str = "newsroom") {
+  body = json.object().put("title", "The {id}").put("producer", made_by).finish()
+  expect admin().put("/programs/{id}", body).status() == 204
+}
