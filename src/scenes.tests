@@ -33,3 +33,22 @@ pub fn add_program(id: Str, made_by: Str = "newsroom") {
   body = json.object().put("title", "The {id}").put("producer", made_by).finish()
   expect admin().put("/programs/{id}", body).status() == 204
 }
+
+// Times are in February 2027, and begin with the day, as in "01T18:00:00".
+pub fn airing(
+  program: Str,
+  start: Str,
+  end: Str,
+  showing: Str = "first",
+  position: Int = 0,
+) -> Text {
+  json.object()
+    .put("program", program)
+    .put("showing", showing)
+    .put("start", "2027-02-{start}Z")
+    .put("end", "2027-02-{end}Z")
+    .put("position", position)
+    .finish()
+}
+
+pub fn log_of(airings: [Text]) -> Text { "\{\"airings\":[{airings.join(",")}]}" }

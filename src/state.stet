@@ -1,8 +1,10 @@
 // The stored data, and the rules that every change to it has to keep.
 import error
 import json { Json }
+import time { Date }
 import server/saved_state { Tx }
 import server/store
+import ./airings { AsRunLog }
 import ./names { Name, Title }
 
 pub data Program { title: Title, producer: Name }
@@ -23,6 +25,9 @@ pub KeyIndexes is store.Indexes<Text, Key> {
 pub type State {
   pub keys: store.Table<Text, Key, store.InMemory, KeyIndexes> = store.Table(),
   pub programs: store.Table<Text, Program> = store.Table(),
+
+  // By channel and day.
+  pub logs: store.Table<(Text, Date), AsRunLog> = store.Table(),
 }
 
 pub State is store.Tables
@@ -30,9 +35,21 @@ pub State is store.Tables
 pub const database = saved_state.Database<State>.new()
 
 pub State is saved_state.Stored {
-  fn rules(_before: State, after: State, edit _tx: Tx) {
+  fn rules(before: State, after: State, edit tx: Tx) {
     // A new table won't compile until it's listed here.
-    State { keys: _, programs: _ } = after
+    State { keys: _, programs: _, logs } = after
+
+    no_overlap = logs.all_changes(before.logs, ((channel, day), _, log) => {
+      not (day.plus_days(-1) is some(eve) and airings.runs_into(logs.get((channel, eve)), log))
+        and not (day.plus_days(1) is some(next)
+          and airings.runs_into(log, logs.get((channel, next))))
+    })
+
+    tx.guard_rule(
+      "a channel airs one thing at a time",
+      no_overlap,
+      message: "an airing overlaps one in the log of the day before or after",
+    )
   }
 
   // A key may be revoked while a request that used it is still running.

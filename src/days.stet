@@ -1,0 +1,18 @@
+// Time is counted in whole seconds since 1970. A day is a day in UTC, which turns in the Nordic
+// small hours and is never made longer or shorter by a clock change.
+import time { Date }
+
+pub const seconds_per_day = 86_400
+
+// A fraction of a second is dropped, so times that touch still touch.
+pub fn second_of(moment: Moment) -> Int { moment.micros().floor_div(1_000_000) }
+
+pub fn start_of(day: Date) -> Int { day.day_number() * seconds_per_day }
+pub fn end_of(day: Date) -> Int { start_of(day) + seconds_per_day }
+
+// A second of a program, counted from its beginning. This allows about 115 days of slow TV.
+pub type Position = Int where 0 <= it <= 10_000_000
+
+expect start_of(Date { year: 1970, month: 1, day: 2 }) == 86_400
+expect end_of(Date { year: 1969, month: 12, day: 31 }) == 0
+expect second_of(Moment.from_ms(1_999)) == 1 and second_of(Moment.from_ms(-1)) == -1

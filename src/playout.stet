@@ -1,0 +1,64 @@
+// The playout system sends each channel's as-run log, a day at a time. A log that's sent again
+// replaces the old one, whether the day has gone on or there was a mistake.
+import json { Json }
+import time { Date }
+import server/http { Request, Response }
+import server/verbs { Verbs }
+import ./access { Client, Playout }
+import ./airings { Airing, AsRunLog, Showing }
+import ./days { Position }
+import ./names { Name }
+import ./refusals
+import ./state { database, State }
+
+pub fn add_routes(edit router: http.Router<Client>) {
+  router.with(http.Options { max_body: 1 << 20 }, group => {
+    group.write("PUT /channels/:channel/logs/:day", put_log)
+  })
+}
+
+data AiringBody {
+  program: Name,
+  showing: Showing,
+  start: Moment,
+  end: Moment,
+  position: Position = 0,
+}
+
+data LogBody is Json { airings: List<AiringBody> }
+
+fn put_log(
+  playout: Playout,
+  request: Request,
+  channel: Name,
+  day: Date,
+  body: LogBody,
+) -> Response {
+  database.write(request, playout.caller, (state, tx) => {
+    state.logs.put((channel, day), read_log(state, day, body, tx.now))
+    http.empty(204)
+  })
+}
+
+fn read_log(state: State, day: Date, body: LogBody, now: Moment) -> AsRunLog {
+  var aired = List<Airing>()
+  for i, sent in body.airings {
+    field = "airings[{i}]"
+    (start, end) = (days.second_of(sent.start), days.second_of(sent.end))
+    refusals.check(state.programs.has(sent.program), field, "isn't of a program in the catalog")
+    refusals.check(days.start_of(day) <= start < days.end_of(day), field, "must start on this day")
+    refusals.check(0 < end - start <= days.seconds_per_day, field, "must last 1 second to 24 hours")
+    refusals.check(sent.end <= now, field, "hasn't ended yet")
+    aired.push(Airing {
+      program: sent.program,
+      showing: sent.showing,
+      start,
+      end,
+      position: sent.position,
+    })
+  }
+
+  aired.sort_by(airing => airing.start)
+  refusals.check(airings.is_in_sequence(aired), "airings", "must not overlap")
+  AsRunLog { airings: aired }
+}

@@ -1,0 +1,68 @@
+import tasks
+import server/scenarios
+import ./scenes { add_program, airing, log_of, playout, researcher, with_server }
+
+with scenarios
+
+const monday = "/channels/tv1/logs/2027-02-01"
+const tuesday = "/channels/tv1/logs/2027-02-02"
+
+test "a log is taken in any order, if its airings could have happened" {
+  with_server(() => {
+    add_program("news")
+    system = playout()
+    (early, late) =
+      (airing("news", "01T18:00:00", "01T18:30:00"), airing("news", "01T18:30:00", "01T19:00:00"))
+    expect system.put(monday, log_of([late, early])).status() == 204
+    expect system.put(monday, log_of([])).status() == 204
+    expect researcher().put(monday, log_of([])).status() == 403
+
+    for (bad, why) in [
+      (airing("film", "01T20:00:00", "01T21:00:00"), "catalog"),
+      (airing("news", "02T00:00:00", "02T01:00:00"), "start on this day"),
+      (airing("news", "01T20:00:00", "01T20:00:00"), "1 second to 24 hours"),
+      (airing("news", "01T20:00:00", "02T20:00:01"), "1 second to 24 hours"),
+      (airing("news", "01T18:29:59", "01T18:40:00"), "overlap"),
+    ] {
+      reply = system.put(monday, log_of([early, bad]))
+      expect reply.status() == 400 and reply.contains(why)
+    }
+  })
+}
+
+test "what's only planned is refused" {
+  with_server(() => {
+    add_program("news")
+    tonight = log_of([airing("news", "01T18:00:00", "01T18:30:00").replace("-02-", "-03-")])
+    system = playout()
+    expect system.put("/channels/tv1/logs/2027-03-01", tonight).contains("hasn't ended")
+    scenarios.wait(10h)
+    expect system.put("/channels/tv1/logs/2027-03-01", tonight).status() == 204
+  })
+}
+
+test "an airing may pass midnight, but not overlap the next day's, whichever is sent first" {
+  with_server(() => {
+    add_program("film")
+    system = playout()
+    overrun = log_of([airing("film", "01T23:00:00", "02T01:00:00")])
+    clashing = log_of([airing("film", "02T00:59:59", "02T02:00:00")])
+    statuses = simulate(only: [], () => tasks.map_index(2, i => {
+      if i == 0 {
+        system.put(monday, overrun).status()
+      } else {
+        system.put(tuesday, clashing).status()
+      }
+    }))
+
+    expect statuses.sorted() == [204, 409]
+
+    expect system.put(tuesday, log_of([airing("film", "02T01:00:00", "02T02:00:00")])).status()
+      == 204
+    expect system.put(monday, overrun).status() == 204
+    expect system.put(tuesday, clashing).status() == 409
+    expect system.put("/channels/tv2/logs/2027-02-02", clashing).status() == 204
+    expect system.put(monday, log_of([airing("film", "01T23:00:00", "02T01:00:01")])).status()
+      == 409
+  })
+}
