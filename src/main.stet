@@ -7,12 +7,14 @@ import server/http
 import server/saved_state
 import ./access { Client }
 import ./api_keys
+import ./homes
 import ./playout
 import ./programs
 import ./state { database }
 
 fn add_routes(edit router: http.Router<Client>) {
   api_keys.add_routes(edit router)
+  homes.add_routes(edit router)
   playout.add_routes(edit router)
   programs.add_routes(edit router)
   router.health("/healthz", () => true)

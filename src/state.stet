@@ -6,6 +6,7 @@ import server/saved_state { Tx }
 import server/store
 import ./airings { AsRunLog }
 import ./names { Name, Title }
+import ./panel { Home }
 
 pub data Program { title: Title, producer: Name }
 
@@ -25,6 +26,7 @@ pub KeyIndexes is store.Indexes<Text, Key> {
 pub type State {
   pub keys: store.Table<Text, Key, store.InMemory, KeyIndexes> = store.Table(),
   pub programs: store.Table<Text, Program> = store.Table(),
+  pub homes: store.Table<Text, Home> = store.Table(),
 
   // By channel and day.
   pub logs: store.Table<(Text, Date), AsRunLog> = store.Table(),
@@ -37,7 +39,7 @@ pub const database = saved_state.Database<State>.new()
 pub State is saved_state.Stored {
   fn rules(before: State, after: State, edit tx: Tx) {
     // A new table won't compile until it's listed here.
-    State { keys: _, programs: _, logs } = after
+    State { keys: _, programs: _, homes, logs } = after
 
     no_overlap = logs.all_changes(before.logs, ((channel, day), _, log) => {
       not (day.plus_days(-1) is some(eve) and airings.runs_into(logs.get((channel, eve)), log))
@@ -49,6 +51,16 @@ pub State is saved_state.Stored {
       "a channel airs one thing at a time",
       no_overlap,
       message: "an airing overlaps one in the log of the day before or after",
+    )
+
+    keeps_history = homes.all_changes(before.homes, (_, earlier, later) => {
+      not (earlier is some(was) and later is some(home) and not home.continues(was))
+    })
+
+    tx.guard_rule(
+      "a home keeps its history",
+      keeps_history,
+      message: "consented_on can't change, and panelists and meters can't be dropped: end their tenure",
     )
   }
 
