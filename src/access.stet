@@ -9,6 +9,8 @@ import ./state { database, Grant, Program }
 
 // An admin's token comes from a setting. Everyone else has a key that an admin issued.
 pub type Role = admin | holder(Grant)
+
+// A holder's id is their key's, which `State.rules` relies on.
 pub data Client { id: Text, role: Role }
 
 pub fn sign_in(request: http.SignInRequest, admins: config.Tokens) -> auth.SignIn<Client> {
@@ -25,13 +27,11 @@ pub fn sign_in(request: http.SignInRequest, admins: config.Tokens) -> auth.SignI
 
 fn find_holder(token_hash: Str) -> auth.LookupResult<Client> {
   (id, key) = database.state().keys.find(it => it.token_hash, token_hash) else return :unknown
-  :found(Client { id: "holder:{id}", role: :holder(key.grant) }, 0)
+  :found(Client { id, role: :holder(key.grant) }, 0)
 }
 
-fn permit(is_allowed: Bool) {
-  if not is_allowed {
-    fail error.forbidden("your key isn't for this", code: "not_allowed")
-  }
+fn not_allowed() -> error.Error {
+  error.forbidden("your key isn't for this", code: "not_allowed")
 }
 
 // Manages keys and the panel.
@@ -40,7 +40,7 @@ pub check Admin { pub caller: SignedIn<Client> }
 pub Admin is verbs.Caller<Client> {
   checks = ["admin"]
   fn admit(take by: SignedIn<Client>, _given: (), edit _tx: NoDatabase) -> Admin {
-    permit(by.id.role is :admin)
+    if by.id.role is not :admin { fail not_allowed() }
     Admin { caller: by }
   }
 }
@@ -51,8 +51,19 @@ pub check Playout { pub caller: SignedIn<Client> }
 pub Playout is verbs.Caller<Client> {
   checks = ["playout"]
   fn admit(take by: SignedIn<Client>, _given: (), edit _tx: NoDatabase) -> Playout {
-    permit(by.id.role is :admin | :holder(:playout))
+    if by.id.role is not :admin | :holder(:playout) { fail not_allowed() }
     Playout { caller: by }
+  }
+}
+
+// A meter. Which one it is comes from its key, and never from the request.
+pub check Reporter { pub caller: SignedIn<Client>, pub home: Text, pub meter: Text }
+
+pub Reporter is verbs.Caller<Client> {
+  checks = ["meter"]
+  fn admit(take by: SignedIn<Client>, _given: (), edit _tx: NoDatabase) -> Reporter {
+    :holder(:meter(own)) = by.id.role else fail not_allowed()
+    Reporter { home: own.home, meter: own.meter, caller: by }
   }
 }
 
@@ -63,5 +74,6 @@ pub fn may_list(role: Role, program: Program) -> Bool {
   match role {
     :admin | :holder(:playout | :researcher) => true
     :holder(:producer(own)) => program.producer == own.producer
+    :holder(:meter(_)) => false
   }
 }

@@ -9,6 +9,7 @@ import ./access { Admin, Client }
 import ./names { Title }
 import ./paging { Listing, Wanted }
 import ./state { database, Grant, Key }
+import ./refusals
 
 pub fn add_routes(edit router: http.Router<Client>) {
   router.read("GET /keys", list)
@@ -34,6 +35,12 @@ fn issue(admin: Admin, request: Request, new: NewKey) -> Response {
   token = auth.new_token()
   key = Key { label: new.label, grant: new.grant, token_hash: codec.hex(token.hash) }
   database.write(request, admin.caller, (state, tx) => {
+    if new.grant is :meter(wanted) {
+      is_enrolled =
+        state.homes.get(wanted.home) is some(home) and home.meter(wanted.meter) is not none
+      refusals.check(is_enrolled, "grant", "isn't for a meter in an enrolled home")
+    }
+
     id = tx.new_id()
     state.keys.insert(id, key)
     http.json_of(201, KeyView { id, label: new.label, grant: new.grant }).with_token("token", token)

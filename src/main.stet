@@ -5,9 +5,11 @@ import system
 import server/config
 import server/http
 import server/saved_state
+import server/saved_state_disk
 import ./access { Client }
 import ./api_keys
 import ./homes
+import ./meters
 import ./playout
 import ./programs
 import ./state { database }
@@ -15,6 +17,7 @@ import ./state { database }
 fn add_routes(edit router: http.Router<Client>) {
   api_keys.add_routes(edit router)
   homes.add_routes(edit router)
+  meters.add_routes(edit router)
   playout.add_routes(edit router)
   programs.add_routes(edit router)
   router.health("/healthz", () => true)
@@ -29,7 +32,7 @@ pub fn main() {
 
   // Check the settings first, since opening the data may upgrade it, and that can't be undone.
   http_config.validate(host)
-  with saved_state.Store = database.open() {
+  with saved_state.Store = saved_state_disk.open(database) {
     cores.each(config.core_count(port), _ => {
       http.serve(
         host,

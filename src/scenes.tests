@@ -52,3 +52,39 @@ pub fn airing(
 }
 
 pub fn log_of(airings: [Text]) -> Text { "\{\"airings\":[{airings.join(",")}]}" }
+
+pub fn meter_grant(home: Str, meter: Str) -> Text {
+  json.object().put("role", "meter").put("home", home).put("meter", meter).finish()
+}
+
+// Enrolls a home from 2027-01-01, and returns a client for each of its meters. `people` has each
+// panelist's id and year of birth.
+pub fn enroll(
+  home: Str,
+  region: Str,
+  people: [(Str, Int)],
+  meters: [Str] = ["tv"],
+) -> List<TestClient> {
+  tenure = `"tenure":{"from":"2027-01-01"}`
+  panelists = people.map(((id, year)) => "\{\"id\":\"{id}\",\"born\":\"{year}-06-01\",{tenure}}")
+  devices = meters.map(id => "\{\"id\":\"{id}\",{tenure}}")
+  body = "\{\"region\":\"{region}\",\"consented_on\":\"2027-01-01\","
+    + "\"panelists\":[{panelists.join(",")}],\"meters\":[{devices.join(",")}]}"
+  expect admin().put("/homes/{home}", body).status() == 204
+  meters.map(id => holder_of(issue_key("{home} {id}", meter_grant(home, id))))
+}
+
+pub fn tuned_to(channel: Str, delay: Int = 0) -> Text {
+  json.object().put("kind", "channel").put("channel", channel).put("delay_seconds", delay).finish()
+}
+
+pub fn playing(program: Str, position: Int = 0) -> Text {
+  json.object().put("kind", "on_demand").put("program", program).put("position", position).finish()
+}
+
+pub fn interval(panelist: Str, start: Str, end: Str, source: Str) -> Text {
+  "\{\"panelist\":\"{panelist}\",\"start\":\"2027-02-{start}Z\",\"end\":\"2027-02-{end}Z\","
+    + "\"source\":{source}}"
+}
+
+pub fn report_of(intervals: [Text]) -> Text { "\{\"intervals\":[{intervals.join(",")}]}" }

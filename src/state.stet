@@ -7,14 +7,16 @@ import server/store
 import ./airings { AsRunLog }
 import ./names { Name, Title }
 import ./panel { Home }
+import ./viewing { Report }
 
 pub data Program { title: Title, producer: Name }
 
 // What a key lets its holder do.
-pub type Grant = playout | researcher | producer(ForProducer)
+pub type Grant = playout | researcher | producer(ForProducer) | meter(ForMeter)
 pub Grant is Json { tag = :member("role") }
 
 pub data ForProducer { producer: Name }
+pub data ForMeter { home: Name, meter: Name }
 
 pub data Key { label: Title, grant: Grant, token_hash: Text }
 pub data KeyIndexes { token_hash: store.Index<Text> }
@@ -30,6 +32,9 @@ pub type State {
 
   // By channel and day.
   pub logs: store.Table<(Text, Date), AsRunLog> = store.Table(),
+
+  // By home, meter and day. This is the one table that outgrows memory.
+  pub reports: store.Table<(Text, Text, Date), Report, store.OnDisk> = store.Table(),
 }
 
 pub State is store.Tables
@@ -39,7 +44,7 @@ pub const database = saved_state.Database<State>.new()
 pub State is saved_state.Stored {
   fn rules(before: State, after: State, edit tx: Tx) {
     // A new table won't compile until it's listed here.
-    State { keys: _, programs: _, homes, logs } = after
+    State { keys, programs: _, homes, logs, reports } = after
 
     no_overlap = logs.all_changes(before.logs, ((channel, day), _, log) => {
       not (day.plus_days(-1) is some(eve) and airings.runs_into(logs.get((channel, eve)), log))
@@ -62,6 +67,21 @@ pub State is saved_state.Stored {
       keeps_history,
       message: "consented_on can't change, and panelists and meters can't be dropped: end their tenure",
     )
+
+    by_own_meter = reports.all_changes(before.reports, ((home, meter, _), _, report) => {
+      report is none
+        or (keys.get(tx.user_id)?.grant is some(:meter(own))
+          and own.home == home
+          and own.meter == meter)
+    })
+
+    tx.guard_rule("only a meter itself can save its report", by_own_meter)
+
+    with_consent = reports.all_changes(before.reports, ((id, _, day), _, report) => {
+      report is none or (homes.get(id) is some(home) and home.consented_on <= day)
+    })
+
+    tx.guard_rule("viewing is only saved with consent", with_consent)
   }
 
   // A key may be revoked while a request that used it is still running.

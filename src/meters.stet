@@ -1,0 +1,59 @@
+// Each meter sends a report for each day, once the day is over. A report that's sent again replaces
+// the old one, so a retry never counts twice.
+import error
+import json { Json }
+import time { Date }
+import server/http { Request, Response }
+import server/verbs { Verbs }
+import ./access { Client, Reporter }
+import ./days
+import ./names { Name }
+import ./panel { Home }
+import ./refusals
+import ./state { database }
+import ./viewing { Interval, Report, Source }
+
+pub fn add_routes(edit router: http.Router<Client>) {
+  router.with(http.Options { max_body: 1 << 20 }, group => {
+    group.write("PUT /reports/:day", put_report)
+  })
+}
+
+data IntervalBody { panelist: Name, start: Moment, end: Moment, source: Source }
+data ReportBody is Json { intervals: List<IntervalBody> }
+
+fn put_report(reporter: Reporter, request: Request, day: Date, body: ReportBody) -> Response {
+  database.write(request, reporter.caller, (state, tx) => {
+    home = state.homes.get(reporter.home) else panic("a meter's key doesn't outlast its home")
+    meter = home.meter(reporter.meter) else panic("a home keeps its meters")
+    if not meter.tenure.covers(day) {
+      fail error.conflict("this meter isn't in service on that day", code: "not_in_service")
+    }
+
+    if days.second_of(tx.now) < days.end_of(day) {
+      fail error.conflict("that day isn't over yet", code: "day_not_over")
+    }
+
+    state.reports.put((reporter.home, reporter.meter, day), read_report(home, day, body))
+    http.empty(204)
+  })
+}
+
+fn read_report(home: Home, day: Date, body: ReportBody) -> Report {
+  var intervals = List<Interval>()
+  for i, sent in body.intervals {
+    field = "intervals[{i}]"
+    (start, end) = (days.second_of(sent.start), days.second_of(sent.end))
+    is_on_panel = home.panelist(sent.panelist) is some(panelist) and panelist.tenure.covers(day)
+    refusals.check(is_on_panel, field, "isn't of one of this home's panelists on that day")
+    refusals.check(sent.start <= sent.end, field, "ends before it starts")
+    refusals.check(
+      days.start_of(day) <= start and end <= days.end_of(day),
+      field,
+      "must be within the day",
+    )
+    intervals.push(Interval { panelist: sent.panelist, start, end, source: sent.source })
+  }
+
+  Report { intervals }
+}

@@ -1,0 +1,55 @@
+import server/scenarios
+import ./scenes {
+  admin, enroll, interval, issue_key, meter_grant, playing, report_of, researcher, tuned_to,
+  with_server,
+}
+
+with scenarios
+
+test "a meter reports what its own home's panelists watched within the day" {
+  with_server(() => {
+    tv = enroll("h1", "north", [("ann", 1980)])[0]
+    _ = enroll("h2", "north", [("bo", 1980)])
+    all_day = interval("ann", "01T00:00:00", "02T00:00:00", tuned_to("tv1"))
+    on_demand = interval("ann", "01T10:00:00.2", "01T10:00:00.7", playing("news", 60))
+    expect tv.put("/reports/2027-02-01", report_of([all_day, on_demand])).status() == 204
+    expect tv.put("/reports/2027-02-02", report_of([])).status() == 204
+
+    for (bad, why) in [
+      (interval("bo", "01T18:00:00", "01T19:00:00", tuned_to("tv1")), "panelists"),
+      (interval("ann", "01T19:00:00", "01T18:00:00", tuned_to("tv1")), "ends before"),
+      (interval("ann", "01T23:00:00", "02T00:00:01", tuned_to("tv1")), "within the day"),
+      (all_day.replace("02-01T00:00:00", "01-31T23:59:59"), "within the day"),
+      (interval("ann", "01T18:00:00", "01T19:00:00", tuned_to("tv1", -1)), "delay_seconds"),
+      (interval("ann", "01T18:00:00", "01T19:00:00", playing("news", -1)), "position"),
+    ] {
+      reply = tv.put("/reports/2027-02-01", report_of([all_day, bad]))
+      expect reply.status() == 400 and reply.contains(why)
+    }
+  })
+}
+
+test "a report is refused before the meter's tenure, and until its day is over" {
+  with_server(() => {
+    tv = enroll("h1", "north", [("ann", 1980)])[0]
+    expect tv.put("/reports/2026-12-31", report_of([])).text_at("error") == "not_in_service"
+    expect tv.put("/reports/2027-01-01", report_of([])).status() == 204
+    expect tv.put("/reports/9999-12-31", report_of([])).text_at("error") == "day_not_over"
+    scenarios.wait(14h)
+    expect tv.put("/reports/2027-03-01", report_of([])).text_at("error") == "day_not_over"
+    scenarios.wait(1h)
+    expect tv.put("/reports/2027-03-01", report_of([])).status() == 204
+  })
+}
+
+test "only an enrolled meter gets a key, and it can only report" {
+  with_server(() => {
+    tv = enroll("h1", "north", [("ann", 1980)])[0]
+    expect issue_key("x", meter_grant("h1", "tablet")).status() == 400
+    expect issue_key("x", meter_grant("h2", "tv")).status() == 400
+    expect tv.get("/homes/h1").status() == 403
+    for client in [admin(), researcher()] {
+      expect client.put("/reports/2027-02-01", report_of([])).status() == 403
+    }
+  })
+}
