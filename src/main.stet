@@ -8,6 +8,7 @@ import server/saved_state
 import server/saved_state_disk
 import ./access { Client }
 import ./api_keys
+import ./census
 import ./homes
 import ./meters
 import ./playout
@@ -16,6 +17,7 @@ import ./state { database }
 
 fn add_routes(edit router: http.Router<Client>) {
   api_keys.add_routes(edit router)
+  census.add_routes(edit router)
   homes.add_routes(edit router)
   meters.add_routes(edit router)
   playout.add_routes(edit router)

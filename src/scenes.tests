@@ -88,3 +88,8 @@ pub fn interval(panelist: Str, start: Str, end: Str, source: Str) -> Text {
 }
 
 pub fn report_of(intervals: [Text]) -> Text { "\{\"intervals\":[{intervals.join(",")}]}" }
+
+// A population of 10,000.
+pub const totals: Text =
+  `{"age_groups":[{"from_age":3,"people":6000},{"from_age":45,"people":4000}],`
+    + `"regions":[{"id":"north","people":3000},{"id":"south","people":7000}]}`

@@ -7,6 +7,7 @@ import server/store
 import ./airings { AsRunLog }
 import ./names { Name, Title }
 import ./panel { Home }
+import ./population { Population }
 import ./viewing { Report }
 
 pub data Program { title: Title, producer: Name }
@@ -30,6 +31,9 @@ pub type State {
   pub programs: store.Table<Text, Program> = store.Table(),
   pub homes: store.Table<Text, Home> = store.Table(),
 
+  // By the first day that each applies to.
+  pub populations: store.Table<Date, Population> = store.Table(),
+
   // By channel and day.
   pub logs: store.Table<(Text, Date), AsRunLog> = store.Table(),
 
@@ -39,12 +43,17 @@ pub type State {
 
 pub State is store.Tables
 
+pub fn State.population_on(self, day: Date) -> Population? {
+  var latest = @populations.all().through(day).reversed().limit(1).values()
+  latest.pop()
+}
+
 pub const database = saved_state.Database<State>.new()
 
 pub State is saved_state.Stored {
   fn rules(before: State, after: State, edit tx: Tx) {
     // A new table won't compile until it's listed here.
-    State { keys, programs: _, homes, logs, reports } = after
+    State { keys, programs: _, homes, populations: _, logs, reports } = after
 
     no_overlap = logs.all_changes(before.logs, ((channel, day), _, log) => {
       not (day.plus_days(-1) is some(eve) and airings.runs_into(logs.get((channel, eve)), log))

@@ -1,0 +1,33 @@
+// The known totals that the panel is weighted to.
+import json { Json }
+import time { Date }
+import ./names { Name }
+
+pub type People = Int where 1 <= it <= 100_000_000
+pub type Age = Int where 0 <= it <= 120
+
+// An age group runs up to where the next one starts, and the last has no end.
+pub data AgeGroup { from_age: Age, people: People }
+pub data Region { id: Name, people: People }
+
+pub type AgeGroups = List<AgeGroup> where 1 <= it.size <= 30
+pub type Regions = List<Region> where 1 <= it.size <= 100
+
+pub data Population is Json { age_groups: AgeGroups, regions: Regions }
+
+pub fn Population.people(self) -> Int { @age_groups.sum(group => group.people) }
+
+// Returns none for someone who's younger than the first group, and so isn't in the population.
+pub fn Population.find_age_group(self, age: Int) -> Size? {
+  @age_groups.find_last_where(group => group.from_age <= age)
+}
+
+pub fn Population.find_region(self, id: Str) -> Size? {
+  @regions.find_where(region => region.id == id)
+}
+
+// Someone who was born on 29 February gets older on 1 March in other years.
+pub fn age_on(day: Date, born: Date) -> Int {
+  has_had_birthday = (day.month, day.day) >= (born.month, born.day)
+  day.year - born.year - if has_had_birthday { 0 } else { 1 }
+}
