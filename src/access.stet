@@ -56,6 +56,17 @@ pub Playout is verbs.Caller<Client> {
   }
 }
 
+// Sees results for any programs. Admins don't, unless they issue themselves a key.
+pub check Researcher {}
+
+pub Researcher is verbs.Caller<Client> {
+  checks = ["researcher"]
+  fn admit(take by: SignedIn<Client>, _given: (), edit _tx: NoDatabase) -> Researcher {
+    if by.id.role is not :holder(:researcher) { fail not_allowed() }
+    Researcher {}
+  }
+}
+
 // A meter. Which one it is comes from its key, and never from the request.
 pub check Reporter { pub caller: SignedIn<Client>, pub home: Text, pub meter: Text }
 

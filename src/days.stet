@@ -1,6 +1,7 @@
 // Time is counted in whole seconds since 1970. A day is a day in UTC, which turns in the Nordic
 // small hours and is never made longer or shorter by a clock change.
 import time { Date }
+import ./refusals
 
 pub const seconds_per_day = 86_400
 
@@ -9,6 +10,15 @@ pub fn second_of(moment: Moment) -> Int { moment.micros().floor_div(1_000_000) }
 
 pub fn start_of(day: Date) -> Int { day.day_number() * seconds_per_day }
 pub fn end_of(day: Date) -> Int { start_of(day) + seconds_per_day }
+
+// The days that a result covers. Both ends are included.
+pub data Period { from: Date, to: Date } where from <= to
+
+pub fn read_period(from: Date, to: Date) -> Period {
+  refusals.check(from <= to, "to", "is before from")
+  refusals.check(time.days_between(from, to) < 366, "to", "makes a period of over 366 days")
+  Period { from, to }
+}
 
 // A second of a program, counted from its beginning. This allows about 115 days of slow TV.
 pub type Position = Int where 0 <= it <= 10_000_000

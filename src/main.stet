@@ -13,6 +13,7 @@ import ./homes
 import ./meters
 import ./playout
 import ./programs
+import ./research
 import ./state { database }
 
 fn add_routes(edit router: http.Router<Client>) {
@@ -22,6 +23,7 @@ fn add_routes(edit router: http.Router<Client>) {
   meters.add_routes(edit router)
   playout.add_routes(edit router)
   programs.add_routes(edit router)
+  research.add_routes(edit router)
   router.health("/healthz", () => true)
 }
 

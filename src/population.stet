@@ -22,6 +22,13 @@ pub fn Population.find_age_group(self, age: Int) -> Size? {
   @age_groups.find_last_where(group => group.from_age <= age)
 }
 
+// Such as "15-24" or "65+".
+pub fn Population.age_group_name(self, index: Size) -> Text {
+  youngest = @age_groups[index].from_age
+  next = @age_groups.get(index + 1) else return "{youngest}+"
+  "{youngest}-{next.from_age - 1}"
+}
+
 pub fn Population.find_region(self, id: Str) -> Size? {
   @regions.find_where(region => region.id == id)
 }

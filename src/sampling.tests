@@ -1,0 +1,108 @@
+import server/scenarios { Reply, TestClient }
+import ./scenes { admin, enroll, producer, report_of, researcher, totals, with_server }
+
+with scenarios
+
+fn report(meter: TestClient, day_numbers: [Int]) {
+  for day in day_numbers {
+    expect meter.put("/reports/2027-02-{day.zero_pad(2)}", report_of([])).status() == 204
+  }
+}
+
+fn sample_of(first: Int, last: Int) -> Reply {
+  researcher().get("/sample?from=2027-02-{first.zero_pad(2)}&to=2027-02-{last.zero_pad(2)}")
+}
+
+fn sizes(first: Int, last: Int) -> List<Int> {
+  reply = sample_of(first, last)
+  ["homes", "homes_left_out", "panelists"].map(field => reply.int_at(field))
+}
+
+// Two homes that fill every cell, and report for the first three days.
+fn with_panel(scene: fn()) {
+  with_server(() => {
+    expect admin().put("/populations/2027-01-01", totals).status() == 204
+    for region in ["north", "south"] {
+      report(enroll(region, region, [("ann", 2000), ("bo", 1950)])[0], [1, 2, 3])
+    }
+
+    scene()
+  })
+}
+
+fn amend(home: Str, was: Str, becomes: Str) {
+  body = admin().get("/homes/{home}").body
+  expect body.contains(was)
+    and admin().put("/homes/{home}", body.replace(was, becomes)).status() == 204
+}
+
+test "a sample shows each group's size, and leaves out those who are too young" {
+  with_panel(() => {
+    report(enroll("h3", "south", [("baby", 2025)])[0], [1])
+    reply = sample_of(1, 1)
+    expect sizes(1, 1) == [2, 0, 4] and reply.int_at("effective_panelists") == 3
+    expect reply.json_at("age_groups.0") == `{"group":"3-44","population":6000,"panelists":2}`
+    expect reply.json_at("age_groups.1") == `{"group":"45+","population":4000,"panelists":2}`
+    expect reply.json_at("regions.1") == `{"group":"south","population":7000,"panelists":2}`
+    expect producer("fjord").get("/sample?from=2027-02-01&to=2027-02-01").status() == 403
+  })
+}
+
+test "a home is left out until all of its meters have reported for every day" {
+  with_panel(() => {
+    meters = enroll("h3", "south", [("cy", 1990)], ["tv", "tablet"])
+    report(meters[0], [1, 2, 3])
+    report(meters[1], [1, 3])
+    expect sizes(1, 1) == [3, 0, 5] and sizes(3, 3) == [3, 0, 5]
+    expect sizes(2, 2) == [2, 1, 4] and sizes(1, 3) == [2, 1, 4]
+
+    report(meters[1], [2])
+    expect sizes(1, 3) == [3, 0, 5]
+  })
+}
+
+test "a meter that's out of service isn't waited for, but a home needs one that's in service" {
+  with_panel(() => {
+    meters = enroll("h3", "south", [("cy", 1990)], ["tv", "tablet"])
+    report(meters[0], [1, 2])
+    report(meters[1], [1])
+    amend("h3", `"tablet","tenure":{`, `"tablet","tenure":{"to":"2027-02-01",`)
+    amend("h3", `"tv","tenure":{`, `"tv","tenure":{"to":"2027-02-02",`)
+    expect sizes(1, 2) == [3, 0, 5] and sizes(1, 3) == [2, 1, 4]
+  })
+}
+
+test "someone who joins or leaves during a period isn't in its sample" {
+  with_panel(() => {
+    meter = enroll("h3", "south", [("cy", 1990)])[0]
+    report(meter, [1, 2, 3])
+    amend(
+      "h3",
+      `06-01","tenure":{"from":"2027-01-01"`,
+      `06-01","tenure":{"from":"2027-02-02","to":"2027-02-02"`,
+    )
+    expect sizes(2, 2) == [3, 0, 5] and sizes(1, 2) == [2, 0, 4] and sizes(2, 3) == [2, 0, 4]
+
+    viewing = scenes.interval("cy", "03T18:00:00", "03T19:00:00", scenes.tuned_to("tv1"))
+    expect meter.put("/reports/2027-02-03", report_of([viewing])).status() == 400
+  })
+}
+
+test "a period that can't be weighted is refused, with the reason" {
+  with_panel(() => {
+    expect sample_of(2, 1).status() == 400
+    expect researcher().get("/sample?from=2027-01-01&to=2028-01-02").status() == 400
+    expect researcher().get("/sample?from=2027-01-01&to=2028-01-01").text_at("error") == "no_sample"
+    expect researcher().get("/sample?from=2026-12-31&to=2027-01-01").text_at("error")
+      == "no_population"
+
+    report(enroll("h3", "north", [("cy", 1990)])[0], [4, 5, 6])
+    expect sample_of(4, 4).text_at("field") == "age_groups.45+"
+    report(enroll("h4", "north", [("di", 1950)])[0], [5])
+    expect sample_of(5, 5).text_at("field") == "regions.south"
+    report(enroll("h5", "south", [("ed", 1950)])[0], [6])
+    expect sample_of(6, 6).contains("can't be fitted")
+    report(enroll("h6", "nroth", [("fy", 1950)])[0], [1])
+    expect sample_of(1, 1).text_at("field") == "regions.nroth"
+  })
+}
