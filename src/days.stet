@@ -20,8 +20,10 @@ pub fn read_period(from: Date, to: Date) -> Period {
   Period { from, to }
 }
 
-// A second of a program, counted from its beginning. This allows about 115 days of slow TV.
-pub type Position = Int where 0 <= it <= 10_000_000
+pub const max_position = 10_000_000  // This allows about 115 days of slow TV.
+
+// A second of a program, counted from its beginning.
+pub type Position = Int where 0 <= it <= max_position
 
 expect start_of(Date { year: 1970, month: 1, day: 2 }) == 86_400
 expect end_of(Date { year: 1969, month: 12, day: 31 }) == 0
