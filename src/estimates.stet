@@ -2,6 +2,9 @@
 import ./matching { Watched }
 import ./weighting { one_person, Weighted }
 
+// How much of a program counts toward reach, unless a researcher says otherwise.
+pub const usual_min_seconds = 180
+
 // One panelist, and their seconds of all the programs that are asked about.
 pub data Viewer { weighted: Weighted, is_reached: Bool, live: Int, repeat: Int, catch_up: Int }
 

@@ -15,6 +15,7 @@ import ./playout
 import ./programs
 import ./research
 import ./state { database }
+import ./withholding
 
 fn add_routes(edit router: http.Router<Client>) {
   api_keys.add_routes(edit router)
@@ -32,11 +33,12 @@ pub fn main() {
   host = settings.host("HOST") else "127.0.0.1"
   port = settings.port("PORT") else 8080
   admins = config.tokens_from_env("ADMIN_TOKENS")
+  least = withholding.Threshold { panelists: settings.int("MIN_PANELISTS", 2) else 30 }
   http_config = http.Config { max_body: 65_536 }
 
   // Check the settings first, since opening the data may upgrade it, and that can't be undone.
   http_config.validate(host)
-  with saved_state.Store = saved_state_disk.open(database) {
+  with saved_state.Store = saved_state_disk.open(database), settings.Given = settings.give(least) {
     cores.each(config.core_count(port), _ => {
       http.serve(
         host,

@@ -1,17 +1,48 @@
 // What researchers ask.
 import json { Json }
+import settings
 import time { Date }
 import server/http { Request }
 import server/verbs { Verbs }
 import ./access { Client, Researcher }
 import ./days { Period }
+import ./names { Name }
+import ./results { Breakdown }
+import ./withholding { Threshold }
 import ./sampling { Sample }
 import ./state { database }
+import ./estimates
+import ./refusals
+import ./measuring
 
 pub fn add_routes(edit router: http.Router<Client>) {
   // A year of reports takes much longer to read than a request usually gets.
-  router.with(http.Options { time_limit: 10m, cpu: 60s }, group => {
+  router.with(http.Options { time_limit: 10m, cpu: 60s, max_body: 8 << 20 }, group => {
     group.read("GET /sample", show_sample)
+    group.read("POST /audience", show_audience)
+  })
+}
+
+type Programs = List<Name> where 1 <= it.size
+type MinSeconds = Int where 1 <= it
+
+data Question is Json {
+  programs: Programs,
+  from: Date,
+  to: Date,
+  min_seconds: MinSeconds = estimates.usual_min_seconds,
+}
+
+fn show_audience(_: Researcher, request: Request, question: Question) -> Breakdown {
+  period = days.read_period(question.from, question.to)
+  least = settings.Given<Threshold>.get()
+  database.read(request, state => {
+    for i, id in question.programs {
+      refusals.check(state.programs.has(id), "programs[{i}]", "isn't in the catalog")
+    }
+
+    programs = Set<Text>.of(question.programs)
+    results.break_down(measuring.measure(state, programs, period, question.min_seconds), least)
   })
 }
 

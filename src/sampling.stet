@@ -56,8 +56,9 @@ pub fn draw(state: State, period: Period) -> Sample {
 fn reports_received(state: State, id: Str, home: Home, period: Period) -> Set<(Text, Date)> {
   var received = Set<(Text, Date)>()
   for meter in home.meters {
-    rows = state.reports.all().from((id, meter.id, period.from)).through((id, meter.id, period.to))
-    for (_, _, day) in rows.keys() { received.add((meter.id, day)) }
+    for (_, _, day) in state.reports_of(id, meter.id, period).keys() {
+      received.add((meter.id, day))
+    }
   }
 
   received

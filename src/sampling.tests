@@ -4,9 +4,7 @@ import ./scenes { admin, enroll, producer, report_of, researcher, totals, with_s
 with scenarios
 
 fn report(meter: TestClient, day_numbers: [Int]) {
-  for day in day_numbers {
-    expect meter.put("/reports/2027-02-{day.zero_pad(2)}", report_of([])).status() == 204
-  }
+  for day in day_numbers { scenes.send_report(meter, day, []) }
 }
 
 fn sample_of(first: Int, last: Int) -> Reply {

@@ -7,7 +7,7 @@ import ./main
 const admin_token = "the-token-of-the-admin"
 
 pub fn with_server(scene: fn()) {
-  scenarios.run(main.main, settings: ["ADMIN_TOKENS=ada:{admin_token}"], scene)
+  scenarios.run(main.main, settings: ["ADMIN_TOKENS=ada:{admin_token}", "MIN_PANELISTS=2"], scene)
 }
 
 pub fn admin() -> TestClient {
@@ -93,3 +93,53 @@ pub fn report_of(intervals: [Text]) -> Text { "\{\"intervals\":[{intervals.join(
 pub const totals: Text =
   `{"age_groups":[{"from_age":3,"people":6000},{"from_age":45,"people":4000}],`
     + `"regions":[{"id":"north","people":3000},{"id":"south","people":7000}]}`
+
+// Four homes that report for 1 and 2 February, and a fifth whose tablet never does. In a northern
+// home Ann stands for 900 people and Bo for 600, and in a southern one for 2,100 and 1,400.
+pub fn with_evening(scene: fn()) {
+  with_server(() => {
+    expect admin().put("/populations/2027-01-01", totals).status() == 204
+    add_program("film", "fjord")
+    for id in ["news", "unaired"] { add_program(id) }
+    first = [
+      airing("news", "01T19:00:00", "01T19:15:00"),
+      airing("film", "01T20:00:00", "01T21:00:00"),
+    ]
+    again = [airing("film", "02T10:00:00", "02T11:00:00", "repeat")]
+    expect admin().put("/channels/tv1/logs/2027-02-01", log_of(first)).status() == 204
+    expect admin().put("/channels/tv2/logs/2027-02-02", log_of(again)).status() == 204
+
+    people = [("ann", 2000), ("bo", 1950)]
+    for home in ["n1", "n2"] {
+      meters = enroll(home, "north", people, ["tv", "tablet"])
+      send_report(meters[0], 1, [interval("ann", "01T19:00:00", "01T22:00:00", tuned_to("tv1"))])
+      send_report(meters[1], 1, [
+        interval("ann", "01T20:00:00", "01T20:30:00", tuned_to("tv1", 30)),
+      ])
+      send_report(meters[0], 2, [interval("bo", "02T10:00:00", "02T11:00:00", tuned_to("tv2"))])
+      send_report(meters[1], 2, [])
+    }
+
+    for home in ["s1", "s2"] {
+      tv = enroll(home, "south", people)[0]
+      send_report(tv, 1, [
+        interval("bo", "01T19:00:00", "01T19:05:00", tuned_to("tv1")),
+        interval("ann", "01T20:00:00", "01T20:30:00", tuned_to("tv1")),
+      ])
+      send_report(tv, 2, [interval("ann", "02T08:00:00", "02T09:00:00", playing("film"))])
+    }
+
+    silent = enroll("silent", "south", people, ["tv", "tablet"])
+    for day in [1, 2] {
+      send_report(silent[0], day, [
+        interval("bo", "0{day}T00:00:00", "0{day}T23:00:00", playing("film")),
+      ])
+    }
+
+    scene()
+  })
+}
+
+pub fn send_report(meter: TestClient, day: Int, intervals: [Text]) {
+  expect meter.put("/reports/2027-02-{day.zero_pad(2)}", report_of(intervals)).status() == 204
+}

@@ -9,6 +9,7 @@ import ./names { Name, Title }
 import ./panel { Home }
 import ./population { Population }
 import ./viewing { Report }
+import ./days
 
 pub data Program { title: Title, producer: Name }
 
@@ -26,6 +27,14 @@ pub KeyIndexes is store.Indexes<Text, Key> {
   fn add_keys(edit self, _id: Text, key: Key) { @token_hash.add_unique(key.token_hash) }
 }
 
+pub data LogIndexes { program: store.Index<Text> }
+
+pub LogIndexes is store.Indexes<(Text, Date), AsRunLog> {
+  fn add_keys(edit self, _id: (Text, Date), log: AsRunLog) {
+    for airing in log.airings { @program.add(airing.program) }
+  }
+}
+
 pub type State {
   pub keys: store.Table<Text, Key, store.InMemory, KeyIndexes> = store.Table(),
   pub programs: store.Table<Text, Program> = store.Table(),
@@ -35,7 +44,7 @@ pub type State {
   pub populations: store.Table<Date, Population> = store.Table(),
 
   // By channel and day.
-  pub logs: store.Table<(Text, Date), AsRunLog> = store.Table(),
+  pub logs: store.Table<(Text, Date), AsRunLog, store.InMemory, LogIndexes> = store.Table(),
 
   // By home, meter and day. This is the one table that outgrows memory.
   pub reports: store.Table<(Text, Text, Date), Report, store.OnDisk> = store.Table(),
@@ -46,6 +55,15 @@ pub State is store.Tables
 pub fn State.population_on(self, day: Date) -> Population? {
   var latest = @populations.all().through(day).reversed().limit(1).values()
   latest.pop()
+}
+
+pub fn State.reports_of(
+  self,
+  home: Str,
+  meter: Str,
+  period: days.Period,
+) -> store.Iter<(Text, Text, Date), Report, store.OnDisk> {
+  @reports.all().from((home, meter, period.from)).through((home, meter, period.to))
 }
 
 pub const database = saved_state.Database<State>.new()
