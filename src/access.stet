@@ -5,7 +5,7 @@ import server/auth
 import server/config
 import server/http { SignedIn }
 import server/verbs { NoDatabase }
-import ./state { database, Grant, Program }
+import ./state { database, Grant, Program, State }
 
 // An admin's token comes from a setting. Everyone else has a key that an admin issued.
 pub type Role = admin | holder(Grant)
@@ -65,6 +65,26 @@ pub Researcher is verbs.Caller<Client> {
     if by.id.role is not :holder(:researcher) { fail not_allowed() }
     Researcher {}
   }
+}
+
+// Sees summaries of their own programs. The name is private, so a handler can't test it by itself.
+pub check Producer { name: Text }
+
+pub Producer is verbs.Caller<Client> {
+  checks = ["producer"]
+  fn admit(take by: SignedIn<Client>, _given: (), edit _tx: NoDatabase) -> Producer {
+    :holder(:producer(own)) = by.id.role else fail not_allowed()
+    Producer { name: own.producer }
+  }
+}
+
+// Returns `id` if that program is theirs. Someone else's gets 404, as if it didn't exist.
+pub fn Producer.own_program(self, state: State, id: Str) -> Text {
+  claim succeeds == (state.programs.get(id) is some(program) and program.producer == @name)
+  claim if succeeds { result == id }
+
+  if state.programs.get(id) is some(program) and program.producer == @name { return id }
+  fail error.not_found()
 }
 
 // A meter. Which one it is comes from its key, and never from the request.

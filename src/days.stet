@@ -1,6 +1,7 @@
 // Time is counted in whole seconds since 1970. A day is a day in UTC, which turns in the Nordic
 // small hours and is never made longer or shorter by a clock change.
 import time { Date }
+import server/http
 import ./refusals
 
 pub const seconds_per_day = 86_400
@@ -13,6 +14,9 @@ pub fn end_of(day: Date) -> Int { start_of(day) + seconds_per_day }
 
 // The days that a result covers. Both ends are included.
 pub data Period { from: Date, to: Date } where from <= to
+
+// A period as it's sent in a query string.
+pub data Dates is http.Query { from: Date, to: Date }
 
 pub fn read_period(from: Date, to: Date) -> Period {
   refusals.check(from <= to, "to", "is before from")

@@ -12,6 +12,7 @@ import ./census
 import ./homes
 import ./meters
 import ./playout
+import ./producers
 import ./programs
 import ./research
 import ./state { database }
@@ -24,7 +25,13 @@ fn add_routes(edit router: http.Router<Client>) {
   meters.add_routes(edit router)
   playout.add_routes(edit router)
   programs.add_routes(edit router)
-  research.add_routes(edit router)
+
+  // A year of reports takes much longer to read than a request usually gets.
+  router.with(http.Options { time_limit: 10m, cpu: 60s }, group => {
+    producers.add_routes(edit group)
+    research.add_routes(edit group)
+  })
+
   router.health("/healthz", () => true)
 }
 

@@ -5,7 +5,7 @@ import time { Date }
 import server/http { Request }
 import server/verbs { Verbs }
 import ./access { Client, Researcher }
-import ./days { Period }
+import ./days { Dates }
 import ./names { Name }
 import ./results { Breakdown }
 import ./withholding { Threshold }
@@ -16,11 +16,11 @@ import ./refusals
 import ./measuring
 
 pub fn add_routes(edit router: http.Router<Client>) {
-  // A year of reports takes much longer to read than a request usually gets.
-  router.with(http.Options { time_limit: 10m, cpu: 60s, max_body: 8 << 20 }, group => {
-    group.read("GET /sample", show_sample)
-    group.read("POST /audience", show_audience)
-  })
+  router.read("GET /sample", show_sample)
+  router.with(
+    http.Options { max_body: 8 << 20 },
+    group => group.read("POST /audience", show_audience),
+  )
 }
 
 type Programs = List<Name> where 1 <= it.size
@@ -45,8 +45,6 @@ fn show_audience(_: Researcher, request: Request, question: Question) -> Breakdo
     results.break_down(measuring.measure(state, programs, period, question.min_seconds), least)
   })
 }
-
-data Dates is http.Query { from: Date, to: Date }
 
 data GroupSize { group: Text, population: Int, panelists: Int }
 

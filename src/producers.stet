@@ -1,0 +1,25 @@
+// What producers ask: how one of their own programs did, without the breakdown by group.
+import settings
+import server/http { Request }
+import server/verbs { Verbs }
+import ./access { Client, Producer }
+import ./days { Dates }
+import ./estimates { usual_min_seconds }
+import ./measuring
+import ./names { Name }
+import ./results { Summary }
+import ./state { database }
+import ./withholding { Threshold }
+
+pub fn add_routes(edit router: http.Router<Client>) {
+  router.read("GET /programs/:program/summary", show_summary)
+}
+
+fn show_summary(producer: Producer, request: Request, program: Name, dates: Dates) -> Summary {
+  period = days.read_period(dates.from, dates.to)
+  least = settings.Given<Threshold>.get()
+  database.read(request, state => {
+    own = producer.own_program(state, program)
+    results.summarize(measuring.measure(state, Set.of([own]), period, usual_min_seconds), least)
+  })
+}
