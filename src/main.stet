@@ -16,6 +16,7 @@ import ./producers
 import ./programs
 import ./research
 import ./state { database }
+import ./withdrawals
 import ./withholding
 
 fn add_routes(edit router: http.Router<Client>) {
@@ -25,6 +26,7 @@ fn add_routes(edit router: http.Router<Client>) {
   meters.add_routes(edit router)
   playout.add_routes(edit router)
   programs.add_routes(edit router)
+  withdrawals.add_routes(edit router)
 
   // A year of reports takes much longer to read than a request usually gets.
   router.with(http.Options { time_limit: 10m, cpu: 60s }, group => {

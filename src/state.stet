@@ -21,10 +21,13 @@ pub data ForProducer { producer: Name }
 pub data ForMeter { home: Name, meter: Name }
 
 pub data Key { label: Title, grant: Grant, token_hash: Text }
-pub data KeyIndexes { token_hash: store.Index<Text> }
+pub data KeyIndexes { token_hash: store.Index<Text>, home: store.Index<Text> }
 
 pub KeyIndexes is store.Indexes<Text, Key> {
-  fn add_keys(edit self, _id: Text, key: Key) { @token_hash.add_unique(key.token_hash) }
+  fn add_keys(edit self, _id: Text, key: Key) {
+    @token_hash.add_unique(key.token_hash)
+    if key.grant is :meter(own) { @home.add(own.home) }
+  }
 }
 
 pub data LogIndexes { program: store.Index<Text> }
@@ -33,6 +36,12 @@ pub LogIndexes is store.Indexes<(Text, Date), AsRunLog> {
   fn add_keys(edit self, _id: (Text, Date), log: AsRunLog) {
     for airing in log.airings { @program.add(airing.program) }
   }
+}
+
+pub data ErasureIndexes { due: store.Due }
+
+pub ErasureIndexes is store.Indexes<Text, Moment> {
+  fn add_keys(edit self, _home: Text, due: Moment) { @due.add(due) }
 }
 
 pub type State {
@@ -48,6 +57,9 @@ pub type State {
 
   // By home, meter and day. This is the one table that outgrows memory.
   pub reports: store.Table<(Text, Text, Date), Report, store.OnDisk> = store.Table(),
+
+  // Homes that have withdrawn and may still have reports, with when to erase the next batch.
+  pub erasures: store.Table<Text, Moment, store.InMemory, ErasureIndexes> = store.Table(),
 }
 
 pub State is store.Tables
@@ -71,7 +83,7 @@ pub const database = saved_state.Database<State>.new()
 pub State is saved_state.Stored {
   fn rules(before: State, after: State, edit tx: Tx) {
     // A new table won't compile until it's listed here.
-    State { keys, programs: _, homes, populations: _, logs, reports } = after
+    State { keys, programs: _, homes, populations: _, logs, reports, erasures } = after
 
     no_overlap = logs.all_changes(before.logs, ((channel, day), _, log) => {
       not (day.plus_days(-1) is some(eve) and airings.runs_into(logs.get((channel, eve)), log))
@@ -109,6 +121,20 @@ pub State is saved_state.Stored {
     })
 
     tx.guard_rule("viewing is only saved with consent", with_consent)
+
+    leaves_nothing = homes.all_changes(before.homes, (id, _, home) => {
+      home is not none or (erasures.has(id) and keys.count_by(it => it.home, id) == 0)
+    })
+
+    tx.guard_rule("a home's keys and viewing go with it", leaves_nothing)
+
+    starts_clean =
+      homes.all_changes(before.homes, (id, _, home) => home is none or not erasures.has(id))
+    tx.guard_rule(
+      "a new home doesn't inherit viewing",
+      starts_clean,
+      message: "a home with this id has withdrawn, and is still being erased",
+    )
   }
 
   // A key may be revoked while a request that used it is still running.

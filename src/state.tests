@@ -1,4 +1,4 @@
-// These break the rules that no route ever does, since nothing else would notice if one were lost.
+// These break the rules that routes seldom or never do, so that a lost rule is noticed.
 import ./panel { Meter, Tenure }
 
 fn february(day: Int) -> Date { Date.of(2027, 2, day) else panic("that's a day in February") }
@@ -36,4 +36,46 @@ test "only a meter itself can save its report" {
 test "viewing is only saved with consent" {
   expect not may_report("h1", "h1", "tv", 9)
   expect not may_report("unenrolled", "unenrolled", "tv", 10)
+}
+
+// Whether the rules allow the edit `then`. It starts from one home, h1, with a key, and `first`.
+fn may_edit(first: fn(edit State), then: fn(edit State)) -> Bool {
+  var before = State {}
+  before.homes.put("h1", empty_home())
+  grant = Grant.meter(ForMeter { home: "h1", meter: "tv" })
+  before.keys.put("k", Key { label: "k", grant, token_hash: "k" })
+  first(edit before)
+  var after = copy before, tx = saved_state.fake_tx("admin:ada", Moment.epoch())
+  then(edit after)
+  saved_state.run_rules(before, after, edit tx)
+  tx.broken_rule is none
+}
+
+fn empty_home() -> Home {
+  Home { region: "north", consented_on: february(1), panelists: [], meters: [] }
+}
+
+test "a home can't be removed without its keys and its viewing" {
+  for revokes in [false, true] {
+    for erases in [false, true] {
+      is_allowed = may_edit(
+        _ => {},
+        state => {
+          state.homes.remove("h1")
+          if revokes { state.keys.remove("k") }
+          if erases { state.erasures.put("h1", Moment.epoch()) }
+        },
+      )
+
+      expect is_allowed == (revokes and erases)
+    }
+  }
+}
+
+test "an id isn't used again until its viewing is erased" {
+  expect may_edit(_ => {}, state => state.homes.put("h2", empty_home()))
+  expect not may_edit(
+    state => state.erasures.put("h2", Moment.epoch()),
+    state => state.homes.put("h2", empty_home()),
+  )
 }
