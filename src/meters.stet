@@ -5,7 +5,8 @@ import json { Json }
 import time { Date }
 import server/http { Request, Response }
 import server/verbs { Verbs }
-import ./access { Client, Reporter }
+import ./access { Admin, Client, Reporter }
+import ./paging { Listing, Wanted }
 import ./days
 import ./names { Name }
 import ./panel { Home }
@@ -14,6 +15,7 @@ import ./state { database }
 import ./viewing { Interval, Report, Source }
 
 pub fn add_routes(edit router: http.Router<Client>) {
+  router.read("GET /missing-reports/:day", list_missing)
   router.with(http.Options { max_body: 1 << 20 }, group => {
     group.write("PUT /reports/:day", put_report)
   })
@@ -56,4 +58,24 @@ fn read_report(home: Home, day: Date, body: ReportBody) -> Report {
   }
 
   Report { intervals }
+}
+
+data Silent is Json { home: Text, meters: List<Text> }
+
+// Tells an admin which meters to chase, since each one keeps its home out of the sample.
+fn list_missing(_: Admin, request: Request, day: Date, wanted: Wanted) -> Listing<Silent> {
+  database.read(request, state => {
+    page = state.homes.all().page(wanted.cursor, wanted.limit, (id, home) => {
+      var silent = List<Text>()
+      for meter in home.meters {
+        if meter.tenure.covers(day) and not state.reports.has((id, meter.id, day)) {
+          silent.push(meter.id)
+        }
+      }
+
+      if silent.is_empty() { none } else { Silent { home: id, meters: silent } }
+    })
+
+    Listing { items: page.items, next: page.next }
+  })
 }

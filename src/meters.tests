@@ -53,3 +53,15 @@ test "only an enrolled meter gets a key, and it can only report" {
     }
   })
 }
+
+test "an admin sees which meters in service haven't reported" {
+  with_server(() => {
+    scenes.send_report(enroll("h1", "north", [("ann", 1980)])[0], 1, [])
+    scenes.send_report(enroll("h2", "north", [("bo", 1980)], ["tv", "tablet"])[0], 1, [])
+    expect admin().get("/missing-reports/2027-02-01").json_at("items")
+      == `[{"home":"h2","meters":["tablet"]}]`
+    expect admin().get("/missing-reports/2027-02-02").int_at("items.size") == 2
+    expect admin().get("/missing-reports/2026-12-31").int_at("items.size") == 0
+    expect researcher().get("/missing-reports/2027-02-01").status() == 403
+  })
+}
