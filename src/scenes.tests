@@ -4,7 +4,7 @@ import json
 import server/scenarios { Reply, TestClient, as_user }
 import ./main
 
-const admin_token = "the-token-of-the-admin"
+pub const admin_token = "the-token-of-the-admin"
 
 pub fn with_server(scene: fn()) {
   scenarios.run(main.main, settings: ["ADMIN_TOKENS=ada:{admin_token}", "MIN_PANELISTS=2"], scene)

@@ -1,0 +1,143 @@
+// Tests of the server as a whole. The last two find each route by themselves.
+import tasks
+import server/access_test { Customer }
+import server/request_search
+import server/scenarios { anonymous, kill, start }
+import ./scenes {
+  add_program, admin, airing, enroll, interval, log_of, playout, producer, report_of, researcher,
+  send_report, totals, tuned_to, with_evening, with_server,
+}
+
+with scenarios
+
+const question = `{"programs":["film"],"from":"2027-02-01","to":"2027-02-01"}`
+
+test "results are the same after a crash" {
+  with_evening(() => {
+    before = researcher().post("/audience", question)
+    kill()
+    start([])
+    expect before.status() == 200 and researcher().post("/audience", question).body == before.body
+  })
+}
+
+test "whatever fails, an acknowledged report is kept and a retry doesn't count twice" {
+  set_time_limit(5m)
+  with_server(() => {
+    expect admin().put("/populations/2027-01-01", totals).status() == 204
+    add_program("film")
+    log = log_of([airing("film", "01T20:00:00", "01T21:00:00")])
+    expect admin().put("/channels/tv1/logs/2027-02-01", log).status() == 204
+    homes = ["north", "south"]
+    meters = homes.map(region => enroll(region, region, [("ann", 2000), ("bo", 1950)])[0])
+    viewing = [interval("ann", "01T20:00:00", "01T20:30:00", tuned_to("tv1"))]
+
+    replies = simulate(
+      () => tasks.map_index(2, i => meters[i].put("/reports/2027-02-01", report_of(viewing)))
+    )
+
+    missing = admin().get("/missing-reports/2027-02-01")
+    expect missing.status() == 200
+    for i, reply in replies {
+      if reply.end is :status(204) { expect not missing.contains(homes[i]) }
+    }
+
+    for meter in meters { send_report(meter, 1, viewing) }
+    result = researcher().post("/audience", question)
+    expect result.int_at("total.reach") == 6_000
+      and result.int_at("total.average_audience") == 3_000
+  })
+}
+
+test "whatever fails, a withdrawal that was acknowledged is carried through" {
+  set_time_limit(5m)
+  with_server(() => {
+    tv = enroll("h1", "north", [("ann", 2000)])[0]
+    send_report(tv, 1, [])
+    home = admin().get("/homes/h1").body
+    reply = simulate(() => {
+      withdrawn = admin().delete("/homes/h1")
+      scenarios.wait(1s)
+      withdrawn
+    })
+
+    is_gone = admin().get("/homes/h1").status() == 404
+    if reply.end is :status(204) { expect is_gone }
+    expect scenarios.becomes_true(5m, () => admin().put("/homes/h1", home).status() == 204)
+    expect admin().get("/missing-reports/2027-02-01").int_at("items.size") == Int(is_gone)
+  })
+}
+
+test "unless it's set, the threshold is 30 panelists" {
+  scenarios.run(main, settings: ["ADMIN_TOKENS=ada:{scenes.admin_token}"], () => {
+    expect admin().put("/populations/2027-01-01", totals).status() == 204
+    add_program("film")
+    log = log_of([airing("film", "01T20:00:00", "01T21:00:00")])
+    expect admin().put("/channels/tv1/logs/2027-02-01", log).status() == 204
+    ids = List.filled_by(30, i => "p{i}")
+    people = List.filled_by(30, i => (ids[i][..], 1950 + 50 * (i % 2)))
+    send_report(enroll("south", "south", people)[0], 1, [])
+    tv = enroll("north", "north", people)[0]
+    viewing = ids.map(id => interval(id, "01T20:00:00", "01T21:00:00", tuned_to("tv1")))
+    for (count, reach) in [(29, "null"), (30, "3000")] {
+      send_report(tv, 1, viewing[..count])
+      expect researcher().post("/audience", question).json_at("total.reach") == reach
+    }
+  })
+}
+
+// A customer is a producer. Everyone who works for the broadcaster as a whole is staff.
+fn set_up_customer(name: Str) -> Customer {
+  (program, system, analyst) = ("{name}-show", playout(), researcher())
+  add_program(program, name)
+  _ = admin().put("/populations/2027-01-01", totals)
+  _ = system.put("/channels/{name}/logs/2027-02-01", log_of([
+    airing(program, "01T20:00:00", "01T21:00:00"),
+  ]))
+
+  // There's one panel for all producers, so each set-up sends the same one.
+  meters =
+    ["north", "south"].map(region => enroll(region, region, [("ann", 2000), ("bo", 1950)])[0])
+  viewing = access_test.names.map(it => interval("ann", "01T20:00:00", "01T20:30:00", tuned_to(it)))
+  for meter in meters { send_report(meter, 1, viewing) }
+
+  maker = producer(name)
+  dates = "from=2027-02-01&to=2027-02-01"
+  expect maker.get("/programs/{program}/summary?{dates}").status() == 200
+  expect analyst.get("/sample?{dates}").status() == 200
+  expect analyst.post("/audience", question.replace("film", program)).status() == 200
+
+  spare = scenes.issue_key(name, "\{\"role\":\"producer\",\"producer\":\"{name}\"}")
+  Customer {
+    people: [maker],
+    staff: [admin(), system, analyst, meters[0]],
+    staff_only: [
+      "/audience",
+      "/channels/*",
+      "/homes/*",
+      "/keys/*",
+      "/missing-reports/*",
+      "/populations/*",
+      "/reports/*",
+      "/sample",
+      "PUT /programs/:program",
+    ],
+    refused: [
+      (system, "/* except /programs /programs/:program /channels/* /healthz"),
+      (analyst, "/* except /programs /audience /sample /healthz"),
+      (meters[0], "/* except /programs /reports/* /healthz"),
+    ],
+    leavers: [
+      (scenes.holder_of(spare), admin().new_request("DELETE", "/keys/{spare.text_at("id")}", "")),
+    ],
+  }
+}
+
+test "each route keeps producers apart, and each role to its own routes" {
+  set_time_limit(5m)
+  access_test.run(with_server, set_up_customer)
+}
+
+test "no sequence of requests breaks a rule" (seed: request_search.Seed) {
+  request_search.run(with_server, seed, set_up_customer)
+}
