@@ -78,12 +78,12 @@ pub Producer is verbs.Caller<Client> {
   }
 }
 
-// Returns `id` if that program is theirs. Someone else's gets 404, as if it didn't exist.
-pub fn Producer.own_program(self, state: State, id: Str) -> Text {
+// Someone else's program gets 404, as if it didn't exist.
+pub fn Producer.own_program(self, state: State, id: Str) -> Program {
   claim succeeds == (state.programs.get(id) is some(program) and program.producer == @name)
-  claim if succeeds { result == id }
+  claim if succeeds { state.programs.get(id) == result }
 
-  if state.programs.get(id) is some(program) and program.producer == @name { return id }
+  if state.programs.get(id) is some(program) and program.producer == @name { return program }
   fail error.not_found()
 }
 

@@ -101,6 +101,9 @@ fn set_up_customer(name: Str) -> Customer {
   viewing = access_test.names.map(it => interval("ann", "01T20:00:00", "01T20:30:00", tuned_to(it)))
   for meter in meters { send_report(meter, 1, viewing) }
 
+  gone = admin().get("/homes/north").body.replace(`"tenure":{`, `"tenure":{"to":"2027-01-31",`)
+  expect admin().put("/homes/{name}-gone", gone).status() == 204
+
   maker = producer(name)
   dates = "from=2027-02-01&to=2027-02-01"
   expect maker.get("/programs/{program}/summary?{dates}").status() == 200

@@ -1,4 +1,5 @@
 // What producers ask: how one of their own programs did, without the breakdown by group.
+import json { Json }
 import settings
 import server/http { Request }
 import server/verbs { Verbs }
@@ -15,11 +16,19 @@ pub fn add_routes(edit router: http.Router<Client>) {
   router.read("GET /programs/:program/summary", show_summary)
 }
 
-fn show_summary(producer: Producer, request: Request, program: Name, dates: Dates) -> Summary {
+data ProgramSummary is Json { program: Text, title: Text, total: Summary }
+
+fn show_summary(
+  producer: Producer,
+  request: Request,
+  program: Name,
+  dates: Dates,
+) -> ProgramSummary {
   period = days.read_period(dates.from, dates.to)
   least = settings.Given<Threshold>.get()
   database.read(request, state => {
-    own = producer.own_program(state, program)
-    results.summarize(measuring.measure(state, Set.of([own]), period, usual_min_seconds), least)
+    title = producer.own_program(state, program).title
+    measured = measuring.measure(state, Set<Text>.of([program]), period, usual_min_seconds)
+    ProgramSummary { program, title, total: results.summarize(measured, least) }
   })
 }

@@ -9,9 +9,9 @@ test "a producer gets the same totals for their program as a researcher does" {
   with_evening(() => {
     question = `{"programs":["film"],"from":"2027-02-01","to":"2027-02-02"}`
     summary = producer("fjord").get(summary_of("film"))
-    expect summary.int_at("reach") == 7_200
-    expect summary.body == researcher().post("/audience", question).json_at("total")
-    expect producer("newsroom").get(summary_of("unaired")).json_at("reach") == "null"
+    expect summary.text_at("title") == "The film" and summary.int_at("total.reach") == 7_200
+    expect summary.json_at("total") == researcher().post("/audience", question).json_at("total")
+    expect producer("newsroom").get(summary_of("unaired")).json_at("total.reach") == "null"
   })
 }
 
