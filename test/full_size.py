@@ -1,0 +1,166 @@
+#!/usr/bin/env python3
+"""Runs the built server with a panel of realistic shape, and then with the largest bodies.
+
+PROGRAM is the server, and PORT a free port. HOMES and DAYS set the panel's size.
+"""
+import http.client
+import json
+import os
+import subprocess
+import time
+from concurrent.futures import ProcessPoolExecutor
+from datetime import date, datetime, timedelta
+
+PORT = int(os.environ["PORT"])
+HOMES = int(os.environ.get("HOMES", 400))
+DAYS = [date(2024, 1, 1) + timedelta(i) for i in range(int(os.environ.get("DAYS", 7)))]
+PERIOD = {"from": str(DAYS[0]), "to": str(DAYS[-1])}
+ADMIN = "the-token-of-the-admin"
+CHANNELS = ["tv1", "tv2", "tv3"]
+REGIONS = {"north": 500_000, "west": 1_500_000, "south": 3_000_000}
+AGES = {3: 800_000, 15: 1_900_000, 45: 2_300_000}
+BORN = ["2015-06-01", "1995-06-01", "1950-06-01"]
+TENURE = {"from": "2020-01-01"}
+
+
+class Client:
+    def __init__(self, token):
+        self.headers = {"authorization": f"Bearer {token}", "content-type": "application/json"}
+        self.connection = http.client.HTTPConnection("127.0.0.1", PORT, timeout=600)
+
+    def call(self, method, path, body=None, status=200):
+        text = None if body is None else json.dumps(body, separators=(",", ":")).encode()
+        self.connection.request(method, path, text, self.headers)
+        reply = self.connection.getresponse()
+        content = reply.read()
+        assert reply.status == status, (method, path, reply.status, content[:300])
+        return json.loads(content) if content else None
+
+    def put(self, path, body):
+        self.call("PUT", path, body, 204)
+
+
+def key(**grant):
+    return Client(ADMIN).call("POST", "/keys", {"label": "test", "grant": grant}, 201)["token"]
+
+
+def start_server():
+    settings = {**os.environ, "ADMIN_TOKENS": f"ada:{ADMIN}"}
+    with open("server.log", "a") as log:
+        server = subprocess.Popen(os.environ["PROGRAM"], env=settings, stdout=subprocess.PIPE, stderr=log)
+    assert server.stdout.readline(), "the server didn't start"
+    return server
+
+
+def stretch(day, start, seconds):
+    begins = datetime(day.year, day.month, day.day) + timedelta(seconds=start)
+    return {"start": f"{begins.isoformat()}Z", "end": f"{(begins + timedelta(seconds=seconds)).isoformat()}Z"}
+
+
+def watching(panelist, day, start, seconds, channel):
+    return {"panelist": panelist, **stretch(day, start, seconds), "source": {"kind": "channel", "channel": channel}}
+
+
+def enroll(home, region, born, meters):
+    Client(ADMIN).put(f"/homes/{home}", {
+        "region": region,
+        "consented_on": "2020-01-01",
+        "panelists": [{"id": f"p{i}", "born": day, "tenure": TENURE} for i, day in enumerate(born)],
+        "meters": [{"id": meter, "tenure": TENURE} for meter in meters],
+    })
+
+
+def put_population(day, ages, regions):
+    Client(ADMIN).put(f"/populations/{day}", {
+        "age_groups": [{"from_age": age, "people": people} for age, people in ages.items()],
+        "regions": [{"id": name, "people": people} for name, people in regions.items()],
+    })
+
+
+def ask(programs, period):
+    began = time.monotonic()
+    result = Client(key(role="researcher")).call("POST", "/audience", {"programs": programs, **period})
+    print(f"{len(programs)} programs, {period['from']} to {period['to']}: {time.monotonic() - began:.2f} s")
+    return result
+
+
+def air_day(day):
+    """Each channel airs 48 programs of half an hour."""
+    system, programs = Client(ADMIN), []
+    for channel in CHANNELS:
+        airings = []
+        for slot in range(48):
+            programs.append(f"{channel}-{day}-{slot}")
+            system.put(f"/programs/{programs[-1]}", {"title": "A program", "producer": channel})
+            airings.append({"program": programs[-1], "showing": "first", **stretch(day, slot * 1800, 1800)})
+        system.put(f"/channels/{channel}/logs/{day}", {"airings": airings})
+    return programs
+
+
+def run_home(number):
+    """Everyone watches three hours a day, and part of it on a tablet too. One home in ten misses a day."""
+    home = f"h{number}"
+    enroll(home, list(REGIONS)[number % 3], BORN[number % 2:], ["tv", "tablet"])
+    people = [f"p{i}" for i in range(3 - number % 2)]
+    for meter, stretches in [("tv", 9), ("tablet", 2)]:
+        device = Client(key(role="meter", home=home, meter=meter))
+        for day in DAYS[:-1] if number % 10 == 0 else DAYS:
+            device.put(f"/reports/{day}", {"intervals": [
+                watching(person, day, 64_800 + 1200 * i, 1200, CHANNELS[(number + i) % 3])
+                for person in people for i in range(stretches)
+            ]})
+
+
+def check_panel(programs):
+    result = ask(programs, PERIOD)
+    # Three hours a day, of three channels' 24, is one second in 24.
+    assert result["total"]["reach"] == 5_000_000, result
+    assert result["total"]["average_audience"] == round(5_000_000 / 24), result
+    assert [group["reach"] for group in result["regions"]] == list(REGIONS.values()), result
+    assert [group["reach"] for group in result["age_groups"]] == list(AGES.values()), result
+    assert ask([f"tv1-{DAYS[0]}-36"], PERIOD)["total"]["reach"] > 0
+
+
+def check_largest():
+    """The most groups, the largest homes, and a log, reports and a question that nearly fill a body."""
+    day, system = date(2025, 6, 1), Client(ADMIN)
+    regions = {f"r{i}": 30_000_000 for i in range(100)}
+    put_population(day, {age: 100_000_000 for age in range(6, 36)}, regions)
+    system.put("/programs/clip", {"title": "å" * 200, "producer": "tv1"})
+    system.put(f"/channels/tv1/logs/{day}", {"airings": [
+        {"program": "clip", "showing": "first", "position": 20 * i, **stretch(day, 10 * i, 10)} for i in range(8640)
+    ]})
+    enroll("crowded", "r0", ["2000-01-01"] * 50, [f"m{i}" for i in range(50)])
+    for i, region in enumerate(regions):
+        enroll(region, region, [f"{2019 - age % 30}-01-01" for age in range(i, i + 50)], ["tv"])
+        intervals = [watching(f"p{n % 50}", day, n // 50 * 576, 576, "tv1") for n in range(7500)]
+        Client(key(role="meter", home=region, meter="tv")).put(f"/reports/{day}", {"intervals": intervals})
+
+    one_day = {"from": str(day), "to": str(day)}
+    total = ask(["clip"] * 1_000_000, one_day)["total"]
+    assert total["reach"] == total["average_audience"] == 3_000_000_000, total
+
+
+def main():
+    server = start_server()
+    try:
+        put_population(DAYS[0], AGES, REGIONS)
+        with ProcessPoolExecutor(8) as pool:
+            programs = [program for aired in pool.map(air_day, DAYS) for program in aired]
+            list(pool.map(run_home, range(HOMES)))
+
+        # What was acknowledged is really on the disk.
+        server.kill()
+        server.wait()
+        server = start_server()
+        check_panel(programs)
+        check_largest()
+
+        server.terminate()
+        assert server.wait(30) == 0, "the server didn't stop cleanly"
+    finally:
+        server.kill()
+
+
+if __name__ == "__main__":
+    main()
