@@ -21,6 +21,10 @@ pub fn add_routes(edit router: http.Router<Client>) {
   })
 }
 
+// Overlaps are harmless, since a second counts once. But a meter that's stuck repeating itself
+// could leave so much to match that no question about its days could be answered.
+const max_seconds_per_panelist = 2 * days.seconds_per_day
+
 data IntervalBody { panelist: Name, start: Moment, end: Moment, source: Source }
 data ReportBody is Json { intervals: List<IntervalBody> }
 
@@ -55,6 +59,15 @@ fn read_report(home: Home, day: Date, body: ReportBody) -> Report {
       "must be within the day",
     )
     intervals.push(Interval { panelist: sent.panelist, start, end, source: sent.source })
+  }
+
+  for panelist in home.panelists {
+    seconds = intervals.sum(it => if it.panelist == panelist.id { it.end - it.start } else { 0 })
+    refusals.check(
+      seconds <= max_seconds_per_panelist,
+      "intervals",
+      "add up to over 48 hours for one panelist",
+    )
   }
 
   Report { intervals }

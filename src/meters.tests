@@ -29,6 +29,18 @@ test "a meter reports what its own home's panelists watched within the day" {
   })
 }
 
+test "intervals may overlap, but not without end" {
+  with_server(() => {
+    tv = enroll("h1", "north", [("ann", 1980), ("bo", 1980)])[0]
+    all_day = interval("ann", "01T00:00:00", "02T00:00:00", tuned_to("tv1"))
+    for (panelist, status) in [("bo", 204), ("ann", 400)] {
+      one_more = interval(panelist, "01T10:00:00", "01T10:00:01", tuned_to("tv1"))
+      expect tv.put("/reports/2027-02-01", report_of([all_day, all_day, one_more])).status()
+        == status
+    }
+  })
+}
+
 test "a report is refused before the meter's tenure, and until its day is over" {
   with_server(() => {
     tv = enroll("h1", "north", [("ann", 1980)])[0]
