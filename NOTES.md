@@ -16,6 +16,8 @@ SPEC.md is a brief, so each of these was decided here. The owner may want anothe
 - **Should two answers be checked against each other?** They aren't. Someone who compares answers
   for nearly the same programs or days can work out a difference that rests on few panelists, though
   not their names. So keys are for trusted staff.
+- **Can one person withdraw consent, and be erased?** Only a whole home can. A person can leave the
+  panel, which keeps their earlier viewing.
 
 ## Rules that must always hold
 1. A panelist counts once toward reach, however many channels, devices and airings they watched on.
@@ -23,6 +25,48 @@ SPEC.md is a brief, so each of these was decided here. The owner may want anothe
 3. Viewing is credited only to the part of a program that really aired, and that was on the screen.
 4. A home whose meters didn't report is left out before weighting, and the weights of the rest add
    up to the population of every age group and region.
-5. No result that rests on too few panelists is shown, or can be had by subtracting within a reply.
+5. No result that rests on too few panelists is shown, or can be had by taking the other parts from
+   their total.
 6. A producer sees only their own programs, and nobody can read what one home watched.
 7. Viewing is kept only for homes that consent, and only a home's own meters can report it.
+
+## Other rules
+**Matching**
+- Viewing is live or a repeat, as the log marks the airing, if it's at most 60 seconds behind the
+  broadcast. Anything later, and all viewing on demand, is catch-up.
+- A second that's seen in several ways counts as live before repeat, and as repeat before catch-up.
+- A program's length is the distinct seconds of it in the logs up to the period's last day. Other
+  parts don't count even on demand, so a program that has never aired has no audience.
+- Viewing of a channel, a time or a program that no log mentions is kept, and counts for nothing
+  until one does. A missing log gives no warning.
+- Two programs on two screens at once both count. Fractions of a second are dropped.
+- Results are never final. A late report or any correction changes them, and so does a withdrawal.
+
+**The sample**
+- A panelist counts only if they were on the panel for the whole period. Their age, and the
+  population, are those of its first day. Those below the first age group are left out.
+- A home has one region, for all time. One that moves should be ended, and enrolled under a new id.
+- A question gets 409 if no population applies, no home reported, an age group or region has nobody,
+  a home that reported is in a region with no total, or the weights can't be fitted. Groups are never
+  merged, and weights aren't capped.
+
+**Withholding**
+- Reach rests on the panelists who were reached, and an average on those who saw any of it. So a
+  figure with no viewers is withheld too, except that an unused mode is 0 if its total is shown.
+- If an age group, a region or a mode is withheld, so is the one with the fewest panelists among
+  those that could be shown. Adding a program can change which that is.
+- The sample's sizes are never withheld, since they say nothing of viewing.
+- Figures are rounded to whole people, so parts may not add up exactly.
+
+**What's accepted**
+- An airing must have ended, be of a program in the catalog, and last at most 24 hours.
+- A whole report is refused if an interval names someone who isn't on the panel that day, or if one
+  panelist's intervals add up to over 48 hours.
+- No tenure starts before the home's consent. That date can't change, and panelists and meters can't
+  be dropped from a home, only ended.
+- A population's age groups and regions must add up to the same number.
+- A withdrawn home's id gets 409 until its viewing is erased, which takes moments. The store's files
+  may hold the old bytes until they're next rewritten, and backups keep them.
+- An admin sees no results without a researcher's or a producer's key.
+- The sizes are 366 days in a period, 50 panelists and 50 meters in a home, 30 age groups and 100
+  regions of 100 million people each, 1 MiB for a log or a report, and 8 MiB for a question.

@@ -1,3 +1,109 @@
 # Broadcast Audience Reach
 
-An HTTP service that matches a panel's viewing to what aired, and gives weighted audiences.
+An HTTP service that matches a volunteer panel's viewing to what really aired. It weights the panel
+to the population by age group and region, and gives reach and average audience for any set of
+programs, across live, repeat and catch-up viewing. NOTES.md has the open questions and finer rules.
+
+## Running it
+
+    stet build
+    ADMIN_TOKENS=ada:a-long-random-secret MIN_PANELISTS=2 tmp/main
+
+| Setting | Meaning |
+|-|-|
+| `ADMIN_TOKENS` | Required. The admins, as `name:token` pairs with commas between them |
+| `MIN_PANELISTS` | A figure that rests on fewer is withheld. The default is 30, and 2 is only for trying it out |
+| `HOST`, `PORT`, `DATA` | Where it listens and keeps its data: 127.0.0.1, 8080 and `data` |
+| `HOSTS` | The host names that it's called by, once it's deployed |
+
+This measures one program with a panel of one home. Ann sees all of it live, and Bo half of it.
+
+```sh
+call() { curl -s -X "$2" "127.0.0.1:8080$3" -H "authorization: Bearer $1" --json "$4"; }
+admin=a-long-random-secret
+key() { call $admin POST /keys "{\"label\":\"demo\",\"grant\":$1}" | sed 's/.*"token":"\([^"]*\)".*/\1/'; }
+
+call $admin PUT /populations/2026-01-01 '{"age_groups": [{"from_age": 3, "people": 1000}],
+  "regions": [{"id": "north", "people": 1000}]}'
+call $admin PUT /homes/h1 '{"region": "north", "consented_on": "2026-01-01",
+  "panelists": [{"id": "ann", "born": "1980-05-17", "tenure": {"from": "2026-01-01"}},
+                {"id": "bo", "born": "2012-12-13", "tenure": {"from": "2026-01-01"}}],
+  "meters": [{"id": "tv", "tenure": {"from": "2026-01-01"}}]}'
+
+playout=$(key '{"role": "playout"}')
+call $playout PUT /programs/news '{"title": "The News", "producer": "newsroom"}'
+call $playout PUT /channels/tv1/logs/2026-03-02 '{"airings": [{"program": "news",
+  "showing": "first", "start": "2026-03-02T19:00:00+01:00", "end": "2026-03-02T19:30:00+01:00"}]}'
+
+meter=$(key '{"role": "meter", "home": "h1", "meter": "tv"}')
+call $meter PUT /reports/2026-03-02 '{"intervals": [
+  {"panelist": "ann", "start": "2026-03-02T17:50:00Z", "end": "2026-03-02T19:00:00Z",
+   "source": {"kind": "channel", "channel": "tv1"}},
+  {"panelist": "bo", "start": "2026-03-02T18:15:00Z", "end": "2026-03-02T19:00:00Z",
+   "source": {"kind": "channel", "channel": "tv1"}}]}'
+
+call $(key '{"role": "researcher"}') POST /audience \
+  '{"programs": ["news"], "from": "2026-03-02", "to": "2026-03-02"}'
+```
+```json
+{"total": {"program_seconds": 1800, "population": 1000, "reach": 1000, "average_audience": 750,
+           "average_by_mode": {"live": 750, "repeat": 0, "catch_up": 0}},
+ "age_groups": [{"group": "3+", "population": 1000, "reach": 1000, "average_audience": 750}],
+ "regions": [{"group": "north", "population": 1000, "reach": 1000, "average_audience": 750}]}
+```
+
+**Reach** is the people who saw at least three minutes of one of the programs. **Average audience**
+is the people who saw their average second. A figure that's withheld is `null`.
+
+## Routes
+
+| Who | Route | What it does |
+|-|-|-|
+| Admin | `POST /keys`, `GET /keys`, `DELETE /keys/:id` | Issues, lists and revokes keys. A producer's grant is `{"role": "producer", "producer": "newsroom"}` |
+| Admin | `PUT`, `GET`, `DELETE /populations/:day` | The totals that apply from that day on |
+| Admin | `PUT`, `GET /homes/:home`, `GET /homes` | Enrolls or amends a home. A tenure may have a last day, `to` |
+| Admin | `DELETE /homes/:home` | Withdraws a home's consent, and erases its viewing |
+| Admin | `GET /missing-reports/:day` | The meters that haven't reported |
+| Playout, admin | `PUT /programs/:program` | Adds or amends a program |
+| Playout, admin | `PUT /channels/:channel/logs/:day` | The airings that began on that day. `showing` is `first` or `repeat`, and `position` is the second of the program that an airing starts at, as after a break |
+| Meter | `PUT /reports/:day` | All that it saw on a day that's over, even if that's nothing |
+| Researcher | `POST /audience` | Results for `programs`, from viewing on the days `from` to `to`. `min_seconds` replaces the three minutes |
+| Researcher | `GET /sample?from=&to=` | How many homes and panelists count in that period |
+| Producer | `GET /programs/:program/summary?from=&to=` | The `total` for one of their own programs |
+| All but meters | `GET /programs` | The catalog. A producer sees only their own |
+| Anyone | `GET /healthz` | Whether it's ready |
+
+A PUT replaces what was there, so it's safe to repeat. An interval's `source` is a channel, with
+`delay_seconds` if it was watched behind the broadcast, or
+`{"kind": "on_demand", "program": "news", "position": 0}`. A pause or a skip starts a new interval.
+Days are in UTC, and a meter splits its intervals at midnight. Ids are 1 to 64 of `a-z`, `0-9`, `-`
+and `_`. A list takes `limit` and `cursor`, and gives `items` and the `next` cursor. An error has
+`error`, `message` and often `field`.
+
+## How far it's checked
+
+**Proved:**
+- Given what each panelist saw, reach is the rounded sum of the weights of those who saw enough, each
+  counted once.
+- With the same weights, adding programs to what each panelist saw never lowers reach.
+- Where stretches of a program overlap, each second counts once.
+- For one airing and one interval on its channel, just the seconds that were on the screen are
+  credited, whatever the delay.
+- Given the reports that came, a home passes as having reported exactly if, on each day, it has a
+  meter in service and a report from every such meter.
+- Given how many panelists a figure rests on, it's withheld if that's too few. If only some parts of
+  a total are withheld, one of those rests on enough panelists.
+- The tests of who may see a program pass a producer for their own programs and no others.
+
+**Checked on every call:** the weights of each age group and region add up to within half a person
+of its total, or the question is refused. Every change is checked too: airings on a channel don't
+overlap, and a report is saved only by its own meter, for a home that had consented.
+
+**Only tested:** all that connects those proofs. That's finding the airings and reports, which days
+a tenure covers, that neither the weights nor one program's seconds depend on the other programs,
+average audience and its split by mode, and that each figure that's sent goes through withholding.
+Random panels are compared with a second-by-second model for those. Also only tested are that raking
+finds weights, who may call each route, erasure, and what survives crashes and disk faults.
+
+test/full_size.py runs the built server with the largest bodies. slow/year.sh gives it a year of
+1,500 homes, which took 0.5 GB of disk, and 6 seconds to answer for all 52,704 programs.
