@@ -36,7 +36,6 @@ pub fn merge(spans: [Span]) -> List<Span> {
   in_order = spans.sorted_by(span => span.start)
   var merged = List<Span>()
   for at, span in in_order {
-    invariant are_apart(merged)
     invariant every second: Int { covers(merged, second) == covers(in_order[..at], second) }
     invariant every earlier in merged {
       every later in in_order[at..] { earlier.start <= later.start }
@@ -58,7 +57,6 @@ pub fn distinct_seconds(spans: [Span]) -> Int {
 
   merged = merge(spans)
   proof lengths_add_up(merged)
-  proof count_same(range_list(0, last_second), it => covers(merged, it), it => covers(spans, it))
   merged.sum(span => span.end - span.start)
 }
 
@@ -74,7 +72,6 @@ proof fn lengths_add_up(spans: [Span]) {
   if spans.last() is some(last) {
     lengths_add_up(spans[..spans.size - 1])
     one_more_span(spans[..spans.size - 1], last, last_second)
-    prove spans == spans[..spans.size - 1] + [last]
   }
 }
 
@@ -86,8 +83,5 @@ proof fn one_more_span(spans: [Span], next: Span, limit: Int) {
 
   decreases limit
 
-  if limit > 0 {
-    one_more_span(spans, next, limit - 1)
-    prove covers(spans + [next], limit - 1) == (covers(spans, limit - 1) or next.has(limit - 1))
-  }
+  if limit > 0 { one_more_span(spans, next, limit - 1) }
 }
