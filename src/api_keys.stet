@@ -8,8 +8,8 @@ import server/verbs { Verbs }
 import ./access { Admin, Client }
 import ./names { Title }
 import ./paging { Listing, Wanted }
-import ./state { database, Grant, Key }
 import ./refusals
+import ./state { database, Grant, Key }
 
 pub fn add_routes(edit router: http.Router<Client>) {
   router.read("GET /keys", list)

@@ -6,9 +6,9 @@ import time { Date }
 import server/http { Request, Response }
 import server/verbs { Verbs }
 import ./access { Admin, Client, Reporter }
-import ./paging { Listing, Wanted }
 import ./days
 import ./names { Name }
+import ./paging { Listing, Wanted }
 import ./panel { Home }
 import ./refusals
 import ./state { database }

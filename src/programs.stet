@@ -4,8 +4,8 @@ import json { Json }
 import server/http { Request, Response, SignedIn }
 import server/verbs { Verbs }
 import ./access { Client, Playout }
-import ./paging { Listing, Wanted }
 import ./names { Name, Title }
+import ./paging { Listing, Wanted }
 import ./state { database, Program }
 
 pub fn add_routes(edit router: http.Router<Client>) {

@@ -6,14 +6,14 @@ import server/http { Request }
 import server/verbs { Verbs }
 import ./access { Client, Researcher }
 import ./days { Dates }
+import ./estimates
+import ./measuring
 import ./names { Name }
+import ./refusals
 import ./results { Breakdown }
-import ./withholding { Threshold }
 import ./sampling { Sample }
 import ./state { database }
-import ./estimates
-import ./refusals
-import ./measuring
+import ./withholding { Threshold }
 
 pub fn add_routes(edit router: http.Router<Client>) {
   router.read("GET /sample", show_sample)

@@ -5,11 +5,11 @@ import time { Date }
 import server/saved_state { Tx }
 import server/store
 import ./airings { AsRunLog }
+import ./days
 import ./names { Name, Title }
 import ./panel { Home }
 import ./population { Population }
 import ./viewing { Report }
-import ./days
 
 pub data Program { title: Title, producer: Name }
 
