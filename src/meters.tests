@@ -1,4 +1,4 @@
-import server/scenarios
+import server/scenarios { Reply, TestClient }
 import ./scenes {
   admin, enroll, interval, issue_key, meter_grant, playing, report_of, researcher, tuned_to,
   with_server,
@@ -75,5 +75,46 @@ test "an admin sees which meters in service haven't reported" {
     expect admin().get("/missing-reports/2027-02-02").int_at("items.size") == 2
     expect admin().get("/missing-reports/2026-12-31").int_at("items.size") == 0
     expect researcher().get("/missing-reports/2027-02-01").status() == 403
+  })
+}
+
+// Reads and writes that are about the home h1 and 1 February. The writes can all be repeated.
+fn pry(client: TestClient, home: Str) -> List<Reply> {
+  all_day = interval("cy", "01T00:00:00", "02T00:00:00", tuned_to("tv3"))
+  reads = [
+    "/homes", "/homes/h1", "/keys", "/missing-reports/2027-02-01", "/populations/2027-02-01",
+    "/programs", "/programs/film/summary?from=2027-02-01&to=2027-02-01",
+    "/sample?from=2027-02-01&to=2027-02-01",
+  ]
+
+  log = scenes.log_of([scenes.airing("film", "01T20:00:00", "01T21:00:00")])
+  reads.map(path => client.get(path)) + [
+    client.post("/audience", `{"programs":["film"],"from":"2027-02-01","to":"2027-02-01"}`),
+    client.put("/homes/h1", home.replace(`"tenure":{`, `"tenure":{"to":"2027-01-31",`)),
+    client.put("/homes/h1", home),
+    client.put("/channels/tv1/logs/2027-02-01", scenes.log_of([])),
+    client.put("/channels/tv1/logs/2027-02-01", log),
+    client.put("/reports/2027-02-01", report_of([all_day, all_day])),
+  ]
+}
+
+// One outsider is the home's own tablet, which uses up the 48 hours that a report may have.
+test "admins, playout and meters can't tell what a home watched, or whether it watched at all" {
+  scenes.with_evening(() => {
+    meters = enroll("h1", "south", [("cy", 1990)], ["tv", "tablet"])
+    outsiders = [meters[1], admin(), scenes.playout()]
+    (home, fjord) = (admin().get("/homes/h1").body, scenes.producer("fjord"))
+    var replies = Set<List<(Int, Text)>>(), summaries = Set<Text>()
+    for viewing in [
+      report_of([]),
+      report_of([interval("cy", "01T20:00:00", "01T21:00:00", tuned_to("tv1"))]),
+      report_of([interval("cy", "01T22:00:00", "01T22:10:00", playing("film"))]),
+    ] {
+      expect meters[0].put("/reports/2027-02-01", viewing).status() == 204
+      replies.add(scenes.contents_of(outsiders.flat_map(client => pry(client, home))))
+      summaries.add(fjord.get("/programs/film/summary?from=2027-02-01&to=2027-02-01").body)
+    }
+
+    expect replies.size == 1 and summaries.size == 3
   })
 }

@@ -1,9 +1,12 @@
-import server/scenarios
-import ./scenes { add_program, producer, researcher, with_evening }
+import server/scenarios { TestClient }
+import server/two_worlds
+import ./scenes { add_program, admin, airing, log_of, producer, researcher, with_evening }
 
 with scenarios
 
-fn summary_of(program: Str) -> Text { "/programs/{program}/summary?from=2027-02-01&to=2027-02-02" }
+fn summary_of(program: Str, to: Str = "02") -> Text {
+  "/programs/{program}/summary?from=2027-02-01&to=2027-02-{to}"
+}
 
 test "a producer gets the same totals for their program as a researcher does" {
   with_evening(() => {
@@ -24,5 +27,41 @@ test "another producer's program looks as if it didn't exist" {
     add_program("film", "newsroom")
     expect fjord.get(summary_of("film")).status() == 404
     expect scenes.playout().get(summary_of("film")).status() == 403
+  })
+}
+
+// The secret's id comes before, between and after Fjord's own, since a page's cursor could name it.
+test "a producer can't tell that another has a program" {
+  set_time_limit(5m)
+  secret = each("drama", "game", "weather")
+  two_worlds.run(scenes.with_server, worlds => {
+    for id in ["film", "quiz"] { add_program(id, "fjord") }
+    _ = worlds.secretly(owner: producer("newsroom"), outsiders: [producer("fjord")], () => {
+      admin().put("/programs/{secret}", `{"title":"The Secret","producer":"newsroom"}`)
+    })
+
+    worlds.also_get(["/programs?limit=1", "/programs?limit=2", summary_of(secret)])
+  })
+}
+
+fn seen_by(maker: TestClient) -> List<(Int, Text)> {
+  paths = ["film", "news", "unaired"].flat_map(id => [summary_of(id), summary_of(id, to: "01")])
+  scenes.contents_of((paths + ["/programs"]).map(path => maker.get(path)))
+}
+
+// With a panel's dates in its scene, two_worlds has more questions to try than a test may send.
+test "a producer can't tell when another's programs aired, or who watched them" {
+  with_evening(() => {
+    (fjord, newsroom) = (producer("fjord"), producer("newsroom"))
+    (own, theirs) = (seen_by(fjord), seen_by(newsroom))
+    expect own[0].0 == 200
+
+    film = airing("film", "01T20:00:00", "01T21:00:00")
+    before = airing("unaired", "01T19:00:00", "01T20:00:00")
+    after = airing("news", "01T21:00:00", "01T22:00:00", "repeat")
+    for aired in [[film][..], [before, film][..], [before, film, after][..]] {
+      expect admin().put("/channels/tv1/logs/2027-02-01", log_of(aired)).status() == 204
+      expect seen_by(fjord) == own and seen_by(newsroom) != theirs
+    }
   })
 }

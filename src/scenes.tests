@@ -143,3 +143,8 @@ pub fn with_evening(scene: fn()) {
 pub fn send_report(meter: TestClient, day: Int, intervals: [Text]) {
   expect meter.put("/reports/2027-02-{day.zero_pad(2)}", report_of(intervals)).status() == 204
 }
+
+// All that a caller learns from some replies, for comparing them before and after a secret changes.
+pub fn contents_of(replies: [Reply]) -> List<(Int, Text)> {
+  replies.map(reply => (Int(reply.status()), reply.body))
+}
