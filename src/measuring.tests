@@ -10,9 +10,15 @@ import ./withholding { Threshold }
 
 const catalog: List<Text> = ["a", "b", "c", "d"]
 const channels: List<Text> = ["tv1", "tv2"]
-const region_ids: List<Text> = ["north", "south"]
-const by_age = [600_000, 400_000]
-const by_region = [300_000, 700_000]
+const region_ids: List<Text> = ["north", "south", "west"]
+
+// It takes three groups for one to be shown beside those that are withheld.
+const from_ages = [3, 30, 45]
+const by_age = [450_000, 150_000, 400_000]
+const by_region = [300_000, 500_000, 200_000]
+
+// One for each age group, and then one who's too young for any.
+const birth_years = [1950, 1930, 1900, 1969]
 const day_length = 86_400
 
 // A world lasts for days 0 to 2 of 1970.
@@ -22,14 +28,8 @@ fn date(day: Int) -> Date { Date { year: 1970, month: 1, day: day + 1 } }
 fn random_world(edit rng: Rng) -> State {
   var state = State {}
   state.populations.put(date(0), Population {
-    age_groups: [
-      AgeGroup { from_age: 3, people: by_age[0] },
-      AgeGroup { from_age: 45, people: by_age[1] },
-    ],
-    regions: [
-      Region { id: "north", people: by_region[0] },
-      Region { id: "south", people: by_region[1] },
-    ],
+    age_groups: List.filled_by(3, i => AgeGroup { from_age: from_ages[i], people: by_age[i] }),
+    regions: List.filled_by(3, i => Region { id: region_ids[i], people: by_region[i] }),
   })
 
   for channel in channels {
@@ -56,17 +56,17 @@ fn random_world(edit rng: Rng) -> State {
     }
   }
 
-  for number in 0..10 { add_random_home(edit state, edit rng, number) }
+  for number in 0..15 { add_random_home(edit state, edit rng, number) }
   state
 }
 
-// The first two homes always report, so that every cell has someone. The others' tablets may
+// The first three homes always report, so that every cell has someone. The others' tablets may
 // retire.
 fn add_random_home(edit state: State, edit rng: Rng, number: Int) {
-  is_reliable = number < 2
+  is_reliable = number < 3
   always = Tenure { from: date(0), to: none }
   var panelists = List<Panelist>()
-  for i, year in [1950, 1900, 1969] {
+  for i, year in birth_years {
     tenure = if is_reliable or rng.below(4) > 0 {
       always
     } else {
@@ -81,7 +81,7 @@ fn add_random_home(edit state: State, edit rng: Rng, number: Int) {
     Meter { id: "tablet", tenure: Tenure { ..always, to: date(rng.below(3)) } },
   ]
   state.homes.put("h{number}", Home {
-    region: region_ids[number % 2],
+    region: region_ids[number % 3],
     consented_on: date(0),
     panelists,
     meters,
@@ -90,7 +90,7 @@ fn add_random_home(edit state: State, edit rng: Rng, number: Int) {
   for meter in meters {
     for day in 0..3 {
       if not is_reliable and rng.below(10) == 0 { continue }
-      intervals = List.filled_by(rng.below(5), _ => random_interval(edit rng, day))
+      intervals = List.filled_by(rng.below(7), _ => random_interval(edit rng, day))
       state.reports.put(("h{number}", meter.id, date(day)), Report { intervals })
     }
   }
@@ -107,7 +107,7 @@ fn random_interval(edit rng: Rng, day: Int) -> Interval {
     :channel(FromChannel { channel: channels[rng.below(2)], delay_seconds })
   }
 
-  Interval { panelist: "p{rng.below(3)}", start, end: start + seconds, source }
+  Interval { panelist: "p{rng.below(4)}", start, end: start + seconds, source }
 }
 
 // `seen` has each program and second of it, with its best mode: 0 is live, 1 repeat and 2 catch-up.
@@ -167,19 +167,19 @@ fn model_of(state: State, programs: [Text], first: Int, last: Int) -> Model {
       }
 
       people.push(Person {
-        age_group: Int(panelist.born.year == 1900),
-        region: Int(home.region == "south"),
+        age_group: birth_years.find(panelist.born.year) else panic("that's one of the years"),
+        region: region_ids.find(home.region) else panic("that's one of the regions"),
         seen,
       })
     }
   }
 
   for _ in 0..100 {
-    for i in 0..2 {
+    for i in 0..3 {
       scale(edit people, by_age[i], person => person.age_group == i)
     }
 
-    for i in 0..2 {
+    for i in 0..3 {
       scale(edit people, by_region[i], person => person.region == i)
     }
   }
@@ -219,11 +219,15 @@ fn Model.check(self, figure: Int?, least: Threshold, share: fn(Person) -> F64) -
   panelists
 }
 
-// Either every part is shown, or those that are withheld have to be, and hide enough panelists.
+// Either every part is shown, or those that are withheld have to be, along with the smallest other.
 fn check_parts(figures: [Int?], panelists: [Int], least: Threshold) {
   hidden = List.filled_by(figures.size, i => i).filter(i => figures[i] is none)
   expect hidden.is_empty() == panelists.all(count => count >= least.panelists)
-  if 0 < hidden.size < figures.size { expect hidden.any(i => panelists[i] >= least.panelists) }
+  if not hidden.is_empty() {
+    smallest = panelists.filter(count => count >= least.panelists).sorted().first_items(1)
+    expect hidden.map(i => panelists[i]).filter(count => count >= least.panelists) == smallest
+    expect hidden.size == panelists.count(count => count < least.panelists) + smallest.size
+  }
 }
 
 fn breakdown_of(
@@ -238,8 +242,8 @@ fn breakdown_of(
   results.break_down(measure(state, Set.of(programs), period, min_seconds), least)
 }
 
-test "every figure matches the model" (seed: u32) {
-  set_time_limit(120s)
+// Compares the answer to a random question about a random world with the model's, and returns it.
+fn checked_answer(seed: u32) -> results.Breakdown {
   var rng = random.new(seed)
   state = random_world(edit rng)
   programs = catalog.filter(_ => rng.below(3) > 0)
@@ -260,6 +264,9 @@ test "every figure matches the model" (seed: u32) {
     List.filled_by(3, mode => model.check(modes[mode], least, it => model.share_seen(it, [mode])))
   used = List.filled_by(3, mode => mode).filter(mode => counts[mode] > 0)
   check_parts(used.map(mode => modes[mode]), used.map(mode => counts[mode]), least)
+  for mode, figure in modes {
+    if counts[mode] == 0 { expect figure == total.average_audience.map(_ => 0) }
+  }
 
   for (groups, is_by_age) in [(actual.age_groups, true), (actual.regions, false)] {
     var reach_counts = List<Int>(), average_counts = List<Int>()
@@ -278,6 +285,29 @@ test "every figure matches the model" (seed: u32) {
     check_parts(groups.map(group => group.reach), reach_counts, least)
     check_parts(groups.map(group => group.average_audience), average_counts, least)
   }
+
+  actual
+}
+
+test "every figure matches the model" (seed: u32) {
+  set_time_limit(120s)
+  _ = checked_answer(seed)
+}
+
+fn is_partly_shown(figures: [Int?]) -> Bool {
+  figures.any(figure => figure is none) and figures.any(figure => (figure else 0) > 0)
+}
+
+test "the model also meets each kind of figure shown beside one that's withheld" {
+  set_time_limit(120s)
+  answers = List.filled_by(24, seed => checked_answer(u32(seed)))
+  for lists in [answers.map(it => it.age_groups), answers.map(it => it.regions)] {
+    expect lists.any(groups => is_partly_shown(groups.map(group => group.reach)))
+    expect lists.any(groups => is_partly_shown(groups.map(group => group.average_audience)))
+  }
+
+  modes = answers.map(answer => answer.total.average_by_mode)
+  expect modes.any(it => is_partly_shown([it.live, it.repeat, it.catch_up]))
 }
 
 test "adding a program never lowers any reach, or takes it past the population" (seed: u32) {
@@ -286,7 +316,7 @@ test "adding a program never lowers any reach, or takes it past the population" 
   state = random_world(edit rng)
   rng.shuffle(edit programs)
   (last, min_seconds) = (rng.below(3), 1 + rng.below(100))
-  var highest = [0; 5]
+  var highest = [0; 7]
   for count in 1..=programs.size {
     actual =
       breakdown_of(state, programs[..count], 0, last, min_seconds, Threshold { panelists: 2 })
