@@ -7,7 +7,13 @@ import ./names { Name }
 pub data Tenure { from: Date, to: Date? } where if to is some(last) { from <= last }
 pub Tenure is Json
 
+pub spec fn is_during(day: Date, tenure: Tenure) -> Bool {
+  tenure.from <= day <= (tenure.to else day)
+}
+
 pub fn Tenure.covers(self, day: Date) -> Bool {
+  claim result == is_during(day, self)
+
   @from <= day and not (@to is some(last) and last < day)
 }
 

@@ -19,6 +19,13 @@ pub fn Population.people(self) -> Int { @age_groups.sum(group => group.people) }
 
 // Returns none for someone who's younger than the first group, and so isn't in the population.
 pub fn Population.find_age_group(self, age: Int) -> Size? {
+  claim (result is none) == every group in @age_groups { age < group.from_age }
+  claim if result is some(i) {
+    i < @age_groups.size
+      and @age_groups[i].from_age <= age
+      and every later in @age_groups[i + 1..] { age < later.from_age }
+  }
+
   @age_groups.find_last_where(group => group.from_age <= age)
 }
 
@@ -30,11 +37,18 @@ pub fn Population.age_group_name(self, index: Size) -> Text {
 }
 
 pub fn Population.find_region(self, id: Str) -> Size? {
+  claim (result is none) == every region in @regions { region.id != id }
+  claim if result is some(i) { i < @regions.size and @regions[i].id == id }
+
   @regions.find_where(region => region.id == id)
 }
 
 // Someone who was born on 29 February gets older on 1 March in other years.
 pub fn age_on(day: Date, born: Date) -> Int {
+  // They have had that birthday, and not the next.
+  claim (born.year + result, born.month, born.day) <= (day.year, day.month, day.day)
+  claim (day.year, day.month, day.day) < (born.year + result + 1, born.month, born.day)
+
   has_had_birthday = (day.month, day.day) >= (born.month, born.day)
   day.year - born.year - if has_had_birthday { 0 } else { 1 }
 }

@@ -3,7 +3,7 @@
 import error
 import time { Date }
 import ./days { Period }
-import ./panel { Home }
+import ./panel { Home, is_during }
 import ./population { Population }
 import ./state { State }
 import ./weighting { Cell, Unweightable, Weighted }
@@ -68,8 +68,8 @@ fn reports_received(state: State, id: Str, home: Home, period: Period) -> Set<(T
 // a report from every such meter.
 fn has_reported(home: Home, dates: [Date], received: Set<(Text, Date)>) -> Bool {
   claim result == every day in dates {
-    (any meter in home.meters { meter.tenure.covers(day) }) and every meter in home.meters {
-      if meter.tenure.covers(day) { received.has((meter.id, day)) }
+    (any meter in home.meters { is_during(day, meter.tenure) }) and every meter in home.meters {
+      if is_during(day, meter.tenure) { received.has((meter.id, day)) }
     }
   }
 

@@ -18,7 +18,7 @@ const max_rounds = 10_000
 // Returns each panelist's weight, in the order that they were given.
 pub fn weigh(panelists: [Cell], population: Population) -> List<Weighted> {
   claim if succeeds { result.map(it => it.cell) == panelists }
-  claim if succeeds { adds_up(result, population) }
+  claim if succeeds { fits(result, population) }
 
   for group in 0..population.age_groups.size {
     if not panelists.any(cell => cell.age_group == group) {
@@ -43,7 +43,22 @@ pub fn weigh(panelists: [Cell], population: Population) -> List<Weighted> {
 }
 
 // Whether the weights of each age group and each region are within half a person of its total.
+pub spec fn fits(panelists: [Weighted], population: Population) -> Bool {
+  (every i, group in population.age_groups {
+    weigh_about(panelists.filter(it => it.cell.age_group == i), group.people)
+  })
+    and every i, region in population.regions {
+      weigh_about(panelists.filter(it => it.cell.region == i), region.people)
+    }
+}
+
+spec fn weigh_about(panelists: [Weighted], people: Int) -> Bool {
+  (2 * people - 1) * one_person < 2 * panelists.sum(it => it.weight) < (2 * people + 1) * one_person
+}
+
 fn adds_up(panelists: [Weighted], population: Population) -> Bool {
+  claim result == fits(panelists, population)
+
   for i, group in population.age_groups {
     total = panelists.sum(it => if it.cell.age_group == i { i128(it.weight) } else { 0 })
     if not is_close(total, group.people) { return false }
