@@ -1,4 +1,6 @@
 // Reach and average audience, from what each panelist saw and how many people they stand for.
+part proofs/estimates
+
 import ./matching { Watched }
 import ./weighting { one_person, Weighted }
 
@@ -6,7 +8,7 @@ import ./weighting { one_person, Weighted }
 pub const usual_min_seconds = 180
 
 // One panelist, and their seconds of all the programs that are asked about.
-pub data Viewer { weighted: Weighted, is_reached: Bool, live: Int, repeat: Int, catch_up: Int }
+pub data Viewer { weighted: Weighted, is_reached: Bool, live: Size, repeat: Size, catch_up: Size }
 
 // A number of people, and how many panelists' viewing it rests on.
 pub data Estimate { people: Int, panelists: Int }
@@ -38,11 +40,8 @@ spec fn stands_for(
     }
 }
 
-pub fn Viewer.seconds(self) -> Int { @live + @repeat + @catch_up }
-
 pub fn reach(viewers: [Viewer]) -> Estimate {
-  // Each panelist who was reached adds their weight once, and the sum is rounded to a whole person.
-  claim result.people == (reached_weight(viewers) + one_person / 2) / one_person
+  claim result.people == people_reached(viewers)
   claim result.panelists == viewers.count(viewer => viewer.is_reached)
 
   // It's never more than the people that the panelists stand for.
@@ -55,17 +54,99 @@ pub fn reach(viewers: [Viewer]) -> Estimate {
   }
 }
 
+// Each panelist who was reached adds their weight once, and the sum is rounded to a whole person.
+pub spec fn people_reached(viewers: [Viewer]) -> Int {
+  (reached_weight(viewers) + one_person / 2) / one_person
+}
+
 spec fn reached_weight(viewers: [Viewer]) -> Int {
   viewers.filter(viewer => viewer.is_reached).sum(viewer => viewer.weighted.weight)
 }
 
+// Which of a viewer's seconds an average is of.
+pub type Counted = all_modes | live | repeat | catch_up
+
+pub spec fn seconds_of(viewer: Viewer, counted: Counted) -> Int {
+  match counted {
+    :all_modes => viewer.live + viewer.repeat + viewer.catch_up
+    :live => viewer.live
+    :repeat => viewer.repeat
+    :catch_up => viewer.catch_up
+  }
+}
+
+fn Viewer.seconds(self, counted: Counted) -> Int {
+  claim result == seconds_of(self, counted)
+
+  match counted {
+    :all_modes => @live + @repeat + @catch_up
+    :live => @live
+    :repeat => @repeat
+    :catch_up => @catch_up
+  }
+}
+
 // How many people saw the average second of programs that last `length` seconds in all.
-pub fn average(viewers: [Viewer], length: Int, seconds: fn(Viewer) -> Int) -> Estimate {
-  panelists = viewers.count(viewer => seconds(viewer) > 0)
+pub fn average(viewers: [Viewer], length: Size, counted: Counted) -> Estimate {
+  claim result.people == average_people(viewers, length, counted)
+  claim result.panelists == viewers.count(viewer => seconds_of(viewer, counted) > 0)
+
+  panelists = viewers.count(viewer => viewer.seconds(counted) > 0)
   if panelists == 0 { return Estimate { people: 0, panelists } }  // Perhaps nothing aired.
-  weighted_seconds = viewers.sum(viewer => i128(viewer.weighted.weight) * seconds(viewer))
+  total = viewers.sum(viewer => i128(viewer.weighted.weight) * viewer.seconds(counted))
   divisor = i128(length) * one_person
-  Estimate { people: Int((weighted_seconds + divisor / 2) / divisor), panelists }
+  Estimate { people: Int((total + divisor / 2) / divisor), panelists }
+}
+
+// The seconds that the population watched, over the programs' length, to the nearest person.
+pub spec fn average_people(viewers: [Viewer], length: Int, counted: Counted) -> Int {
+  if length <= 0 { return 0 }
+  nearest(weighted_seconds(viewers, counted), length * one_person)
+}
+
+spec fn nearest(total: Int, divisor: Int) -> Int {
+  require divisor > 0
+
+  (2 * total + divisor) / (2 * divisor)
+}
+
+spec fn weighted_seconds(viewers: [Viewer], counted: Counted) -> Int {
+  viewers.sum(viewer => viewer.weighted.weight * seconds_of(viewer, counted))
+}
+
+// Each mode is rounded by itself, so together they may be one person off.
+pub proof fn modes_add_up(viewers: [Viewer], length: Int) {
+  spec in_modes = average_people(viewers, length, :live)
+    + average_people(viewers, length, :repeat)
+    + average_people(viewers, length, :catch_up)
+  claim -1 <= in_modes - average_people(viewers, length, :all_modes) <= 1
+
+  seconds_add_up(viewers)
+  if length > 0 {
+    rounded_parts(
+      weighted_seconds(viewers, :live),
+      weighted_seconds(viewers, :repeat),
+      weighted_seconds(viewers, :catch_up),
+      length * one_person,
+    )
+  }
+}
+
+// An average audience is never more than the people that the panelists stand for.
+pub proof fn average_is_within_population(viewers: [Viewer], length: Int, counted: Counted) {
+  require every viewer in viewers { seconds_of(viewer, :all_modes) <= length }
+
+  claim average_people(viewers, length, counted) * one_person
+    <= viewers.sum(it => it.weighted.weight) + one_person / 2
+
+  seconds_are_within_length(viewers, length, counted)
+  if length > 0 {
+    rounded_at_most(
+      weighted_seconds(viewers, counted),
+      viewers.sum(it => it.weighted.weight),
+      length,
+    )
+  }
 }
 
 // A panelist, with what they saw of some programs, and then of those and more.
@@ -87,17 +168,4 @@ pub proof fn more_programs_never_lower_reach(
   claim reach(before).people <= reach(after).people
 
   more_reached_weigh_more(before, after)
-}
-
-proof fn more_reached_weigh_more(before: [Viewer], after: [Viewer]) {
-  require before.size == after.size
-  require every i, viewer in before {
-    after[i].weighted == viewer.weighted and (after[i].is_reached or not viewer.is_reached)
-  }
-
-  claim reached_weight(before) <= reached_weight(after)
-
-  if before.size > 0 {
-    more_reached_weigh_more(before[..before.size - 1], after[..after.size - 1])
-  }
 }

@@ -24,20 +24,25 @@ test "reach counts a panelist once, and average audience counts their seconds" {
   ]
 
   expect reach(viewers) == Estimate { people: 1_000, panelists: 1 }
-  expect average(viewers, 1_000, it => it.seconds()) == Estimate { people: 1_050, panelists: 2 }
-  expect average(viewers, 1_000, it => it.catch_up) == Estimate { people: 400, panelists: 1 }
-  expect average(viewers[2..], 0, it => it.seconds()) == Estimate { people: 0, panelists: 0 }
+  expect average(viewers, 1_000, :all_modes) == Estimate { people: 1_050, panelists: 2 }
+  expect average(viewers, 1_000, :catch_up) == Estimate { people: 400, panelists: 1 }
+  expect average(viewers[2..], 0, :all_modes) == Estimate { people: 0, panelists: 0 }
 }
 
 test "half a person rounds up" {
   for (weight, people) in [(1_499_999, 1), (1_500_000, 2)] {
     viewers = [viewer(weight, [watched(600, 600)])]
-    expect reach(viewers).people == people and average(viewers, 600, it => it.live).people == people
+    expect reach(viewers).people == people and average(viewers, 600, :live).people == people
   }
 }
 
 test "the largest population can watch for years" {
   viewers = List.filled(30, viewer(100_000_000 * one_person, [watched(1 << 30, 1 << 30)]))
   expect reach(viewers).people == 3_000_000_000
-  expect average(viewers, 1 << 30, it => it.live).people == 3_000_000_000
+  expect average(viewers, 1 << 30, :live).people == 3_000_000_000
+}
+
+test "the modes' averages may be a person away from their total" {
+  viewers = [viewer(one_person, [watched(600, 200, 200, 200)])]
+  expect Counted.all.map(counted => average(viewers, 600, counted).people) == [1, 0, 0, 0]
 }

@@ -10,7 +10,7 @@ import ./sampling { Member }
 import ./state { State }
 
 // There's one viewer for each member of the sample. `length` is the programs' seconds together.
-pub data Measurement { population: Population, length: Int, viewers: List<Viewer> }
+pub data Measurement { population: Population, length: Size, viewers: List<Viewer> }
 
 pub fn measure(state: State, programs: Set<Text>, period: Period, min_seconds: Int) -> Measurement {
   sample = sampling.draw(state, period)

@@ -30,8 +30,7 @@ pub data Breakdown is Json {
 
 pub fn summarize(measured: Measurement, least: Threshold) -> Summary {
   Measurement { population, length, viewers } = measured
-  average_audience =
-    withholding.disclose(estimates.average(viewers, length, it => it.seconds()), least)
+  average_audience = withholding.disclose(estimates.average(viewers, length, :all_modes), least)
   Summary {
     program_seconds: length,
     population: population.people(),
@@ -50,9 +49,9 @@ pub fn summarize(measured: Measurement, least: Threshold) -> Summary {
 fn by_mode(measured: Measurement, least: Threshold) -> ByMode {
   Measurement { length, viewers, .. } = measured
   modes = [
-    estimates.average(viewers, length, it => it.live),
-    estimates.average(viewers, length, it => it.repeat),
-    estimates.average(viewers, length, it => it.catch_up),
+    estimates.average(viewers, length, :live),
+    estimates.average(viewers, length, :repeat),
+    estimates.average(viewers, length, :catch_up),
   ]
 
   var shown = withholding.disclose_parts(modes.filter(mode => mode.panelists > 0), least)
@@ -89,7 +88,7 @@ fn by_group(
 
   reach = withholding.disclose_parts(members.map(viewers => estimates.reach(viewers)), least)
   average = withholding.disclose_parts(
-    members.map(viewers => estimates.average(viewers, measured.length, it => it.seconds())),
+    members.map(viewers => estimates.average(viewers, measured.length, :all_modes)),
     least,
   )
 

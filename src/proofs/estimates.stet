@@ -1,0 +1,65 @@
+part of estimates
+
+proof fn more_reached_weigh_more(before: [Viewer], after: [Viewer]) {
+  require before.size == after.size
+  require every i, viewer in before {
+    after[i].weighted == viewer.weighted and (after[i].is_reached or not viewer.is_reached)
+  }
+
+  claim reached_weight(before) <= reached_weight(after)
+
+  if before.size > 0 {
+    more_reached_weigh_more(before[..before.size - 1], after[..after.size - 1])
+  }
+}
+
+proof fn seconds_add_up(viewers: [Viewer]) {
+  claim every counted: Counted { weighted_seconds(viewers, counted) >= 0 }
+  claim weighted_seconds(viewers, :all_modes)
+    == weighted_seconds(viewers, :live)
+      + weighted_seconds(viewers, :repeat)
+      + weighted_seconds(viewers, :catch_up)
+
+  if viewers.size > 0 { seconds_add_up(viewers[..viewers.size - 1]) }
+}
+
+proof fn seconds_are_within_length(viewers: [Viewer], length: Int, counted: Counted) {
+  require every viewer in viewers { seconds_of(viewer, :all_modes) <= length }
+
+  claim 0 <= weighted_seconds(viewers, counted) <= viewers.sum(it => it.weighted.weight) * length
+
+  if viewers.last() is some(last) {
+    seconds_are_within_length(viewers[..viewers.size - 1], length, counted)
+    prove last.weighted.weight * seconds_of(last, counted) <= last.weighted.weight * length
+  }
+}
+
+proof fn is_nearest(total: Int, divisor: Int) {
+  require total >= 0, divisor > 0
+
+  claim -divisor < 2 * (nearest(total, divisor) * divisor - total) <= divisor
+}
+
+proof fn rounded_parts(a: Int, b: Int, c: Int, divisor: Int) {
+  require a >= 0, b >= 0, c >= 0, divisor > 0
+
+  spec off =
+    nearest(a, divisor) + nearest(b, divisor) + nearest(c, divisor) - nearest(a + b + c, divisor)
+  claim -1 <= off <= 1
+
+  is_nearest(a, divisor)
+  is_nearest(b, divisor)
+  is_nearest(c, divisor)
+  is_nearest(a + b + c, divisor)
+  prove -2 * divisor < off * divisor < 2 * divisor
+}
+
+proof fn rounded_at_most(total: Int, weight: Int, length: Int) {
+  require length > 0, 0 <= total <= weight * length
+
+  spec people = nearest(total, length * one_person)
+  claim people * one_person <= weight + one_person / 2
+
+  is_nearest(total, length * one_person)
+  prove people * one_person * length <= (weight + one_person / 2) * length
+}
