@@ -42,7 +42,7 @@ spec fn stands_for(
 
 pub fn reach(viewers: [Viewer]) -> Estimate {
   claim result.people == people_reached(viewers)
-  claim result.panelists == viewers.count(viewer => viewer.is_reached)
+  claim result.panelists == panelists_reached(viewers)
 
   // It's never more than the people that the panelists stand for.
   claim result.people * one_person <= viewers.sum(it => it.weighted.weight) + one_person / 2
@@ -58,6 +58,8 @@ pub fn reach(viewers: [Viewer]) -> Estimate {
 pub spec fn people_reached(viewers: [Viewer]) -> Int {
   (reached_weight(viewers) + one_person / 2) / one_person
 }
+
+pub spec fn panelists_reached(viewers: [Viewer]) -> Int { viewers.count(it => it.is_reached) }
 
 spec fn reached_weight(viewers: [Viewer]) -> Int {
   viewers.filter(viewer => viewer.is_reached).sum(viewer => viewer.weighted.weight)
@@ -89,7 +91,7 @@ fn Viewer.seconds(self, counted: Counted) -> Int {
 // How many people saw the average second of programs that last `length` seconds in all.
 pub fn average(viewers: [Viewer], length: Size, counted: Counted) -> Estimate {
   claim result.people == average_people(viewers, length, counted)
-  claim result.panelists == viewers.count(viewer => seconds_of(viewer, counted) > 0)
+  claim result.panelists == panelists_watching(viewers, counted)
 
   panelists = viewers.count(viewer => viewer.seconds(counted) > 0)
   if panelists == 0 { return Estimate { people: 0, panelists } }  // Perhaps nothing aired.
@@ -102,6 +104,10 @@ pub fn average(viewers: [Viewer], length: Size, counted: Counted) -> Estimate {
 pub spec fn average_people(viewers: [Viewer], length: Int, counted: Counted) -> Int {
   if length <= 0 { return 0 }
   nearest(weighted_seconds(viewers, counted), length * one_person)
+}
+
+pub spec fn panelists_watching(viewers: [Viewer], counted: Counted) -> Int {
+  viewers.count(viewer => seconds_of(viewer, counted) > 0)
 }
 
 spec fn nearest(total: Int, divisor: Int) -> Int {

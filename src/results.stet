@@ -1,9 +1,11 @@
 // The results that are sent to people. Every figure here passes through withholding.stet.
 import json { Json }
-import ./estimates { Viewer }
+import ./estimates {
+  average_people, Counted, panelists_reached, panelists_watching, people_reached, Viewer,
+}
 import ./measuring { Measurement }
 import ./weighting { Cell }
-import ./withholding { Threshold }
+import ./withholding { are_disclosed, is_disclosed, Threshold }
 
 // These add up to the average audience, apart from rounding.
 pub data ByMode { live: Int?, repeat: Int?, catch_up: Int? }
@@ -29,6 +31,8 @@ pub data Breakdown is Json {
 }
 
 pub fn summarize(measured: Measurement, least: Threshold) -> Summary {
+  claim is_summary(result, measured, least)
+
   Measurement { population, length, viewers } = measured
   average_audience = withholding.disclose(estimates.average(viewers, length, :all_modes), least)
   Summary {
@@ -44,25 +48,63 @@ pub fn summarize(measured: Measurement, least: Threshold) -> Summary {
   }
 }
 
+pub spec fn is_summary(summary: Summary, measured: Measurement, least: Threshold) -> Bool {
+  Measurement { population, length, viewers } = measured
+  modes = summary.average_by_mode
+  summary.program_seconds == length
+    and summary.population == population.age_groups.sum(group => group.people)
+    and is_disclosed(summary.reach, people_reached(viewers), panelists_reached(viewers), least)
+    and is_disclosed(
+      summary.average_audience,
+      average_people(viewers, length, :all_modes),
+      panelists_watching(viewers, :all_modes),
+      least,
+    )
+    and if summary.average_audience is none {
+      modes.live is none and modes.repeat is none and modes.catch_up is none
+    } else {
+      is_split(modes, measured, least)
+    }
+}
+
 // A mode that nobody used is shown as 0. That's common, as when there was no repeat, and it says
 // nothing about any small group.
 fn by_mode(measured: Measurement, least: Threshold) -> ByMode {
+  claim is_split(result, measured, least)
+
   Measurement { length, viewers, .. } = measured
-  modes = [
-    estimates.average(viewers, length, :live),
-    estimates.average(viewers, length, :repeat),
-    estimates.average(viewers, length, :catch_up),
-  ]
+  live = estimates.average(viewers, length, :live)
+  repeat = estimates.average(viewers, length, :repeat)
+  catch_up = estimates.average(viewers, length, :catch_up)
 
-  var shown = withholding.disclose_parts(modes.filter(mode => mode.panelists > 0), least)
-  for i, mode in modes {
-    if mode.panelists == 0 { shown.insert(i, 0) }
-  }
-
+  var shown =
+    withholding.disclose_parts([live, repeat, catch_up].filter(it => it.panelists > 0), least)
+  if live.panelists == 0 { shown.insert(0, 0) }
+  if repeat.panelists == 0 { shown.insert(1, 0) }
+  if catch_up.panelists == 0 { shown.insert(2, 0) }
   ByMode { live: shown[0], repeat: shown[1], catch_up: shown[2] }
 }
 
+spec fn is_split(split: ByMode, measured: Measurement, least: Threshold) -> Bool {
+  Measurement { length, viewers, .. } = measured
+  modes = [
+    (Counted.live, split.live),
+    (Counted.repeat, split.repeat),
+    (Counted.catch_up, split.catch_up),
+  ]
+  used = modes.filter(it => panelists_watching(viewers, it.0) > 0)
+  modes.all(it => panelists_watching(viewers, it.0) > 0 or it.1 == 0)
+    and are_disclosed(
+      used.map(it => it.1),
+      used.map(it => average_people(viewers, length, it.0)),
+      used.map(it => panelists_watching(viewers, it.0)),
+      least,
+    )
+}
+
 pub fn break_down(measured: Measurement, least: Threshold) -> Breakdown {
+  claim is_breakdown(result, measured, least)
+
   totals = measured.population
   age_groups = List.filled_by(
     totals.age_groups.size,
@@ -76,6 +118,17 @@ pub fn break_down(measured: Measurement, least: Threshold) -> Breakdown {
   }
 }
 
+pub spec fn is_breakdown(breakdown: Breakdown, measured: Measurement, least: Threshold) -> Bool {
+  Breakdown { total, age_groups, regions } = breakdown
+  totals = measured.population
+  is_summary(total, measured, least)
+    and age_groups.map(it => it.population) == totals.age_groups.map(it => Int(it.people))
+    and are_groups(age_groups, measured, least, cell => cell.age_group)
+    and regions.map(it => it.population) == totals.regions.map(it => Int(it.people))
+    and regions.map(it => it.group) == totals.regions.map(it => Text(it.id))
+    and are_groups(regions, measured, least, cell => cell.region)
+}
+
 // `groups` has each group's name and population.
 fn by_group(
   measured: Measurement,
@@ -83,8 +136,18 @@ fn by_group(
   groups: [(Text, Int)],
   group_of: fn(Cell) -> Size,
 ) -> List<GroupResult> {
+  claim result.map(it => (it.group, it.population)) == groups
+  claim are_groups(result, measured, least, group_of)
+
   var members = List.filled(groups.size, List<Viewer>())
-  for viewer in measured.viewers { members[group_of(viewer.weighted.cell)].push(viewer) }
+  for at, viewer in measured.viewers {
+    invariant members.size == groups.size
+    invariant every i, group in members {
+      group == measured.viewers[..at].filter(it => group_of(it.weighted.cell) == i)
+    }
+
+    members[group_of(viewer.weighted.cell)].push(viewer)
+  }
 
   reach = withholding.disclose_parts(members.map(viewers => estimates.reach(viewers)), least)
   average = withholding.disclose_parts(
@@ -98,4 +161,26 @@ fn by_group(
     reach: reach[i],
     average_audience: average[i],
   })
+}
+
+spec fn are_groups(
+  groups: [GroupResult],
+  measured: Measurement,
+  least: Threshold,
+  group_of: fn(Cell) -> Size,
+) -> Bool {
+  members = range_list(0, groups.size)
+    .map(i => measured.viewers.filter(it => group_of(it.weighted.cell) == i))
+  are_disclosed(
+    groups.map(group => group.reach),
+    members.map(viewers => people_reached(viewers)),
+    members.map(viewers => panelists_reached(viewers)),
+    least,
+  )
+    and are_disclosed(
+      groups.map(group => group.average_audience),
+      members.map(viewers => average_people(viewers, measured.length, :all_modes)),
+      members.map(viewers => panelists_watching(viewers, :all_modes)),
+      least,
+    )
 }
