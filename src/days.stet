@@ -15,6 +15,12 @@ pub fn end_of(day: Date) -> Int { start_of(day) + seconds_per_day }
 // The days that a result covers. Both ends are included.
 pub data Period { from: Date, to: Date } where from <= to
 
+pub fn Period.dates(self) -> List<Date> {
+  claim every day: Date { result.has(day) == (@from <= day <= @to) }
+
+  @from.through(@to)
+}
+
 // A period as it's sent in a query string.
 pub data Dates is http.Query { from: Date, to: Date }
 

@@ -25,6 +25,14 @@ pub data Home { region: Name, consented_on: Date, panelists: List<Panelist>, met
 pub fn Home.panelist(self, id: Str) -> read Panelist? { @panelists.first_where(it => it.id == id) }
 pub fn Home.meter(self, id: Str) -> read Meter? { @meters.first_where(it => it.id == id) }
 
+pub fn Home.has_distinct_panelists(self) -> Bool {
+  claim result == @panelists.all_distinct(panelist => panelist.id)
+
+  every j in 0..@panelists.size {
+    every i in 0..j { @panelists[i].id != @panelists[j].id }
+  }
+}
+
 // Whether this home may replace `earlier`. Stored viewing rests on the consent, and refers to the
 // panelists and meters, so those who leave get a last day instead of being dropped.
 pub fn Home.continues(self, earlier: Home) -> Bool {

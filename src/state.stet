@@ -75,7 +75,10 @@ pub fn State.reports_of(
   meter: Str,
   period: days.Period,
 ) -> store.Iter<(Text, Text, Date), Report, store.OnDisk> {
-  @reports.all().from((home, meter, period.from)).through((home, meter, period.to))
+  @reports.all()
+    .under((home, meter))
+    .from((home, meter, period.from))
+    .through((home, meter, period.to))
 }
 
 pub const database = saved_state.Database<State>.new()
@@ -106,6 +109,12 @@ pub State is saved_state.Stored {
       keeps_history,
       message: "consented_on can't change, and panelists and meters can't be dropped: end their tenure",
     )
+
+    counts_once = homes.all_changes(before.homes, (_, _, later) => {
+      not (later is some(home) and not home.has_distinct_panelists())
+    })
+
+    tx.guard_rule("each of a home's panelists has their own id", counts_once)
 
     by_own_meter = reports.all_changes(before.reports, ((home, meter, _), _, report) => {
       report is none

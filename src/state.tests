@@ -1,5 +1,5 @@
 // These break the rules that routes seldom or never do, so that a lost rule is noticed.
-import ./panel { Meter, Tenure }
+import ./panel { Meter, Panelist, Tenure }
 
 fn february(day: Int) -> Date { Date.of(2027, 2, day) else panic("that's a day in February") }
 
@@ -78,4 +78,13 @@ test "an id isn't used again until its viewing is erased" {
     state => state.erasures.put("h2", Moment.epoch()),
     state => state.homes.put("h2", empty_home()),
   )
+}
+
+test "a home can't list a panelist twice" {
+  for (ids, is_allowed) in [(["ann", "bo", "cy"], true), (["ann", "bo", "ann"], false)] {
+    tenure = Tenure { from: february(1), to: none }
+    panelists = ids.map(id => Panelist { id, born: february(1), tenure })
+    expect may_edit(_ => {}, state => state.homes.put("h1", Home { ..empty_home(), panelists }))
+      == is_allowed
+  }
 }
