@@ -1,5 +1,6 @@
 // Maps a panelist's viewing back to the programs, and the seconds of them, that were on the screen.
 import ./airings { Airing, Showing }
+import ./schedules { Schedule }
 import ./spans { Span }
 import ./viewing { Interval }
 
@@ -14,42 +15,7 @@ pub data Watched { program: Size, length: Int, live: Int, repeat: Int, catch_up:
 
 pub fn Watched.seconds(self) -> Int { @live + @repeat + @catch_up }
 
-// The airings of some programs, arranged for matching. The programs are numbered from 0.
-pub type Schedule {
-  numbers: Map<Text, Size>,
-  programs: List<Aired>,
-  channels: Map<Text, List<Slot>>,  // in order of time
-}
-
-// A program is whatever aired of it, so its length is that of these parts.
-data Aired { parts: List<Span>, length: Int }
-data Slot { program: Size, airing: Airing }
 data Piece { program: Size, mode: Mode, span: Span }
-
-// Takes each airing with its channel. One channel's airings mustn't overlap.
-pub fn Schedule.new(aired: [(Text, Airing)]) -> Schedule {
-  var numbers = Map<Text, Size>(), parts = List<List<Span>>(), channels = Map<Text, List<Slot>>()
-  for (channel, airing) in aired {
-    program = numbers.get_or_insert(airing.program, parts.size)
-    if program == parts.size { parts.push([]) }
-    parts[program].push(Span {
-      start: airing.position,
-      end: airing.position + airing.end - airing.start,
-    })
-
-    channels.get_or_insert(channel, []).push(Slot { program, airing })
-  }
-
-  for _, edit slots in channels { slots.sort_by(slot => slot.airing.start) }
-  programs = parts.map(each_part => Aired {
-    parts: spans.merge(each_part),
-    length: spans.distinct_seconds(each_part),
-  })
-
-  Schedule { numbers, programs, channels }
-}
-
-pub fn Schedule.total_length(self) -> Int { @programs.sum(program => program.length) }
 
 // What one panelist has seen so far, on any device.
 pub type Seen { pieces: List<Piece> }

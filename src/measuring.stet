@@ -4,7 +4,8 @@ import time { Date }
 import ./airings { Airing }
 import ./days { Period }
 import ./estimates { Viewer }
-import ./matching { Schedule, Seen }
+import ./matching { Seen }
+import ./schedules { Schedule }
 import ./population { Population }
 import ./sampling { Member }
 import ./state { State }

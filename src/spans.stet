@@ -7,6 +7,8 @@ const last_second = days.max_position + days.seconds_per_day
 // From `start` up to, but not including, `end`.
 pub data Span { start: Int, end: Int } where 0 <= start < end <= last_second
 
+pub spec fn all_seconds() -> List<Int> { range_list(0, last_second) }
+
 pub spec fn Span.has(self, second: Int) -> Bool { @start <= second < @end }
 
 pub spec fn covers(spans: [Span], second: Int) -> Bool {
@@ -53,14 +55,14 @@ pub fn merge(spans: [Span]) -> List<Span> {
 
 pub fn distinct_seconds(spans: [Span]) -> Int {
   // Each second counts once, however many of the spans have it.
-  claim result == covered_before(spans, last_second)
+  claim result == all_seconds().count(second => covers(spans, second))
 
   merged = merge(spans)
   proof lengths_add_up(merged)
   merged.sum(span => span.end - span.start)
 }
 
-pub spec fn covered_before(spans: [Span], limit: Int) -> Int {
+spec fn covered_before(spans: [Span], limit: Int) -> Int {
   range_list(0, limit).count(second => covers(spans, second))
 }
 
