@@ -1,13 +1,13 @@
 // Maps a panelist's viewing back to the programs, and the seconds of them, that were on the screen.
 import ./airings { Airing, Showing }
-import ./schedules { Schedule }
+import ./schedules { has_aired, Schedule, Slot }
 import ./spans { Span }
 import ./viewing { Interval }
 
 // A stream runs a little behind the broadcast, and is still watched as it airs.
 const live_delay = 60
 
-type Mode = live | repeat | catch_up
+pub type Mode = live | repeat | catch_up
 
 // What one panelist saw of one program. Each second counts once: as live if they saw it live, or
 // else as a repeat if they saw it in one, or else as catch-up.
@@ -17,48 +17,157 @@ pub fn Watched.seconds(self) -> Int { @live + @repeat + @catch_up }
 
 data Piece { program: Size, mode: Mode, span: Span }
 
+// Whether this second of the program was on the screen during the interval, and in this mode.
+// `aired` has each airing with its channel.
+pub spec fn shows(
+  aired: [(Text, Airing)],
+  interval: Interval,
+  program: Text,
+  second: Int,
+  mode: Mode,
+) -> Bool {
+  match interval.source {
+    :channel(tuned) => any (channel, airing) in aired {
+      channel == tuned.channel
+        and airing.program == program
+        and is_on_screen(airing, interval, tuned.delay_seconds, second)
+        and is_mode(mode, airing.showing, tuned.delay_seconds)
+    }
+    :on_demand(player) => player.program == program
+      and mode is :catch_up
+      and player.position <= second < player.position + interval.end - interval.start
+      and has_aired(aired, program, second)
+  }
+}
+
+// Whether this second of the program is in the airing, and the panelist was watching `delay`
+// seconds after it aired.
+spec fn is_on_screen(airing: Airing, interval: Interval, delay: Int, second: Int) -> Bool {
+  aired_at = airing.start + second - airing.position
+  airing.start <= aired_at < airing.end and interval.start <= aired_at + delay < interval.end
+}
+
+spec fn is_mode(mode: Mode, showing: Showing, delay: Int) -> Bool {
+  match mode {
+    :live => delay <= 60 and showing is :first
+    :repeat => delay <= 60 and showing is :repeat
+    :catch_up => delay > 60
+  }
+}
+
 // What one panelist has seen so far, on any device.
 pub type Seen { pieces: List<Piece> }
+
+pub spec fn Seen.has(self, schedule: Schedule, program: Text, second: Int, mode: Mode) -> Bool {
+  schedule.numbers.get(program) is some(number) and has_second(@pieces, number, second, mode)
+}
+
+spec fn has_second(pieces: [Piece], program: Int, second: Int, mode: Mode) -> Bool {
+  any piece in pieces {
+    piece.program == program and piece.mode == mode and piece.span.has(second)
+  }
+}
 
 pub fn Seen.new() -> Seen { Seen { pieces: [] } }
 
 // Viewing of anything that isn't in the schedule is ignored.
 pub fn Seen.add(edit self, interval: Interval, schedule: Schedule) {
+  claim every program: Text {
+    every second: Int {
+      every mode: Mode {
+        @has(schedule, program, second, mode)
+          == ((old self).has(schedule, program, second, mode)
+            or shows(schedule.aired, interval, program, second, mode))
+      }
+    }
+  }
+
   if interval.start == interval.end { return }
   match interval.source {
     :channel(tuned) => {
       slots = schedule.channels.get(tuned.channel) else return
-      delay = tuned.delay_seconds
-      first = slots.partition_point(slot => slot.airing.end <= interval.start - delay)
-      for slot in slots[first..] {
-        span = part_on_screen(slot.airing, interval, delay) else break
-        @pieces.push(Piece {
-          program: slot.program,
-          mode: mode_of(slot.airing.showing, delay),
-          span,
-        })
-      }
+      add_broadcast(edit @pieces, slots, interval, tuned.delay_seconds)
     }
     :on_demand(player) => {
       program = schedule.numbers.get(player.program) else return
       played = Span { start: player.position, end: player.position + interval.end - interval.start }
-      for part in schedule.programs[program].parts {
-        if played.overlap(part) is some(span) {
-          @pieces.push(Piece { program, mode: :catch_up, span })
-        }
+      add_played(edit @pieces, program, schedule.programs[program].parts, played)
+    }
+  }
+}
+
+fn add_broadcast(edit pieces: List<Piece>, slots: [Slot], interval: Interval, delay: Int) {
+  proved require schedules.are_in_sequence(slots) and interval.start < interval.end
+
+  claim has_added(pieces, old pieces, slots, interval, delay)
+
+  first = slots.partition_point(slot => slot.airing.end <= interval.start - delay)
+  prove every slot in slots[..first] { slot.airing.end <= interval.start - delay }
+  prove every slot in slots[first..] { slot.airing.end > interval.start - delay }
+  for at in first..slots.size {
+    invariant has_added(pieces, old pieces, slots[..at], interval, delay)
+
+    slot = slots[at]
+    span = part_on_screen(slot.airing, interval, delay) else break
+    pieces.push(Piece { program: slot.program, mode: mode_of(slot.airing.showing, delay), span })
+  }
+}
+
+spec fn has_added(
+  pieces: [Piece],
+  before: [Piece],
+  slots: [Slot],
+  interval: Interval,
+  delay: Int,
+) -> Bool {
+  every program: Int {
+    every second: Int {
+      every mode: Mode {
+        has_second(pieces, program, second, mode)
+          == (has_second(before, program, second, mode) or any slot in slots {
+            slot.program == program
+              and is_on_screen(slot.airing, interval, delay, second)
+              and is_mode(mode, slot.airing.showing, delay)
+          })
+      }
+    }
+  }
+}
+
+fn add_played(edit pieces: List<Piece>, program: Size, parts: [Span], played: Span) {
+  claim has_played(pieces, old pieces, program, parts, played)
+
+  for at, part in parts {
+    invariant has_played(pieces, old pieces, program, parts[..at], played)
+
+    if played.overlap(part) is some(span) { pieces.push(Piece { program, mode: :catch_up, span }) }
+  }
+}
+
+spec fn has_played(
+  pieces: [Piece],
+  before: [Piece],
+  program: Int,
+  parts: [Span],
+  played: Span,
+) -> Bool {
+  every other: Int {
+    every second: Int {
+      every mode: Mode {
+        has_second(pieces, other, second, mode)
+          == (has_second(before, other, second, mode)
+            or (other == program
+              and mode is :catch_up
+              and played.has(second)
+              and spans.covers(parts, second)))
       }
     }
   }
 }
 
 fn part_on_screen(airing: Airing, interval: Interval, delay: Int) -> Span? {
-  // A second of the program is credited exactly if it's in this airing, and the panelist was
-  // watching `delay` seconds after it aired.
   claim every second: Int {
-    spec aired_at = airing.start + second - airing.position
-    (result is some(span) and span.has(second))
-      == (airing.start <= aired_at < airing.end
-        and interval.start <= aired_at + delay < interval.end)
+    (result is some(span) and span.has(second)) == is_on_screen(airing, interval, delay, second)
   }
 
   // Nobody is credited with more than the time that they spent.
