@@ -1,7 +1,7 @@
 // Reach and average audience, from what each panelist saw and how many people they stand for.
 part proofs/estimates
 
-import ./matching { Watched }
+import ./matching { Counted, Watched }
 import ./weighting { one_person, Weighted }
 
 // How much of a program counts toward reach, unless a researcher says otherwise.
@@ -64,9 +64,6 @@ pub spec fn panelists_reached(viewers: [Viewer]) -> Int { viewers.count(it => it
 spec fn reached_weight(viewers: [Viewer]) -> Int {
   viewers.filter(viewer => viewer.is_reached).sum(viewer => viewer.weighted.weight)
 }
-
-// Which of a viewer's seconds an average is of.
-pub type Counted = all_modes | live | repeat | catch_up
 
 pub spec fn seconds_of(viewer: Viewer, counted: Counted) -> Int {
   match counted {

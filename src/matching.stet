@@ -1,4 +1,6 @@
 // Maps a panelist's viewing back to the programs, and the seconds of them, that were on the screen.
+part proofs/matching
+
 import ./airings { Airing, Showing }
 import ./schedules { has_aired, Schedule, Slot }
 import ./spans { Span }
@@ -9,11 +11,33 @@ const live_delay = 60
 
 pub type Mode = live | repeat | catch_up
 
-// What one panelist saw of one program. Each second counts once: as live if they saw it live, or
+// Which of a panelist's seconds are meant. Each second counts once: as live if they saw it live, or
 // else as a repeat if they saw it in one, or else as catch-up.
+pub type Counted = all_modes | live | repeat | catch_up
+
+// Takes the ways in which a second was seen.
+pub spec fn Counted.includes(self, live: Bool, repeat: Bool, catch_up: Bool) -> Bool {
+  match self {
+    :all_modes => live or repeat or catch_up
+    :live => live
+    :repeat => repeat and not live
+    :catch_up => catch_up and not live and not repeat
+  }
+}
+
+// What one panelist saw of one program.
 pub data Watched { program: Size, length: Int, live: Int, repeat: Int, catch_up: Int }
 
 pub fn Watched.seconds(self) -> Int { @live + @repeat + @catch_up }
+
+pub spec fn Watched.seconds_of(self, counted: Counted) -> Int {
+  match counted {
+    :all_modes => @live + @repeat + @catch_up
+    :live => @live
+    :repeat => @repeat
+    :catch_up => @catch_up
+  }
+}
 
 data Piece { program: Size, mode: Mode, span: Span }
 
@@ -189,30 +213,112 @@ fn mode_of(showing: Showing, delay: Int) -> Mode {
 
 // Returns one entry for each program that they saw any of.
 pub fn Seen.by_program(take self, schedule: Schedule) -> List<Watched> {
-  var pieces = take @pieces, watched = List<Watched>()
+  claim is_tally(result, old self, schedule)
+
+  var pieces = take @pieces, watched = List<Watched>(), done: Size = 0
+  spec unsorted = pieces
   pieces.sort_by_int(piece => piece.program)
-  for of_program in pieces.chunks_by(piece => piece.program) {
-    program = of_program[0].program
-    live = seconds_in(of_program, mode => mode is :live)
-    as_aired = seconds_in(of_program, mode => mode is not :catch_up)
-    in_all = seconds_in(of_program, _ => true)
-    length = schedule.programs[program].length
-    watched.push(Watched {
-      program,
-      length,
-      live,
-      repeat: as_aired - live,
-      catch_up: in_all - as_aired,
-    })
+  while done < pieces.size {
+    invariant done <= pieces.size
+    invariant every it in watched {
+      it.program < schedule.programs.size
+        and it.length == schedule.programs[it.program].length
+        and it.seconds_of(:all_modes) > 0
+        and every counted: Counted {
+          it.seconds_of(counted) == seconds_with(pieces, it.program, counted)
+        }
+    }
+
+    invariant watched.all_distinct(it => it.program)
+    invariant every i in 0..done {
+      any it in watched { it.program == pieces[i].program }
+    }
+
+    invariant done == pieces.size or every it in watched { it.program < pieces[done].program }
+    invariant done == pieces.size or every i in 0..done { pieces[i].program < pieces[done].program }
+
+    (program, rest) = (pieces[done].program, pieces[done..])
+    run = rest[..rest.find_where(piece => piece.program != program) else rest.size]
+    proof same_pieces_same_seconds(run, pieces, program)
+    watched.push(tally(run, program, schedule.programs[program].length))
+    done += run.size
+  }
+
+  prove every number in 0..schedule.programs.size {
+    every counted: Counted {
+      seconds_with(pieces, number, counted)
+        == (old self).seconds(schedule, schedule.programs[number].name, counted)
+    }
+  } by {
+    same_pieces_same_seconds(pieces, unsorted, number)
+  }
+
+  prove every number in 0..schedule.programs.size {
+    if seconds_with(pieces, number, :all_modes) > 0 {
+      any it in watched { it.program == number }
+    }
   }
 
   watched
 }
 
+pub spec fn Seen.seconds(self, schedule: Schedule, program: Text, counted: Counted) -> Int {
+  spans.all_seconds().count(
+    second => counted.includes(
+      @has(schedule, program, second, :live),
+      @has(schedule, program, second, :repeat),
+      @has(schedule, program, second, :catch_up),
+    )
+  )
+}
+
+pub spec fn is_tally(watched: [Watched], seen: Seen, schedule: Schedule) -> Bool {
+  are_right = every it in watched {
+    schedule.programs.get(it.program) is some(program)
+      and it.length == program.length
+      and it.seconds_of(:all_modes) > 0
+      and every counted: Counted {
+        it.seconds_of(counted) == seen.seconds(schedule, program.name, counted)
+      }
+  }
+
+  has_all = every number, program in schedule.programs {
+    if seen.seconds(schedule, program.name, :all_modes) > 0 {
+      any it in watched { it.program == number }
+    }
+  }
+
+  are_right and has_all and watched.all_distinct(it => it.program)
+}
+
+fn tally(pieces: [Piece], program: Size, length: Int) -> Watched {
+  proved require pieces.size > 0 and every piece in pieces { piece.program == program }
+
+  claim result.program == program and result.length == length and result.seconds_of(:all_modes) > 0
+  claim every counted: Counted {
+    result.seconds_of(counted) == seconds_with(pieces, program, counted)
+  }
+
+  live = seconds_in(pieces, mode => mode is :live)
+  as_aired = seconds_in(pieces, mode => mode is not :catch_up)
+  in_all = seconds_in(pieces, _ => true)
+  proof modes_are_apart(pieces, program, spans.all_seconds())
+  prove live == seconds_with(pieces, program, :live)
+  prove as_aired - live == seconds_with(pieces, program, :repeat)
+  prove in_all - as_aired == seconds_with(pieces, program, :catch_up)
+  prove in_all == seconds_with(pieces, program, :all_modes)
+  prove has_second(pieces, program, pieces[0].span.start, pieces[0].mode)
+  prove spans.all_seconds()[pieces[0].span.start] == pieces[0].span.start
+  Watched { program, length, live, repeat: as_aired - live, catch_up: in_all - as_aired }
+}
+
 fn seconds_in(pieces: [Piece], is_wanted: fn(Mode) -> Bool) -> Int {
-  spans.distinct_seconds(pieces.filter_map(piece => if is_wanted(piece.mode) {
-    piece.span
-  } else {
-    none
-  }))
+  claim result == spans.all_seconds().count(second => is_in(pieces, second, is_wanted))
+
+  wanted = pieces.filter_map(piece => if is_wanted(piece.mode) { piece.span } else { none })
+  prove every second: Int {
+    spans.covers(wanted, second) == is_in(pieces, second, is_wanted)
+  }
+
+  spans.distinct_seconds(wanted)
 }

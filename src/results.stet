@@ -1,8 +1,7 @@
 // The results that are sent to people. Every figure here passes through withholding.stet.
 import json { Json }
-import ./estimates {
-  average_people, Counted, panelists_reached, panelists_watching, people_reached, Viewer,
-}
+import ./estimates { average_people, panelists_reached, panelists_watching, people_reached, Viewer }
+import ./matching { Counted }
 import ./measuring { Measurement }
 import ./weighting { Cell }
 import ./withholding { are_disclosed, is_disclosed, Threshold }
