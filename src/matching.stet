@@ -80,7 +80,19 @@ spec fn is_mode(mode: Mode, showing: Showing, delay: Int) -> Bool {
 }
 
 // What one panelist has seen so far, on any device.
-pub type Seen { pieces: List<Piece> }
+pub type Seen { pieces: List<Piece>, pub readonly intervals: ProofOnly<List<Interval>> }
+
+// Whether it has just the seconds that its intervals show.
+pub spec fn Seen.is_matched_to(self, schedule: Schedule) -> Bool {
+  every program: Text {
+    every second: Int {
+      every mode: Mode {
+        @has(schedule, program, second, mode)
+          == any interval in @intervals { shows(schedule.aired, interval, program, second, mode) }
+      }
+    }
+  }
+}
 
 pub spec fn Seen.has(self, schedule: Schedule, program: Text, second: Int, mode: Mode) -> Bool {
   schedule.numbers.get(program) is some(number) and has_second(@pieces, number, second, mode)
@@ -92,10 +104,23 @@ spec fn has_second(pieces: [Piece], program: Int, second: Int, mode: Mode) -> Bo
   }
 }
 
-pub fn Seen.new() -> Seen { Seen { pieces: [] } }
+pub fn Seen.new() -> Seen {
+  claim result.intervals.is_empty() and every schedule: Schedule { result.is_matched_to(schedule) }
+
+  Seen { pieces: [], intervals: proof_only([]) }
+}
+
+pub fn Seen.add(edit self, interval: Interval, schedule: Schedule) {
+  claim @intervals == old @intervals + [interval]
+  claim if (old self).is_matched_to(schedule) { @is_matched_to(schedule) }
+
+  @add_pieces(interval, schedule)
+  @intervals = proof_only(@intervals + [interval])
+}
 
 // Viewing of anything that isn't in the schedule is ignored.
-pub fn Seen.add(edit self, interval: Interval, schedule: Schedule) {
+fn Seen.add_pieces(edit self, interval: Interval, schedule: Schedule) {
+  claim @intervals == old @intervals
   claim every program: Text {
     every second: Int {
       every mode: Mode {

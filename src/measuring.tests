@@ -1,7 +1,8 @@
 // Tests the whole calculation on random panels, against a slow model that goes second by second and
 // calls none of the program's functions.
 import random { Rng }
-import ./airings { AsRunLog }
+import time { Date }
+import ./airings { Airing, AsRunLog }
 import ./panel { Home, Meter, Panelist, Tenure }
 import ./population { AgeGroup, Region }
 import ./results

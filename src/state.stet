@@ -34,6 +34,11 @@ pub data LogIndexes { program: store.Index<Text> }
 
 pub LogIndexes is store.Indexes<(Text, Date), AsRunLog> {
   fn add_keys(edit self, _id: (Text, Date), log: AsRunLog) {
+    claim every program: Text {
+      @program.has(program)
+        == ((old @program).has(program) or log.airings.any(it => it.program == program))
+    }
+
     for airing in log.airings { @program.add(airing.program) }
   }
 }
@@ -67,6 +72,16 @@ pub State is store.Tables
 pub fn State.population_on(self, day: Date) -> Population? {
   var latest = @populations.all().through(day).reversed().limit(1).values()
   latest.pop()
+}
+
+// Each channel and day whose log has the program.
+pub fn State.logs_with(self, program: Text) -> List<(Text, Date)> {
+  claim every key: (Text, Date) {
+    result.has(key)
+      == (@logs.row(key) is some(log) and log.airings.any(it => it.program == program))
+  }
+
+  @logs.all_with_key(it => it.program, program).keys()
 }
 
 pub fn State.reports_of(
