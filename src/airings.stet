@@ -11,6 +11,8 @@ pub Showing is Json
 pub data Airing { program: Name, showing: Showing, start: Int, end: Int, position: Position }
   where start < end
 
+pub data Broadcast { channel: Text, airing: Airing }
+
 // The airings that began on one channel on one day. Gaps are allowed, as for trailers.
 pub data AsRunLog { airings: List<Airing> } where is_in_sequence(airings)
 

@@ -1,12 +1,12 @@
 // Finds some programs' airings in the stored logs.
 import time { Date }
-import ./airings { Airing, AsRunLog }
+import ./airings { AsRunLog, Broadcast }
 import ./state { State }
 
-// The airings in the logs up to a day, each with its channel. Those from before a period count too,
+// The airings in the logs up to a day. Those from before a period count too,
 // since they may be watched during it.
-pub spec fn logged(state: State, last_day: Date) -> List<(Text, Airing)> {
-  claim every it: (Text, Airing) {
+pub spec fn logged(state: State, last_day: Date) -> List<Broadcast> {
+  claim every it: Broadcast {
     result.has(it) == any day: Date { day <= last_day and is_in_log(state, it, day) }
   }
 
@@ -18,40 +18,44 @@ pub spec fn logged(state: State, last_day: Date) -> List<(Text, Airing)> {
   airings_in(rows, last_day)
 }
 
-spec fn airings_in(rows: [((Text, Date), AsRunLog)], last_day: Date) -> List<(Text, Airing)> {
-  claim every it: (Text, Airing) {
+spec fn airings_in(rows: [((Text, Date), AsRunLog)], last_day: Date) -> List<Broadcast> {
+  claim every it: Broadcast {
     result.has(it) == any (key, log) in rows {
-      key.0 == it.0 and key.1 <= last_day and log.airings.has(it.1)
+      key.0 == it.channel and key.1 <= last_day and log.airings.has(it.airing)
     }
   }
 
   ((channel, day), log) = rows.last() else return []
   earlier = airings_in(rows[..rows.size - 1], last_day)
-  if day <= last_day { earlier + log.airings.map(airing => (channel, airing)) } else { earlier }
+  if day <= last_day {
+    earlier + log.airings.map(airing => Broadcast { channel, airing })
+  } else {
+    earlier
+  }
 }
 
-spec fn is_in_log(state: State, aired: (Text, Airing), day: Date) -> Bool {
-  state.logs.row((aired.0, day)) is some(log) and log.airings.has(aired.1)
+spec fn is_in_log(state: State, aired: Broadcast, day: Date) -> Bool {
+  state.logs.row((aired.channel, day)) is some(log) and log.airings.has(aired.airing)
 }
 
-pub fn airings_of(state: State, programs: Set<Text>, last_day: Date) -> List<(Text, Airing)> {
-  claim every it: (Text, Airing) {
-    result.has(it) == (programs.has(it.1.program) and logged(state, last_day).has(it))
+pub fn airings_of(state: State, programs: Set<Text>, last_day: Date) -> List<Broadcast> {
+  claim every it: Broadcast {
+    result.has(it) == (programs.has(it.airing.program) and logged(state, last_day).has(it))
   }
 
-  var found = List<(Text, Airing)>()
+  var found = List<Broadcast>()
   logs = logs_with(state, programs, last_day).keys()
   for at, (channel, day) in logs {
-    invariant every it: (Text, Airing) {
+    invariant every it: Broadcast {
       found.has(it)
-        == (programs.has(it.1.program)
-          and any key in logs[..at] { key.0 == it.0 and is_in_log(state, it, key.1) })
+        == (programs.has(it.airing.program)
+          and any key in logs[..at] { key.0 == it.channel and is_in_log(state, it, key.1) })
     }
 
     log = state.logs.get((channel, day)) else panic("an indexed log is there")
-    found.append(
-      log.airings.filter(it => programs.has(it.program)).map(airing => (channel, airing))
-    )
+    found.append(log.airings
+      .filter(it => programs.has(it.program))
+      .map(airing => Broadcast { channel, airing }))
   }
 
   found

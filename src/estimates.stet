@@ -17,6 +17,9 @@ pub data Estimate { people: Int, panelists: Int }
 // when one was added.
 pub fn Viewer.new(weighted: Weighted, watched: [Watched], min_seconds: Int) -> Viewer {
   claim stands_for(result, weighted, watched, min_seconds)
+  claim every counted: Counted {
+    seconds_of(result, counted) == watched.sum(program => program.seconds_of(counted))
+  }
 
   Viewer {
     weighted,
@@ -27,7 +30,7 @@ pub fn Viewer.new(weighted: Weighted, watched: [Watched], min_seconds: Int) -> V
   }
 }
 
-spec fn stands_for(
+pub spec fn stands_for(
   viewer: Viewer,
   weighted: Weighted,
   watched: [Watched],
@@ -152,23 +155,18 @@ pub proof fn average_is_within_population(viewers: [Viewer], length: Int, counte
   }
 }
 
-// A panelist, with what they saw of some programs, and then of those and more.
-pub data Diary { weighted: Weighted, fewer: List<Watched>, more: List<Watched> }
+pub proof fn more_reached_never_lowers_reach(before: [Viewer], after: [Viewer]) {
+  require reaches_no_fewer(before, after)
 
-pub proof fn more_programs_never_lower_reach(
-  diaries: [Diary],
-  before: [Viewer],
-  after: [Viewer],
-  min_seconds: Int,
-) {
-  require before.size == diaries.size, after.size == diaries.size
-  require every i, diary in diaries {
-    (every program in diary.fewer { diary.more.has(program) })
-      and stands_for(before[i], diary.weighted, diary.fewer, min_seconds)
-      and stands_for(after[i], diary.weighted, diary.more, min_seconds)
-  }
-
-  claim reach(before).people <= reach(after).people
+  claim people_reached(before) <= people_reached(after)
+  claim panelists_reached(before) <= panelists_reached(after)
 
   more_reached_weigh_more(before, after)
+}
+
+// Whether they're the same panelists with the same weights, and all who were reached still are.
+pub spec fn reaches_no_fewer(before: [Viewer], after: [Viewer]) -> Bool {
+  before.size == after.size and every i, viewer in before {
+    after[i].weighted == viewer.weighted and (after[i].is_reached or not viewer.is_reached)
+  }
 }

@@ -14,6 +14,7 @@ import ./meters
 import ./playout
 import ./producers
 import ./programs
+import ./promises
 import ./research
 import ./state { database }
 import ./withdrawals

@@ -1,7 +1,7 @@
 // Maps a panelist's viewing back to the programs, and the seconds of them, that were on the screen.
 part proofs/matching
 
-import ./airings { Airing, Showing }
+import ./airings { Airing, Broadcast, Showing }
 import ./schedules { has_aired, Schedule, Slot }
 import ./spans { Span }
 import ./viewing { Interval }
@@ -42,20 +42,19 @@ pub spec fn Watched.seconds_of(self, counted: Counted) -> Int {
 data Piece { program: Size, mode: Mode, span: Span }
 
 // Whether this second of the program was on the screen during the interval, and in this mode.
-// `aired` has each airing with its channel.
 pub spec fn shows(
-  aired: [(Text, Airing)],
+  aired: [Broadcast],
   interval: Interval,
   program: Text,
   second: Int,
   mode: Mode,
 ) -> Bool {
   match interval.source {
-    :channel(tuned) => any (channel, airing) in aired {
-      channel == tuned.channel
-        and airing.program == program
-        and is_on_screen(airing, interval, tuned.delay_seconds, second)
-        and is_mode(mode, airing.showing, tuned.delay_seconds)
+    :channel(tuned) => any it in aired {
+      it.channel == tuned.channel
+        and it.airing.program == program
+        and is_on_screen(it.airing, interval, tuned.delay_seconds, second)
+        and is_mode(mode, it.airing.showing, tuned.delay_seconds)
     }
     :on_demand(player) => player.program == program
       and mode is :catch_up

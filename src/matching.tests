@@ -7,8 +7,8 @@ fn on(
   start: Int,
   end: Int,
   position: Int = 0,
-) -> (Text, Airing) {
-  (channel, Airing { program, showing, start, end, position })
+) -> Broadcast {
+  Broadcast { channel, airing: Airing { program, showing, start, end, position } }
 }
 
 // The film is program 0 and lasts 1,000 seconds. The news, program 1, interrupts it. Only the first

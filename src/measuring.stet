@@ -1,27 +1,160 @@
-// Brings together a period's sample, what aired and what was watched.
+// Brings together a period's sample, what aired and what was watched. The spec functions here say
+// what a measurement means, in terms of the stored rows alone.
+part proofs/measuring
+
+import ./broadcasts { logged }
 import ./days { Period }
-import ./estimates { Viewer }
+import ./diaries { was_reported }
+import ./estimates { seconds_of, Viewer }
+import ./matching { Counted, Mode, Seen, shows, Watched }
 import ./population { Population }
-import ./schedules { Schedule }
+import ./sampling { Member, Sample }
+import ./schedules { has_aired, length_of, Schedule }
 import ./state { State }
-import ./broadcasts
-import ./diaries
-import ./sampling
+import ./viewing { Interval }
+import ./airings { Broadcast }
+import ./spans
 
 // There's one viewer for each member of the sample. `length` is the programs' seconds together.
 pub data Measurement { population: Population, length: Size, viewers: List<Viewer> }
 
-pub fn measure(state: State, programs: Set<Text>, period: Period, min_seconds: Int) -> Measurement {
-  sample = sampling.draw(state, period)
-  schedule = Schedule(broadcasts.airings_of(state, programs, period.to))
-  var viewers = List<Viewer>()
-  while viewers.size < sample.members.size {
-    rest = sample.members[viewers.size..]
-    household = rest[..rest.find_where(member => member.home != rest[0].home) else rest.size]
-    for i, seen in take diaries.seen_by(state, household, period, schedule) {
-      viewers.push(Viewer(household[i].weighted, seen.by_program(schedule), min_seconds))
+// A program counts toward reach once a panelist has seen `min_seconds` of it, or all of it.
+pub data Query { programs: Set<Text>, period: Period, min_seconds: Int }
+
+pub fn measure(state: State, query: Query) -> Measurement {
+  claim if succeeds {
+    any sample: Sample {
+      sampling.is_sample(sample, state, query.period)
+        and is_measurement(result, state, sample, query)
     }
   }
 
+  measure_sample(state, sampling.draw(state, query.period), query)
+}
+
+pub spec fn is_measurement(
+  measured: Measurement,
+  state: State,
+  sample: Sample,
+  query: Query,
+) -> Bool {
+  measured.population == sample.population
+    and measured.length == total_length(state, query)
+    and are_viewers(measured.viewers, state, sample.members, query)
+}
+
+spec fn total_length(state: State, query: Query) -> Int {
+  query.programs.keys().sum(program => length_of(logged(state, query.period.to), program))
+}
+
+spec fn are_viewers(viewers: [Viewer], state: State, members: [Member], query: Query) -> Bool {
+  viewers.size == members.size
+    and every i, viewer in viewers { is_viewer(viewer, state, members[i], query) }
+}
+
+spec fn is_viewer(viewer: Viewer, state: State, member: Member, query: Query) -> Bool {
+  opaque
+  viewer.weighted == member.weighted
+    and viewer.is_reached
+      == (any program in query.programs { saw_enough(state, member, query, program) })
+    and every counted: Counted {
+      seconds_of(viewer, counted) == query.programs.keys()
+        .sum(program => seconds_seen(state, member, query.period, program, counted))
+    }
+}
+
+spec fn saw_enough(state: State, member: Member, query: Query, program: Text) -> Bool {
+  seconds = seconds_seen(state, member, query.period, program, :all_modes)
+  length = length_of(logged(state, query.period.to), program)
+  seconds > 0 and (seconds >= query.min_seconds or seconds >= length)
+}
+
+// Each second of the program counts once, however many channels, devices and airings it was seen
+// on.
+spec fn seconds_seen(
+  state: State,
+  member: Member,
+  period: Period,
+  program: Text,
+  counted: Counted,
+) -> Int {
+  opaque
+  spans.all_seconds().count(
+    second => counted.includes(
+      saw(state, member, period, program, second, :live),
+      saw(state, member, period, program, second, :repeat),
+      saw(state, member, period, program, second, :catch_up),
+    )
+  )
+}
+
+spec fn saw(
+  state: State,
+  member: Member,
+  period: Period,
+  program: Text,
+  second: Int,
+  mode: Mode,
+) -> Bool {
+  any interval: Interval {
+    interval.panelist == member.id
+      and was_reported(state, member.home, period, interval)
+      and shows(logged(state, period.to), interval, program, second, mode)
+  }
+}
+
+fn measure_sample(state: State, sample: Sample, query: Query) -> Measurement {
+  proved require sampling.has_each_once(sample.members)
+
+  claim is_measurement(result, state, sample, query)
+
+  schedule = Schedule(broadcasts.airings_of(state, query.programs, query.period.to))
+  proof lengths_match(schedule, state, query)
+  var viewers = List<Viewer>()
+  while viewers.size < sample.members.size {
+    invariant viewers.size <= sample.members.size
+    invariant are_viewers(viewers, state, sample.members[..viewers.size], query)
+
+    rest = sample.members[viewers.size..]
+    household = rest[..rest.find_where(member => member.home != rest[0].home) else rest.size]
+    viewers.append(viewers_in(state, household, schedule, query))
+  }
+
   Measurement { population: sample.population, length: schedule.total_length(), viewers }
+}
+
+fn viewers_in(state: State, household: [Member], schedule: Schedule, query: Query) -> List<Viewer> {
+  proved require household.size > 0 and household.all_distinct(member => member.id)
+  proved require every member in household { member.home == household[0].home }
+  proved require is_schedule_for(schedule, state, query)
+
+  claim are_viewers(result, state, household, query)
+
+  var viewers = List<Viewer>()
+  all_seen = diaries.seen_by(state, household, query.period, schedule)
+  for i, seen in take all_seen {
+    invariant are_viewers(viewers, state, household[..i], query)
+
+    viewers.push(viewer_of(seen, household[i], schedule, query, proof_only(state)))
+  }
+
+  viewers
+}
+
+fn viewer_of(
+  take seen: Seen,
+  member: Member,
+  schedule: Schedule,
+  query: Query,
+  state: ProofOnly<State>,
+) -> Viewer {
+  proved require is_schedule_for(schedule, state, query)
+  proved require is_seen_by(seen, member, schedule, state, query.period)
+
+  claim is_viewer(result, state, member, query)
+
+  spec before = seen
+  watched = seen.by_program(schedule)
+  proof tally_matches(watched, before, member, schedule, state, query)
+  Viewer(member.weighted, watched, query.min_seconds)
 }

@@ -240,7 +240,10 @@ fn breakdown_of(
   least: Threshold,
 ) -> results.Breakdown {
   period = Period { from: date(first), to: date(last) }
-  results.break_down(measure(state, Set.of(programs), period, min_seconds), least)
+  results.break_down(
+    measure(state, Query { programs: Set.of(programs), period, min_seconds }),
+    least,
+  )
 }
 
 // Compares the answer to a random question about a random world with the model's, and returns it.

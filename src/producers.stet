@@ -6,7 +6,7 @@ import server/verbs { Verbs }
 import ./access { Client, Producer }
 import ./days { Dates }
 import ./estimates { usual_min_seconds }
-import ./measuring
+import ./measuring { Query }
 import ./names { Name }
 import ./results { Summary }
 import ./state { database }
@@ -28,7 +28,12 @@ fn show_summary(
   least = settings.Given<Threshold>.get()
   database.read(request, state => {
     title = producer.own_program(state, program).title
-    measured = measuring.measure(state, Set<Text>.of([program]), period, usual_min_seconds)
+    measured = measuring.measure(state, Query {
+      programs: Set<Text>.of([program]),
+      period,
+      min_seconds: usual_min_seconds,
+    })
+
     ProgramSummary { program, title, total: results.summarize(measured, least) }
   })
 }

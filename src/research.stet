@@ -7,7 +7,7 @@ import server/verbs { Verbs }
 import ./access { Client, Researcher }
 import ./days { Dates }
 import ./estimates
-import ./measuring
+import ./measuring { Query }
 import ./names { Name }
 import ./refusals
 import ./results { Breakdown }
@@ -41,8 +41,13 @@ fn show_audience(_: Researcher, request: Request, question: Question) -> Breakdo
       refusals.check(state.programs.has(id), "programs[{i}]", "isn't in the catalog")
     }
 
-    programs = Set<Text>.of(question.programs)
-    results.break_down(measuring.measure(state, programs, period, question.min_seconds), least)
+    query = Query {
+      programs: Set<Text>.of(question.programs),
+      period,
+      min_seconds: question.min_seconds,
+    }
+
+    results.break_down(measuring.measure(state, query), least)
   })
 }
 

@@ -1,4 +1,6 @@
 // The results that are sent to people. Every figure here passes through withholding.stet.
+part proofs/results
+
 import json { Json }
 import ./estimates { average_people, panelists_reached, panelists_watching, people_reached, Viewer }
 import ./matching { Counted }
@@ -182,4 +184,43 @@ spec fn are_groups(
       members.map(viewers => panelists_watching(viewers, :all_modes)),
       least,
     )
+}
+
+// Which group is withheld to hide another may change, so a group's reach needn't still be shown.
+pub spec fn shows_no_less_reach(before: Breakdown, after: Breakdown) -> Bool {
+  (before.total.reach else 0) <= (after.total.reach else 0)
+    and (before.total.reach is none or after.total.reach is not none)
+    and have_no_less_reach(before.age_groups, after.age_groups)
+    and have_no_less_reach(before.regions, after.regions)
+}
+
+spec fn have_no_less_reach(before: [GroupResult], after: [GroupResult]) -> Bool {
+  before.size == after.size and every i, group in before {
+    if group.reach is some(was) and after[i].reach is some(now) { was <= now }
+  }
+}
+
+pub proof fn more_reached_shows_no_less(
+  before: Breakdown,
+  after: Breakdown,
+  first: Measurement,
+  second: Measurement,
+  least: Threshold,
+) {
+  require is_breakdown(before, first, least), is_breakdown(after, second, least)
+  require first.population == second.population
+  require estimates.reaches_no_fewer(first.viewers, second.viewers)
+
+  claim shows_no_less_reach(before, after)
+
+  estimates.more_reached_never_lowers_reach(first.viewers, second.viewers)
+  groups_reach_no_less(
+    before.age_groups,
+    after.age_groups,
+    first,
+    second,
+    least,
+    cell => cell.age_group,
+  )
+  groups_reach_no_less(before.regions, after.regions, first, second, least, cell => cell.region)
 }

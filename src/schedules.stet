@@ -1,19 +1,18 @@
 // The airings of some programs, arranged for matching.
-import ./airings { Airing }
+import ./airings { Airing, Broadcast }
 import ./spans { covers, Span }
 
-// The programs are numbered from 0. `aired` is what it was made from: each airing, with its
-// channel.
+// The programs are numbered from 0. `aired` is what it was made from.
 pub type Schedule {
   pub readonly numbers: Map<Text, Size>,
   pub readonly programs: List<Aired>,
   pub readonly channels: Map<Text, List<Slot>>,
-  pub readonly aired: ProofOnly<List<(Text, Airing)>>,
+  pub readonly aired: ProofOnly<List<Broadcast>>,
 }
   claim are_numbered(@programs, @numbers)
   claim are_programs_of(@programs, @aired)
-  claim every (channel, airing) in @aired {
-    @numbers.has(airing.program) and @channels.has(channel)
+  claim every it in @aired {
+    @numbers.has(it.airing.program) and @channels.has(it.channel)
   }
   claim every channel, slots in @channels { are_slots_of(slots, channel, @aired, @numbers) }
 
@@ -22,14 +21,15 @@ pub data Aired { name: Text, parts: List<Span>, length: Size }
 pub data Slot { program: Size, airing: Airing }
 
 // Whether this second of the program was in any of the airings.
-pub spec fn has_aired(aired: [(Text, Airing)], program: Text, second: Int) -> Bool {
-  any (_, airing) in aired {
+pub spec fn has_aired(aired: [Broadcast], program: Text, second: Int) -> Bool {
+  any it in aired {
+    airing = it.airing
     airing.program == program
       and airing.position <= second < airing.position + airing.end - airing.start
   }
 }
 
-pub spec fn length_of(aired: [(Text, Airing)], program: Text) -> Int {
+pub spec fn length_of(aired: [Broadcast], program: Text) -> Int {
   spans.all_seconds().count(second => has_aired(aired, program, second))
 }
 
@@ -38,12 +38,12 @@ spec fn are_numbered(programs: [Aired], numbers: Map<Text, Size>) -> Bool {
     and every name, number in numbers { number < programs.size and programs[number].name == name }
 }
 
-spec fn are_programs_of(programs: [Aired], aired: [(Text, Airing)]) -> Bool {
+spec fn are_programs_of(programs: [Aired], aired: [Broadcast]) -> Bool {
   every program in programs { is_program_of(program, aired) }
 }
 
-spec fn is_program_of(program: Aired, aired: [(Text, Airing)]) -> Bool {
-  (any (_, airing) in aired { airing.program == program.name })
+spec fn is_program_of(program: Aired, aired: [Broadcast]) -> Bool {
+  (any it in aired { it.airing.program == program.name })
     and program.length == length_of(aired, program.name)
     and every second: Int {
       covers(program.parts, second) == has_aired(aired, program.name, second)
@@ -54,16 +54,17 @@ spec fn is_program_of(program: Aired, aired: [(Text, Airing)]) -> Bool {
 pub spec fn are_slots_of(
   slots: [Slot],
   channel: Text,
-  aired: [(Text, Airing)],
+  aired: [Broadcast],
   numbers: Map<Text, Size>,
 ) -> Bool {
   has_no_others = every slot in slots {
-    aired.has((channel, slot.airing)) and numbers.get(slot.airing.program) == slot.program
+    aired.has(Broadcast { channel, airing: slot.airing })
+      and numbers.get(slot.airing.program) == slot.program
   }
 
-  has_all = every (on, airing) in aired {
-    if on == channel {
-      any slot in slots { slot.airing == airing }
+  has_all = every it in aired {
+    if it.channel == channel {
+      any slot in slots { slot.airing == it.airing }
     }
   }
 
@@ -76,13 +77,13 @@ pub spec fn are_in_sequence(slots: [Slot]) -> Bool {
   }
 }
 
-pub fn Schedule.new(aired: [(Text, Airing)]) -> Schedule {
+pub fn Schedule.new(aired: [Broadcast]) -> Schedule {
   claim result.aired == aired
 
   programs = programs_of(aired)
   numbers = numbers_of(programs)
   var channels = Map<Text, List<Slot>>()
-  for channel, group in aired.group_by(it => it.0) {
+  for channel, group in aired.group_by(it => it.channel) {
     invariant every known, slots in channels { are_slots_of(slots, known, aired, numbers) }
 
     channels[channel] = slots_of(group, numbers)
@@ -91,14 +92,14 @@ pub fn Schedule.new(aired: [(Text, Airing)]) -> Schedule {
   Schedule { numbers, programs, channels, aired: proof_only(aired) }
 }
 
-fn programs_of(aired: [(Text, Airing)]) -> List<Aired> {
+fn programs_of(aired: [Broadcast]) -> List<Aired> {
   claim result.all_distinct(program => program.name) and are_programs_of(result, aired)
-  claim every (_, airing) in aired {
-    any program in result { program.name == airing.program }
+  claim every it in aired {
+    any program in result { program.name == it.airing.program }
   }
 
   var programs = List<Aired>()
-  for name, group in aired.group_by(it => Text(it.1.program)) {
+  for name, group in aired.group_by(it => Text(it.airing.program)) {
     invariant are_programs_of(programs, aired)
 
     programs.push(program_of(name, group, proof_only(aired)))
@@ -107,20 +108,16 @@ fn programs_of(aired: [(Text, Airing)]) -> List<Aired> {
   programs
 }
 
-fn program_of(
-  name: Text,
-  group: [(Text, Airing)],
-  aired: ProofOnly<List<(Text, Airing)>>,
-) -> Aired {
+fn program_of(name: Text, group: [Broadcast], aired: ProofOnly<List<Broadcast>>) -> Aired {
   proved require group.size > 0
-  proved require every it in group { aired.has(it) and it.1.program == name }
+  proved require every it in group { aired.has(it) and it.airing.program == name }
   proved require every it in aired {
-    if it.1.program == name { group.has(it) }
+    if it.airing.program == name { group.has(it) }
   }
 
   claim result.name == name and is_program_of(result, aired)
 
-  parts = group.map(((_, airing)) => Span {
+  parts = group.map((Broadcast { airing, .. }) => Span {
     start: airing.position,
     end: airing.position + airing.end - airing.start,
   })
@@ -145,18 +142,19 @@ fn numbers_of(programs: [Aired]) -> Map<Text, Size> {
 }
 
 // Takes one channel's airings.
-fn slots_of(group: [(Text, Airing)], numbers: Map<Text, Size>) -> List<Slot> {
+fn slots_of(group: [Broadcast], numbers: Map<Text, Size>) -> List<Slot> {
   claim are_in_sequence(result)
   claim every slot in result {
-    numbers.get(slot.airing.program) == slot.program and any it in group { it.1 == slot.airing }
+    numbers.get(slot.airing.program) == slot.program
+      and any it in group { it.airing == slot.airing }
   }
 
   claim every it in group {
-    any slot in result { slot.airing == it.1 }
+    any slot in result { slot.airing == it.airing }
   }
 
   var slots = List<Slot>()
-  for (_, airing) in group {
+  for Broadcast { airing, .. } in group {
     program = numbers.get(airing.program) else panic("each program that aired has a number")
     slots.push(Slot { program, airing })
   }

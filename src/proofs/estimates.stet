@@ -1,12 +1,10 @@
 part of estimates
 
 proof fn more_reached_weigh_more(before: [Viewer], after: [Viewer]) {
-  require before.size == after.size
-  require every i, viewer in before {
-    after[i].weighted == viewer.weighted and (after[i].is_reached or not viewer.is_reached)
-  }
+  require reaches_no_fewer(before, after)
 
   claim reached_weight(before) <= reached_weight(after)
+  claim panelists_reached(before) <= panelists_reached(after)
 
   if before.size > 0 {
     more_reached_weigh_more(before[..before.size - 1], after[..after.size - 1])

@@ -1,0 +1,239 @@
+part of measuring
+
+spec fn is_schedule_for(schedule: Schedule, state: State, query: Query) -> Bool {
+  every it: Broadcast {
+    schedule.aired.has(it)
+      == (query.programs.has(it.airing.program) and logged(state, query.period.to).has(it))
+  }
+}
+
+spec fn is_seen_by(
+  seen: Seen,
+  member: Member,
+  schedule: Schedule,
+  state: State,
+  period: Period,
+) -> Bool {
+  seen.is_matched_to(schedule) and every interval: Interval {
+    seen.intervals.has(interval)
+      == (interval.panelist == member.id and was_reported(state, member.home, period, interval))
+  }
+}
+
+spec fn agree_on(program: Text, a: [Broadcast], b: [Broadcast]) -> Bool {
+  every it: Broadcast {
+    if it.airing.program == program { a.has(it) == b.has(it) }
+  }
+}
+
+// Nothing about one program depends on the others' airings.
+proof fn others_are_ignored(program: Text, a: [Broadcast], b: [Broadcast]) {
+  require agree_on(program, a, b)
+
+  claim length_of(a, program) == length_of(b, program)
+  claim every interval: Interval {
+    every second: Int {
+      every mode: Mode {
+        shows(a, interval, program, second, mode) == shows(b, interval, program, second, mode)
+      }
+    }
+  }
+
+  prove every it in a {
+    if it.airing.program == program { b.has(it) }
+  }
+
+  prove every it in b {
+    if it.airing.program == program { a.has(it) }
+  }
+
+  prove every second: Int {
+    has_aired(a, program, second) == has_aired(b, program, second)
+  }
+}
+
+// Keys whose amount is 0 can be left out of a sum.
+proof fn sum_of_some(some_keys: [Text], all_keys: [Text], amount: fn(Text) -> Int) {
+  require some_keys.all_distinct(key => key), all_keys.all_distinct(key => key)
+  require every key in some_keys { all_keys.has(key) }
+  require every key in all_keys { some_keys.has(key) or amount(key) == 0 }
+
+  claim some_keys.sum(amount) == all_keys.sum(amount)
+
+  decreases all_keys.size
+
+  if all_keys.last() is some(last) {
+    earlier = all_keys[..all_keys.size - 1]
+    if some_keys.find(last) is some(at) {
+      distinct_without(some_keys, at, key => key)
+      sum_without(some_keys, at, amount)
+      prove every i, key in some_keys {
+        if i != at {
+          some_keys.without(at)[if i < at { i } else { i - 1 }] == key
+        }
+      }
+
+      sum_of_some(some_keys.without(at), earlier, amount)
+    } else {
+      sum_of_some(some_keys, earlier, amount)
+    }
+  }
+}
+
+proof fn lengths_match(schedule: Schedule, state: State, query: Query) {
+  require is_schedule_for(schedule, state, query)
+
+  claim schedule.programs.sum(it => length_of(schedule.aired, it.name))
+    == total_length(state, query)
+
+  aired = logged(state, query.period.to)
+  names = schedule.programs.map(it => it.name)
+  prove every name in names { query.programs.has(name) }
+  prove every name in query.programs {
+    length_of(schedule.aired, name) == length_of(aired, name)
+  } by {
+    others_are_ignored(name, schedule.aired, aired)
+  }
+
+  prove every name in query.programs { names.has(name) or length_of(schedule.aired, name) == 0 }
+  sum_of_some(names, query.programs.keys(), name => length_of(aired, name))
+}
+
+proof fn seconds_match(
+  seen: Seen,
+  member: Member,
+  schedule: Schedule,
+  state: State,
+  query: Query,
+  program: Text,
+) {
+  require is_schedule_for(schedule, state, query),
+    is_seen_by(seen, member, schedule, state, query.period)
+  require query.programs.has(program)
+
+  claim length_of(schedule.aired, program) == length_of(logged(state, query.period.to), program)
+  claim every counted: Counted {
+    seen.seconds(schedule, program, counted)
+      == seconds_seen(state, member, query.period, program, counted)
+  }
+
+  others_are_ignored(program, schedule.aired, logged(state, query.period.to))
+  prove every second: Int {
+    every mode: Mode {
+      seen.has(schedule, program, second, mode)
+        == saw(state, member, query.period, program, second, mode)
+    }
+  }
+}
+
+proof fn seconds_are_within_length(
+  state: State,
+  member: Member,
+  period: Period,
+  program: Text,
+  counted: Counted,
+) {
+  spec in_all = seconds_seen(state, member, period, program, :all_modes)
+  claim 0 <= seconds_seen(state, member, period, program, counted) <= in_all
+  claim in_all <= length_of(logged(state, period.to), program)
+
+  prove every second: Int {
+    every mode: Mode {
+      if saw(state, member, period, program, second, mode) {
+        has_aired(logged(state, period.to), program, second)
+      }
+    }
+  }
+}
+
+proof fn tally_matches(
+  watched: [Watched],
+  seen: Seen,
+  member: Member,
+  schedule: Schedule,
+  state: State,
+  query: Query,
+) {
+  require is_schedule_for(schedule, state, query),
+    is_seen_by(seen, member, schedule, state, query.period)
+  require matching.is_tally(watched, seen, schedule)
+
+  claim (any it in watched {
+    it.seconds_of(:all_modes) >= min(query.min_seconds, it.length)
+  }) == any program in query.programs { saw_enough(state, member, query, program) }
+
+  claim every counted: Counted {
+    watched.sum(it => it.seconds_of(counted)) == query.programs.keys()
+      .sum(program => seconds_seen(state, member, query.period, program, counted))
+  }
+
+  period = query.period
+  names = watched.map(it => schedule.programs[it.program].name)
+  prove every name in query.programs {
+    length_of(schedule.aired, name) == length_of(logged(state, period.to), name)
+      and every counted: Counted {
+        seen.seconds(schedule, name, counted) == seconds_seen(state, member, period, name, counted)
+      }
+  } by {
+    seconds_match(seen, member, schedule, state, query, name)
+  }
+
+  prove names.all_distinct(name => name)
+  prove every i, it in watched {
+    query.programs.has(names[i])
+      and it.length == length_of(logged(state, period.to), names[i])
+      and every counted: Counted {
+        it.seconds_of(counted) == seconds_seen(state, member, period, names[i], counted)
+      }
+  }
+
+  prove every name in query.programs {
+    names.has(name) or seen.seconds(schedule, name, :all_modes) <= 0
+  }
+
+  prove every name in query.programs {
+    every counted: Counted {
+      names.has(name) or seconds_seen(state, member, period, name, counted) == 0
+    }
+  } by {
+    seconds_are_within_length(state, member, period, name, counted)
+  }
+
+  prove every counted: Counted {
+    watched.sum(it => it.seconds_of(counted))
+      == query.programs.keys().sum(program => seconds_seen(state, member, period, program, counted))
+  } by {
+    prove watched.map(it => it.seconds_of(counted))
+      == names.map(name => seconds_seen(state, member, period, name, counted))
+    sum_of_some(
+      names,
+      query.programs.keys(),
+      name => seconds_seen(state, member, period, name, counted),
+    )
+  }
+}
+
+pub proof fn more_programs_reach_no_fewer(
+  first: Measurement,
+  second: Measurement,
+  state: State,
+  sample: Sample,
+  query: Query,
+  wider: Query,
+) {
+  require is_measurement(first, state, sample, query), is_measurement(second, state, sample, wider)
+  require query.period == wider.period, query.min_seconds == wider.min_seconds
+  require every program in query.programs { wider.programs.has(program) }
+
+  claim estimates.reaches_no_fewer(first.viewers, second.viewers)
+
+  prove every i, viewer in first.viewers {
+    second.viewers[i].weighted == viewer.weighted
+      and (second.viewers[i].is_reached or not viewer.is_reached)
+  } by {
+    prove is_viewer(viewer, state, sample.members[i], query)
+    prove is_viewer(second.viewers[i], state, sample.members[i], wider)
+    unfold is_viewer(viewer, state, sample.members[i], query)
+    unfold is_viewer(second.viewers[i], state, sample.members[i], wider)
+  }
+}
