@@ -16,31 +16,35 @@ import ./airings { Broadcast }
 import ./spans
 
 // There's one viewer for each member of the sample. `length` is the programs' seconds together.
-pub data Measurement { population: Population, length: Size, viewers: List<Viewer> }
+pub data Measurement {
+  population: Population,
+  length: Size,
+  viewers: List<Viewer>,
+  sample: ProofOnly<Sample>,
+}
 
 // A program counts toward reach once a panelist has seen `min_seconds` of it, or all of it.
 pub data Query { programs: Set<Text>, period: Period, min_seconds: Int }
 
 pub fn measure(state: State, query: Query) -> Measurement {
   claim if succeeds {
-    any sample: Sample {
-      sampling.is_sample(sample, state, query.period)
-        and is_measurement(result, state, sample, query)
-    }
+    sampling.is_sample(result.sample, state, query.period) and is_measurement(result, state, query)
   }
 
-  measure_sample(state, sampling.draw(state, query.period), query)
+  // However often they watched, nobody is credited with more seconds than aired.
+  claim if succeeds {
+    every viewer in result.viewers { seconds_of(viewer, :all_modes) <= result.length }
+  }
+
+  measured = measure_sample(state, sampling.draw(state, query.period), query)
+  proof nobody_sees_more_than_aired(measured, state, query)
+  measured
 }
 
-pub spec fn is_measurement(
-  measured: Measurement,
-  state: State,
-  sample: Sample,
-  query: Query,
-) -> Bool {
-  measured.population == sample.population
+pub spec fn is_measurement(measured: Measurement, state: State, query: Query) -> Bool {
+  measured.population == measured.sample.population
     and measured.length == total_length(state, query)
-    and are_viewers(measured.viewers, state, sample.members, query)
+    and are_viewers(measured.viewers, state, measured.sample.members, query)
 }
 
 spec fn total_length(state: State, query: Query) -> Int {
@@ -106,7 +110,7 @@ spec fn saw(
 fn measure_sample(state: State, sample: Sample, query: Query) -> Measurement {
   proved require sampling.has_each_once(sample.members)
 
-  claim is_measurement(result, state, sample, query)
+  claim result.sample == sample and is_measurement(result, state, query)
 
   schedule = Schedule(broadcasts.airings_of(state, query.programs, query.period.to))
   proof lengths_match(schedule, state, query)
@@ -120,7 +124,12 @@ fn measure_sample(state: State, sample: Sample, query: Query) -> Measurement {
     viewers.append(viewers_in(state, household, schedule, query))
   }
 
-  Measurement { population: sample.population, length: schedule.total_length(), viewers }
+  Measurement {
+    population: sample.population,
+    length: schedule.total_length(),
+    viewers,
+    sample: proof_only(sample),
+  }
 }
 
 fn viewers_in(state: State, household: [Member], schedule: Schedule, query: Query) -> List<Viewer> {

@@ -1,8 +1,6 @@
 // Rules that compare two questions. Nothing calls this code: `stet prove` proves it.
-import ./measuring { is_measurement, Query }
-import ./sampling { Sample }
+import ./measuring { Query }
 import ./results
-import ./estimates
 import ./state { State }
 import ./withholding { Threshold }
 
@@ -21,17 +19,8 @@ pub fn more_programs_never_lower_reach(
   wider = Query { ..query, programs: more }
   first = measuring.measure(state, query) catch _ { return proof_only(true) }
   second = measuring.measure(state, wider) catch _ { return proof_only(false) }
-  prove first.population == second.population
-  prove every sample: Sample {
-    if is_measurement(first, state, sample, query)
-        and is_measurement(second, state, sample, wider) {
-      estimates.reaches_no_fewer(first.viewers, second.viewers)
-    }
-  } by {
-    measuring.more_programs_reach_no_fewer(first, second, state, sample, query, wider)
-  }
-
-  prove estimates.reaches_no_fewer(first.viewers, second.viewers)
+  prove first.sample == second.sample
+  proof measuring.more_programs_reach_no_fewer(first, second, state, query, wider)
   (before, after) = (results.break_down(first, least), results.break_down(second, least))
   proof results.more_reached_shows_no_less(before, after, first, second, least)
   proof_only(results.shows_no_less_reach(before, after))

@@ -34,7 +34,7 @@ pub data Breakdown is Json {
 pub fn summarize(measured: Measurement, least: Threshold) -> Summary {
   claim is_summary(result, measured, least)
 
-  Measurement { population, length, viewers } = measured
+  Measurement { population, length, viewers, .. } = measured
   average_audience = withholding.disclose(estimates.average(viewers, length, :all_modes), least)
   Summary {
     program_seconds: length,
@@ -50,7 +50,7 @@ pub fn summarize(measured: Measurement, least: Threshold) -> Summary {
 }
 
 pub spec fn is_summary(summary: Summary, measured: Measurement, least: Threshold) -> Bool {
-  Measurement { population, length, viewers } = measured
+  Measurement { population, length, viewers, .. } = measured
   modes = summary.average_by_mode
   summary.program_seconds == length
     and summary.population == population.age_groups.sum(group => group.people)

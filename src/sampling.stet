@@ -46,7 +46,8 @@ pub spec fn is_sample(sample: Sample, state: State, period: Period) -> Bool {
     }
   }
 
-  has_no_others
+  state.is_population_on(period.from, totals)
+    and has_no_others
     and has_all_who_count
     and has_each_once(members)
     and weighting.fits(members.map(member => member.weighted), totals)

@@ -70,8 +70,21 @@ pub type State {
 pub State is store.Tables
 
 pub fn State.population_on(self, day: Date) -> Population? {
-  var latest = @populations.all().through(day).reversed().limit(1).values()
-  latest.pop()
+  claim (result is none) == every from: Date { from > day or @populations.row(from) is none }
+  claim if result is some(totals) { @is_population_on(day, totals) }
+
+  first_days = @populations.all().keys()
+  prove every from: Date { first_days.has(from) == (@populations.row(from) is not none) }
+  @populations.get(try first_days.filter(from => from <= day).max())
+}
+
+// Each set of totals applies from its day until the next set's.
+pub spec fn State.is_population_on(self, day: Date, totals: Population) -> Bool {
+  any from: Date {
+    from <= day and @populations.row(from) == totals and every later: Date {
+      if from < later <= day { @populations.row(later) is none }
+    }
+  }
 }
 
 // Each channel and day whose log has the program.

@@ -217,12 +217,13 @@ pub proof fn more_programs_reach_no_fewer(
   first: Measurement,
   second: Measurement,
   state: State,
-  sample: Sample,
   query: Query,
   wider: Query,
 ) {
-  require is_measurement(first, state, sample, query), is_measurement(second, state, sample, wider)
-  require query.period == wider.period, query.min_seconds == wider.min_seconds
+  require is_measurement(first, state, query), is_measurement(second, state, wider)
+  require first.sample == second.sample,
+    query.period == wider.period,
+    query.min_seconds == wider.min_seconds
   require every program in query.programs { wider.programs.has(program) }
 
   claim estimates.reaches_no_fewer(first.viewers, second.viewers)
@@ -231,9 +232,35 @@ pub proof fn more_programs_reach_no_fewer(
     second.viewers[i].weighted == viewer.weighted
       and (second.viewers[i].is_reached or not viewer.is_reached)
   } by {
-    prove is_viewer(viewer, state, sample.members[i], query)
-    prove is_viewer(second.viewers[i], state, sample.members[i], wider)
-    unfold is_viewer(viewer, state, sample.members[i], query)
-    unfold is_viewer(second.viewers[i], state, sample.members[i], wider)
+    prove is_viewer(viewer, state, first.sample.members[i], query)
+    prove is_viewer(second.viewers[i], state, first.sample.members[i], wider)
+    unfold is_viewer(viewer, state, first.sample.members[i], query)
+    unfold is_viewer(second.viewers[i], state, first.sample.members[i], wider)
+  }
+}
+
+proof fn nobody_sees_more_than_aired(measured: Measurement, state: State, query: Query) {
+  require is_measurement(measured, state, query)
+
+  claim every viewer in measured.viewers { seconds_of(viewer, :all_modes) <= measured.length }
+
+  prove every i, viewer in measured.viewers {
+    seconds_of(viewer, :all_modes) <= measured.length
+  } by {
+    member = measured.sample.members[i]
+    prove is_viewer(viewer, state, member, query)
+    unfold is_viewer(viewer, state, member, query)
+    prove every program in query.programs.keys() {
+      seconds_seen(state, member, query.period, program, :all_modes)
+        <= length_of(logged(state, query.period.to), program)
+    } by {
+      seconds_are_within_length(state, member, query.period, program, :all_modes)
+    }
+
+    sum_le(
+      query.programs.keys(),
+      program => seconds_seen(state, member, query.period, program, :all_modes),
+      program => length_of(logged(state, query.period.to), program),
+    )
   }
 }
