@@ -78,6 +78,8 @@ pub Producer is verbs.Caller<Client> {
   }
 }
 
+pub spec fn Producer.owns(self, program: Program) -> Bool { program.producer == @name }
+
 // Someone else's program gets 404, as if it didn't exist.
 pub fn Producer.own_program(self, state: State, id: Str) -> Program {
   claim succeeds == (state.programs.get(id) is some(program) and program.producer == @name)

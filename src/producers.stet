@@ -4,19 +4,19 @@ import settings
 import server/http { Request }
 import server/verbs { Verbs }
 import ./access { Client, Producer }
-import ./days { Dates }
+import ./days { Dates, Period }
 import ./estimates { usual_min_seconds }
 import ./measuring { Query }
 import ./names { Name }
 import ./results { Summary }
-import ./state { database }
+import ./state { database, State }
 import ./withholding { Threshold }
 
 pub fn add_routes(edit router: http.Router<Client>) {
   router.read("GET /programs/:program/summary", show_summary)
 }
 
-data ProgramSummary is Json { program: Text, title: Text, total: Summary }
+pub data ProgramSummary is Json { program: Text, title: Text, total: Summary }
 
 fn show_summary(
   producer: Producer,
@@ -26,14 +26,36 @@ fn show_summary(
 ) -> ProgramSummary {
   period = days.read_period(dates.from, dates.to)
   least = settings.Given<Threshold>.get()
-  database.read(request, state => {
-    title = producer.own_program(state, program).title
-    measured = measuring.measure(state, Query {
-      programs: Set<Text>.of([program]),
-      period,
-      min_seconds: usual_min_seconds,
-    })
+  database.read(request, state => summary_for(producer, state, program, period, least))
+}
 
-    ProgramSummary { program, title, total: results.summarize(measured, least) }
-  })
+pub fn summary_for(
+  producer: Producer,
+  state: State,
+  program: Name,
+  period: Period,
+  least: Threshold,
+) -> ProgramSummary {
+  claim if succeeds {
+    state.programs.row(program) is some(it) and producer.owns(it)
+  }
+
+  claim if succeeds {
+    any measuring.measure(read_from, asked) returned measured {
+      identical(read_from, state)
+        and asked.programs.size == 1
+        and asked.programs.has(program)
+        and asked.period == period
+        and asked.min_seconds == 180
+        and results.is_summary(result.total, measured, least)
+    }
+  }
+
+  title = producer.own_program(state, program).title
+  query = Query { programs: Set<Text>.of([program]), period, min_seconds: usual_min_seconds }
+  ProgramSummary {
+    program,
+    title,
+    total: results.summarize(measuring.measure(state, query), least),
+  }
 }

@@ -12,7 +12,7 @@ import ./names { Name }
 import ./refusals
 import ./results { Breakdown }
 import ./sampling { Sample }
-import ./state { database }
+import ./state { database, State }
 import ./withholding { Threshold }
 
 pub fn add_routes(edit router: http.Router<Client>) {
@@ -36,19 +36,31 @@ data Question is Json {
 fn show_audience(_: Researcher, request: Request, question: Question) -> Breakdown {
   period = days.read_period(question.from, question.to)
   least = settings.Given<Threshold>.get()
+  query = Query {
+    programs: Set<Text>.of(question.programs),
+    period,
+    min_seconds: question.min_seconds,
+  }
+
   database.read(request, state => {
     for i, id in question.programs {
       refusals.check(state.programs.has(id), "programs[{i}]", "isn't in the catalog")
     }
 
-    query = Query {
-      programs: Set<Text>.of(question.programs),
-      period,
-      min_seconds: question.min_seconds,
-    }
-
-    results.break_down(measuring.measure(state, query), least)
+    audience_of(state, query, least)
   })
+}
+
+fn audience_of(state: State, query: Query, least: Threshold) -> Breakdown {
+  claim if succeeds {
+    any measuring.measure(read_from, asked) returned measured {
+      identical(read_from, state)
+        and asked == query
+        and results.is_breakdown(result, measured, least)
+    }
+  }
+
+  results.break_down(measuring.measure(state, query), least)
 }
 
 data GroupSize { group: Text, population: Int, panelists: Int }
