@@ -82,8 +82,8 @@ pub spec fn Producer.owns(self, program: Program) -> Bool { program.producer == 
 
 // Someone else's program gets 404, as if it didn't exist.
 pub fn Producer.own_program(self, state: State, id: Str) -> Program {
-  claim succeeds == (state.programs.get(id) is some(program) and program.producer == @name)
-  claim if succeeds { state.programs.get(id) == result }
+  claim succeeds == (state.programs.row(id) is some(program) and @owns(program))
+  claim if succeeds { state.programs.row(id) == result }
 
   if state.programs.get(id) is some(program) and program.producer == @name { return program }
   fail error.not_found()

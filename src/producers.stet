@@ -37,25 +37,41 @@ pub fn summary_for(
   least: Threshold,
 ) -> ProgramSummary {
   claim if succeeds {
-    state.programs.row(program) is some(it) and producer.owns(it)
+    state.programs.row(program) is some(it)
+      and producer.owns(it)
+      and result.title == it.title
+      and result.program == program
   }
 
   claim if succeeds {
     any measuring.measure(read_from, asked) returned measured {
       identical(read_from, state)
-        and asked.programs.size == 1
-        and asked.programs.has(program)
-        and asked.period == period
-        and asked.min_seconds == 180
-        and results.is_summary(result.total, measured, least)
+        and asked == query_for(program, period)
+        and result.total == results.summarize(measured, least)
+    }
+  }
+
+  // Their own program is only refused as its measurement is.
+  claim if state.programs.row(program) is some(it) and producer.owns(it) and fails refusal {
+    any measuring.measure(read_from, asked) failed failure {
+      identical(read_from, state)
+        and asked == query_for(program, period)
+        and identical(failure, refusal)
     }
   }
 
   title = producer.own_program(state, program).title
-  query = Query { programs: Set<Text>.of([program]), period, min_seconds: usual_min_seconds }
+  query = query_for(program, period)
   ProgramSummary {
     program,
     title,
     total: results.summarize(measuring.measure(state, query), least),
   }
+}
+
+pub fn query_for(program: Name, period: Period) -> Query {
+  claim every id: Text { result.programs.has(id) == (id == program) }
+  claim result.period == period and result.min_seconds == 180
+
+  Query { programs: Set<Text>.of([program]), period, min_seconds: usual_min_seconds }
 }

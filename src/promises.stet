@@ -1,5 +1,12 @@
 // Rules that compare two questions. Nothing calls this code: `stet prove` proves it.
+import error
+import ./access { Producer }
+import ./broadcasts { logged }
+import ./days { Period }
 import ./measuring { Query }
+import ./names { Name }
+import ./producers
+import ./sampling
 import ./results
 import ./state { State }
 import ./withholding { Threshold }
@@ -24,4 +31,70 @@ pub fn more_programs_never_lower_reach(
   (before, after) = (results.break_down(first, least), results.break_down(second, least))
   proof results.more_reached_shows_no_less(before, after, first, second, least)
   proof_only(results.shows_no_less_reach(before, after))
+}
+
+// The next two show that a summary says nothing of other producers' programs. Each asks for it in
+// two states. First, another's program is refused just as one that doesn't exist is.
+pub fn other_programs_look_missing(
+  producer: Producer,
+  one: State,
+  other: State,
+  program: Name,
+  period: Period,
+  least: Threshold,
+) -> ProofOnly<Bool> fails nothing {
+  proved require not is_own(producer, one, program) and other.programs.row(program) is none
+
+  claim result
+
+  before = refusal_of(producer, one, program, period, least)
+  after = refusal_of(producer, other, program, period, least)
+  proof_only(before is not none and identical(before, after))
+}
+
+// One's own program gets the same figures, or the same refusal, whatever else is in the catalog and
+// the logs. `summary_for` claims that it passes these on as they are.
+pub fn other_programs_change_no_summary(
+  one: State,
+  other: State,
+  program: Name,
+  period: Period,
+  least: Threshold,
+) -> ProofOnly<Bool> fails nothing {
+  proved require identical(one.homes, other.homes) and identical(one.reports, other.reports)
+  proved require identical(one.populations, other.populations)
+  proved require measuring.agree_on(program, logged(one, period.to), logged(other, period.to))
+
+  claim result
+
+  query = producers.query_for(program, period)
+  proof sampling.ignores_programs(one, other, period)
+  first = measuring.measure(one, query) catch refusal {
+    _ = measuring.measure(other, query) catch again { return proof_only(identical(refusal, again)) }
+    return proof_only(false)
+  }
+
+  second = measuring.measure(other, query) catch _ { return proof_only(false) }
+  prove first.sample == second.sample
+  proof measuring.only_own_airings_count(first, second, one, other, query)
+  (before, after) = (results.summarize(first, least), results.summarize(second, least))
+  proof_only(before == after)
+}
+
+spec fn is_own(producer: Producer, state: State, id: Text) -> Bool {
+  state.programs.row(id) is some(program) and producer.owns(program)
+}
+
+fn refusal_of(
+  producer: Producer,
+  state: State,
+  program: Name,
+  period: Period,
+  least: Threshold,
+) -> error.Error? {
+  _ = producers.summary_for(producer, state, program, period, least) catch refusal {
+    return refusal
+  }
+
+  none
 }

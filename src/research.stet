@@ -56,7 +56,7 @@ fn audience_of(state: State, query: Query, least: Threshold) -> Breakdown {
     any measuring.measure(read_from, asked) returned measured {
       identical(read_from, state)
         and asked == query
-        and results.is_breakdown(result, measured, least)
+        and result == results.break_down(measured, least)
     }
   }
 

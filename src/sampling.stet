@@ -97,12 +97,22 @@ spec fn is_from(id: Text, cell: Cell, home: Home, totals: Population, period: Pe
 }
 
 // This is all that a sample takes from the homes and their reports.
-fn candidates(state: State, period: Period) -> List<Candidate> {
-  claim result == state.homes.entries().map(((id, home)) => Candidate {
+spec fn candidates_in(state: State, period: Period) -> List<Candidate> {
+  state.homes.entries().map(((id, home)) => Candidate {
     id,
     home,
     has_reported: reported_throughout(state, id, home, period),
   })
+}
+
+pub proof fn ignores_programs(one: State, other: State, period: Period) {
+  require identical(one.homes, other.homes), identical(one.reports, other.reports)
+
+  claim candidates_in(one, period) == candidates_in(other, period)
+}
+
+fn candidates(state: State, period: Period) -> List<Candidate> {
+  claim result == candidates_in(state, period)
 
   var found = List<Candidate>()
   homes = state.homes.all().to_list()

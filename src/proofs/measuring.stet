@@ -20,7 +20,7 @@ spec fn is_seen_by(
   }
 }
 
-spec fn agree_on(program: Text, a: [Broadcast], b: [Broadcast]) -> Bool {
+pub spec fn agree_on(program: Text, a: [Broadcast], b: [Broadcast]) -> Bool {
   every it: Broadcast {
     if it.airing.program == program { a.has(it) == b.has(it) }
   }
@@ -262,5 +262,83 @@ proof fn nobody_sees_more_than_aired(measured: Measurement, state: State, query:
       program => seconds_seen(state, member, query.period, program, :all_modes),
       program => length_of(logged(state, query.period.to), program),
     )
+  }
+}
+
+pub proof fn only_own_airings_count(
+  first: Measurement,
+  second: Measurement,
+  one: State,
+  other: State,
+  query: Query,
+) {
+  require identical(one.homes, other.homes), identical(one.reports, other.reports)
+  require every program in query.programs {
+    agree_on(program, logged(one, query.period.to), logged(other, query.period.to))
+  }
+
+  require is_measurement(first, one, query), is_measurement(second, other, query)
+  require first.sample == second.sample
+
+  claim first == second
+
+  period = query.period
+  prove every program in query.programs {
+    length_of(logged(one, period.to), program) == length_of(logged(other, period.to), program)
+  } by {
+    others_are_ignored(program, logged(one, period.to), logged(other, period.to))
+  }
+
+  prove first.length == second.length
+  prove every i, viewer in first.viewers { viewer == second.viewers[i] } by {
+    member = first.sample.members[i]
+    prove is_viewer(viewer, one, member, query)
+    prove is_viewer(second.viewers[i], other, member, query)
+    unfold is_viewer(viewer, one, member, query)
+    unfold is_viewer(second.viewers[i], other, member, query)
+    prove every program in query.programs {
+      every counted: Counted {
+        seconds_seen(one, member, period, program, counted)
+          == seconds_seen(other, member, period, program, counted)
+      }
+    } by {
+      same_seconds_seen(one, other, member, period, program, counted)
+    }
+
+    prove every counted: Counted {
+      seconds_of(viewer, counted) == seconds_of(second.viewers[i], counted)
+    }
+
+    prove seconds_of(viewer, :live) == seconds_of(second.viewers[i], :live)
+    prove seconds_of(viewer, :repeat) == seconds_of(second.viewers[i], :repeat)
+    prove seconds_of(viewer, :catch_up) == seconds_of(second.viewers[i], :catch_up)
+  }
+}
+
+proof fn same_seconds_seen(
+  one: State,
+  other: State,
+  member: Member,
+  period: Period,
+  program: Text,
+  counted: Counted,
+) {
+  require identical(one.homes, other.homes), identical(one.reports, other.reports)
+  require agree_on(program, logged(one, period.to), logged(other, period.to))
+
+  claim seconds_seen(one, member, period, program, counted)
+    == seconds_seen(other, member, period, program, counted)
+
+  others_are_ignored(program, logged(one, period.to), logged(other, period.to))
+  prove every interval: Interval {
+    was_reported(one, member.home, period, interval)
+      == was_reported(other, member.home, period, interval)
+  }
+
+  prove every second: Int {
+    every mode: Mode {
+      saw(one, member, period, program, second, mode)
+        == saw(other, member, period, program, second, mode)
+    }
   }
 }
