@@ -31,7 +31,7 @@ spec fn was_reported_by(
 }
 
 spec fn is_in_report(state: State, key: (Text, Text, Date), interval: Interval) -> Bool {
-  state.reports.row(key) is some(report) and report.intervals.has(interval)
+  state.reports.row(key) is some(report) and report.has(interval)
 }
 
 // Whether each member has been given just their own intervals, of those that pass `is_given`.
@@ -134,7 +134,7 @@ fn add_meter(
     _ = unread.swap_remove(day)
     report = row.value()
     prove state.reports.row((home, meter.id, day)) == report
-    add_intervals(edit seen, household, report.intervals, schedule)
+    add_intervals(edit seen, household, report.viewing(), schedule)
   }
 
   if not unread.is_empty() { panic("a sampled home has every report that's due") }

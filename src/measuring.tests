@@ -92,7 +92,7 @@ fn add_random_home(edit state: State, edit rng: Rng, number: Int) {
     for day in 0..3 {
       if not is_reliable and rng.below(10) == 0 { continue }
       intervals = List.filled_by(rng.below(7), _ => random_interval(edit rng, day))
-      state.reports.put(("h{number}", meter.id, date(day)), Report { intervals })
+      state.reports.put(("h{number}", meter.id, date(day)), Report(intervals))
     }
   }
 }
@@ -140,7 +140,7 @@ fn model_of(state: State, programs: [Text], first: Int, last: Int) -> Model {
       for day in first..=last {
         if not is_during(meter.tenure, day) { continue }
         if state.reports.get((id, meter.id, date(day))) is some(report) {
-          intervals.extend(report.intervals)
+          intervals.extend(report.viewing())
         } else {
           is_complete = false
         }

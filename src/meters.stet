@@ -70,7 +70,7 @@ fn read_report(home: Home, day: Date, body: ReportBody) -> Report {
     )
   }
 
-  Report { intervals }
+  Report(intervals)
 }
 
 data Silent is Json { home: Text, meters: List<Text> }

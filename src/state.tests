@@ -21,7 +21,7 @@ fn may_report(key_id: Str, home: Str, meter: Str, day: Int) -> Bool {
   }
 
   var after = copy before, tx = saved_state.fake_tx(key_id, Moment.epoch())
-  after.reports.put((home, meter, february(day)), Report { intervals: [] })
+  after.reports.put((home, meter, february(day)), Report([]))
   saved_state.run_rules(before, after, edit tx)
   tx.broken_rule is none
 }

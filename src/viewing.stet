@@ -1,5 +1,6 @@
 // What a meter saw.
 import json { Json }
+import server/store
 import ./days { Position }
 import ./names { Name }
 
@@ -21,4 +22,21 @@ pub data Interval { panelist: Name, start: Int, end: Int, source: Source } where
 // All that one meter saw on one day. An empty report says that nobody watched, which is different
 // from having no report. It's kept as it was sent, and matched to airings only when someone asks,
 // so logs and reports may arrive, and be corrected, in any order.
-pub data Report { intervals: List<Interval> }
+pub type Report { intervals: List<Interval> }
+pub Report is store.Row
+pub Report is Equal
+
+pub fn Report.new(take intervals: List<Interval>) -> Report {
+  claim every interval: Interval { result.has(interval) == (old intervals).has(interval) }
+
+  Report { intervals }
+}
+
+pub spec fn Report.has(self, interval: Interval) -> Bool { @intervals.has(interval) }
+
+// This is the only way to read viewing, and package.stet says which module may call it.
+pub fn Report.viewing(self) -> [Interval] {
+  claim every interval: Interval { result.has(interval) == @has(interval) }
+
+  @intervals
+}

@@ -46,7 +46,7 @@ test "all of a home's reports are erased, in batches, and no other home's" {
   var state = State {}, tx = saved_state.fake_tx("", Moment.epoch())
   for home in ["h1", "h10"] {
     for day in 0..2 * reports_per_batch {
-      state.reports.put((home, "tv", Date.from_day_number(day)), Report { intervals: [] })
+      state.reports.put((home, "tv", Date.from_day_number(day)), Report([]))
     }
   }
 
