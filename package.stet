@@ -15,3 +15,6 @@ limits src/main.stet
 
   // So every figure is made where it's withheld.
   only src/results may use src/estimates.reach, src/estimates.average
+
+  // A change that skipped its proof would leave a hole in those of `State.rules`.
+  nobody may use saved_state.Tx.skip_proof

@@ -39,14 +39,18 @@ fn show(_: Admin, home: Name) -> HomeBody {
 }
 
 fn put_home(admin: Admin, request: Request, home: Name, body: HomeBody) -> Response {
-  enrolled = read_home(body)
   database.write(request, admin.caller, (state, _) => {
-    state.homes.put(home, enrolled)
+    state.homes.put(home, read_home(body))
     http.empty(204)
   })
 }
 
 fn read_home(body: HomeBody) -> Home {
+  claim if succeeds { result.panelists.all_distinct(panelist => panelist.id) }
+  claim if succeeds {
+    every meter in result.meters { result.consented_on <= meter.tenure.from }
+  }
+
   HomeBody { region, consented_on, panelists, meters } = body
   for i, panelist in panelists {
     field = "panelists[{i}]"

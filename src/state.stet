@@ -109,6 +109,17 @@ pub fn State.reports_of(
     .through((home, meter, period.to))
 }
 
+// No meter is in service before its home consented.
+spec fn State.meters_follow_consent(self) -> Bool {
+  every id: Text {
+    if @homes.row(id) is some(home) {
+      every meter in home.meters { home.consented_on <= meter.tenure.from }
+    }
+  }
+}
+
+pub proof fn new_state_follows_consent() { claim State {}.meters_follow_consent() }
+
 pub const database = saved_state.Database<State>.new()
 
 pub State is saved_state.Stored {
@@ -142,7 +153,8 @@ pub State is saved_state.Stored {
       not (later is some(home) and not home.has_distinct_panelists())
     })
 
-    tx.guard_rule("each of a home's panelists has their own id", counts_once)
+    kept_counts_once = tx.keeps_rule("each of a home's panelists has their own id", counts_once)
+    proved require kept_counts_once
 
     by_own_meter = reports.all_changes(before.reports, ((home, meter, _), _, report) => {
       report is none
@@ -158,6 +170,10 @@ pub State is saved_state.Stored {
     })
 
     tx.guard_rule("viewing is only saved with consent", with_consent)
+    if not tx.skips_proof {
+      proved require if before.meters_follow_consent() { after.meters_follow_consent() }
+      proved require if before.meters_follow_consent() { with_consent }
+    }
 
     leaves_nothing = homes.all_changes(before.homes, (id, _, home) => {
       home is not none or (erasures.has(id) and keys.count_by(it => it.home, id) == 0)
