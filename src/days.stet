@@ -7,7 +7,11 @@ import ./refusals
 pub const seconds_per_day = 86_400
 
 // A fraction of a second is dropped, so times that touch still touch.
-pub fn second_of(moment: Moment) -> Int { moment.micros().floor_div(1_000_000) }
+pub fn second_of(moment: Moment) -> Int {
+  claim result * 1_000_000 <= moment.micros() < (result + 1) * 1_000_000
+
+  moment.micros().floor_div(1_000_000)
+}
 
 pub fn start_of(day: Date) -> Int { day.day_number() * seconds_per_day }
 pub fn end_of(day: Date) -> Int { start_of(day) + seconds_per_day }

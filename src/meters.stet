@@ -46,8 +46,26 @@ fn put_report(reporter: Reporter, request: Request, day: Date, body: ReportBody)
 }
 
 fn read_report(home: Home, day: Date, body: ReportBody) -> Report {
+  // It has just what was sent, and all of that is about the home's own panelists.
+  claim if succeeds {
+    every interval: Interval {
+      result.has(interval) == any sent in body.intervals { is_as_sent(interval, sent) }
+    }
+  }
+
+  claim if succeeds {
+    every sent in body.intervals {
+      any panelist in home.panelists {
+        panelist.id == sent.panelist and panel.is_during(day, panelist.tenure)
+      }
+    }
+  }
+
   var intervals = List<Interval>()
   for i, sent in body.intervals {
+    invariant intervals.size == i
+      and every j, interval in intervals { is_as_sent(interval, body.intervals[j]) }
+
     field = "intervals[{i}]"
     (start, end) = (days.second_of(sent.start), days.second_of(sent.end))
     is_on_panel = home.panelist(sent.panelist) is some(panelist) and panelist.tenure.covers(day)
@@ -71,6 +89,13 @@ fn read_report(home: Home, day: Date, body: ReportBody) -> Report {
   }
 
   Report(intervals)
+}
+
+spec fn is_as_sent(interval: Interval, sent: IntervalBody) -> Bool {
+  interval.panelist == sent.panelist
+    and interval.start == days.second_of(sent.start)
+    and interval.end == days.second_of(sent.end)
+    and interval.source == sent.source
 }
 
 data Silent is Json { home: Text, meters: List<Text> }

@@ -41,8 +41,28 @@ fn put_log(
 }
 
 fn read_log(state: State, day: Date, body: LogBody, now: Moment) -> AsRunLog {
+  // It has just what was sent, and none of that is only planned.
+  claim if succeeds {
+    every airing: Airing {
+      result.airings.has(airing) == any sent in body.airings { is_as_sent(airing, sent) }
+    }
+  }
+
+  claim if succeeds {
+    every sent in body.airings { sent.end <= now }
+  }
+
+  // It can't reach past the next day, so `State.rules` need only compare it with that day's log.
+  claim if succeeds {
+    every airing in result.airings {
+      days.start_of(day) <= airing.start and airing.end < days.start_of(day) + 2 * 86_400
+    }
+  }
+
   var aired = List<Airing>()
   for i, sent in body.airings {
+    invariant aired.size == i and every j, airing in aired { is_as_sent(airing, body.airings[j]) }
+
     field = "airings[{i}]"
     (start, end) = (days.second_of(sent.start), days.second_of(sent.end))
     refusals.check(state.programs.has(sent.program), field, "isn't of a program in the catalog")
@@ -61,4 +81,12 @@ fn read_log(state: State, day: Date, body: LogBody, now: Moment) -> AsRunLog {
   aired.sort_by(airing => airing.start)
   refusals.check(airings.is_in_sequence(aired), "airings", "must not overlap")
   AsRunLog { airings: aired }
+}
+
+spec fn is_as_sent(airing: Airing, sent: AiringBody) -> Bool {
+  airing.program == sent.program
+    and airing.showing == sent.showing
+    and airing.start == days.second_of(sent.start)
+    and airing.end == days.second_of(sent.end)
+    and airing.position == sent.position
 }
