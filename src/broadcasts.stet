@@ -73,7 +73,6 @@ fn logs_with(state: State, programs: Set<Text>, last_day: Date) -> Set<(Text, Da
   var logs = Set<(Text, Date)>()
   wanted = programs.keys()
   for at, program in wanted {
-    invariant every key in logs { key.1 <= last_day }
     invariant every earlier in wanted[..at] {
       every key: (Text, Date) {
         if key.1 <= last_day and is_aired_in(state, key, earlier) { logs.has(key) }

@@ -146,13 +146,6 @@ pub proof fn average_is_within_population(viewers: [Viewer], length: Int, counte
     <= viewers.sum(it => it.weighted.weight) + one_person / 2
 
   seconds_are_within_length(viewers, length, counted)
-  if length > 0 {
-    rounded_at_most(
-      weighted_seconds(viewers, counted),
-      viewers.sum(it => it.weighted.weight),
-      length,
-    )
-  }
 }
 
 pub proof fn more_reached_never_lowers_reach(before: [Viewer], after: [Viewer]) {

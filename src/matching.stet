@@ -150,66 +150,19 @@ fn add_broadcast(edit pieces: List<Piece>, slots: [Slot], interval: Interval, de
   claim has_added(pieces, old pieces, slots, interval, delay)
 
   first = slots.partition_point(slot => slot.airing.end <= interval.start - delay)
-  prove every slot in slots[..first] { slot.airing.end <= interval.start - delay }
   prove every slot in slots[first..] { slot.airing.end > interval.start - delay }
   for at in first..slots.size {
-    invariant has_added(pieces, old pieces, slots[..at], interval, delay)
-
     slot = slots[at]
     span = part_on_screen(slot.airing, interval, delay) else break
     pieces.push(Piece { program: slot.program, mode: mode_of(slot.airing.showing, delay), span })
   }
 }
 
-spec fn has_added(
-  pieces: [Piece],
-  before: [Piece],
-  slots: [Slot],
-  interval: Interval,
-  delay: Int,
-) -> Bool {
-  every program: Int {
-    every second: Int {
-      every mode: Mode {
-        has_second(pieces, program, second, mode)
-          == (has_second(before, program, second, mode) or any slot in slots {
-            slot.program == program
-              and is_on_screen(slot.airing, interval, delay, second)
-              and is_mode(mode, slot.airing.showing, delay)
-          })
-      }
-    }
-  }
-}
-
 fn add_played(edit pieces: List<Piece>, program: Size, parts: [Span], played: Span) {
   claim has_played(pieces, old pieces, program, parts, played)
 
-  for at, part in parts {
-    invariant has_played(pieces, old pieces, program, parts[..at], played)
-
+  for part in parts {
     if played.overlap(part) is some(span) { pieces.push(Piece { program, mode: :catch_up, span }) }
-  }
-}
-
-spec fn has_played(
-  pieces: [Piece],
-  before: [Piece],
-  program: Int,
-  parts: [Span],
-  played: Span,
-) -> Bool {
-  every other: Int {
-    every second: Int {
-      every mode: Mode {
-        has_second(pieces, other, second, mode)
-          == (has_second(before, other, second, mode)
-            or (other == program
-              and mode is :catch_up
-              and played.has(second)
-              and spans.covers(parts, second)))
-      }
-    }
   }
 }
 
@@ -240,10 +193,8 @@ pub fn Seen.by_program(take self, schedule: Schedule) -> List<Watched> {
   claim is_tally(result, old self, schedule)
 
   var pieces = take @pieces, watched = List<Watched>(), done: Size = 0
-  spec unsorted = pieces
   pieces.sort_by_int(piece => piece.program)
   while done < pieces.size {
-    invariant done <= pieces.size
     invariant every it in watched {
       it.program < schedule.programs.size
         and it.length == schedule.programs[it.program].length
@@ -253,13 +204,7 @@ pub fn Seen.by_program(take self, schedule: Schedule) -> List<Watched> {
         }
     }
 
-    invariant watched.all_distinct(it => it.program)
-    invariant every i in 0..done {
-      any it in watched { it.program == pieces[i].program }
-    }
-
     invariant done == pieces.size or every it in watched { it.program < pieces[done].program }
-    invariant done == pieces.size or every i in 0..done { pieces[i].program < pieces[done].program }
 
     (program, rest) = (pieces[done].program, pieces[done..])
     run = rest[..rest.find_where(piece => piece.program != program) else rest.size]
@@ -272,14 +217,6 @@ pub fn Seen.by_program(take self, schedule: Schedule) -> List<Watched> {
     every counted: Counted {
       seconds_with(pieces, number, counted)
         == (old self).seconds(schedule, schedule.programs[number].name, counted)
-    }
-  } by {
-    same_pieces_same_seconds(pieces, unsorted, number)
-  }
-
-  prove every number in 0..schedule.programs.size {
-    if seconds_with(pieces, number, :all_modes) > 0 {
-      any it in watched { it.program == number }
     }
   }
 
@@ -340,9 +277,5 @@ fn seconds_in(pieces: [Piece], is_wanted: fn(Mode) -> Bool) -> Int {
   claim result == spans.all_seconds().count(second => is_in(pieces, second, is_wanted))
 
   wanted = pieces.filter_map(piece => if is_wanted(piece.mode) { piece.span } else { none })
-  prove every second: Int {
-    spans.covers(wanted, second) == is_in(pieces, second, is_wanted)
-  }
-
   spans.distinct_seconds(wanted)
 }

@@ -116,7 +116,6 @@ fn measure_sample(state: State, sample: Sample, query: Query) -> Measurement {
   proof lengths_match(schedule, state, query)
   var viewers = List<Viewer>()
   while viewers.size < sample.members.size {
-    invariant viewers.size <= sample.members.size
     invariant are_viewers(viewers, state, sample.members[..viewers.size], query)
 
     rest = sample.members[viewers.size..]
@@ -142,8 +141,6 @@ fn viewers_in(state: State, household: [Member], schedule: Schedule, query: Quer
   var viewers = List<Viewer>()
   all_seen = diaries.seen_by(state, household, query.period, schedule)
   for i, seen in take all_seen {
-    invariant are_viewers(viewers, state, household[..i], query)
-
     viewers.push(viewer_of(seen, household[i], schedule, query, proof_only(state)))
   }
 

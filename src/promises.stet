@@ -26,6 +26,8 @@ pub fn more_programs_never_lower_reach(
   wider = Query { ..query, programs: more }
   first = measuring.measure(state, query) catch _ { return proof_only(true) }
   second = measuring.measure(state, wider) catch _ { return proof_only(false) }
+
+  // This is why it holds: the sample and its weights don't depend on the programs.
   prove first.sample == second.sample
   proof measuring.more_programs_reach_no_fewer(first, second, state, query, wider)
   (before, after) = (results.break_down(first, least), results.break_down(second, least))
@@ -75,6 +77,8 @@ pub fn other_programs_change_no_summary(
   }
 
   second = measuring.measure(other, query) catch _ { return proof_only(false) }
+
+  // The sample is drawn without a look at the catalog or the logs.
   prove first.sample == second.sample
   proof measuring.only_own_airings_count(first, second, one, other, query)
   (before, after) = (results.summarize(first, least), results.summarize(second, least))

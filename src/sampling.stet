@@ -105,6 +105,7 @@ spec fn candidates_in(state: State, period: Period) -> List<Candidate> {
   })
 }
 
+// So two states with the same homes and reports give the same sample.
 pub proof fn ignores_programs(one: State, other: State, period: Period) {
   require identical(one.homes, other.homes), identical(one.reports, other.reports)
 
@@ -142,9 +143,7 @@ fn has_reported(state: State, id: Text, home: Home, period: Period) -> Bool {
 
   dates = period.dates()
   if not dates.all(day => home.meters.any(meter => meter.tenure.covers(day))) { return false }
-  for at, meter in home.meters {
-    invariant every earlier in home.meters[..at] { sent_all(state, id, earlier, period) }
-
+  for meter in home.meters {
     if not has_sent_all(state, id, meter, period) { return false }
   }
 
@@ -265,10 +264,6 @@ fn choose_from(candidate: Candidate, totals: Population, period: Period) -> List
   region = totals.find_region(home.region) else fail unknown_region(home.region)
   var chosen = List<Chosen>()
   for at, panelist in home.panelists {
-    invariant every it in chosen {
-      it.home == id and is_from(it.id, it.cell, home, totals, period)
-    }
-
     invariant every it in chosen {
       any earlier in home.panelists[..at] { earlier.id == it.id }
     }

@@ -100,8 +100,6 @@ fn programs_of(aired: [Broadcast]) -> List<Aired> {
 
   var programs = List<Aired>()
   for name, group in aired.group_by(it => Text(it.airing.program)) {
-    invariant are_programs_of(programs, aired)
-
     programs.push(program_of(name, group, proof_only(aired)))
   }
 
@@ -132,11 +130,7 @@ fn numbers_of(programs: [Aired]) -> Map<Text, Size> {
   claim are_numbered(programs, result)
 
   var numbers = Map<Text, Size>()
-  for number, program in programs {
-    invariant are_numbered(programs[..number], numbers)
-
-    numbers[program.name] = number
-  }
+  for number, program in programs { numbers[program.name] = number }
 
   numbers
 }

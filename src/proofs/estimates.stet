@@ -28,14 +28,7 @@ proof fn seconds_are_within_length(viewers: [Viewer], length: Int, counted: Coun
 
   if viewers.last() is some(last) {
     seconds_are_within_length(viewers[..viewers.size - 1], length, counted)
-    prove last.weighted.weight * seconds_of(last, counted) <= last.weighted.weight * length
   }
-}
-
-proof fn is_nearest(total: Int, divisor: Int) {
-  require total >= 0, divisor > 0
-
-  claim -divisor < 2 * (nearest(total, divisor) * divisor - total) <= divisor
 }
 
 proof fn rounded_parts(a: Int, b: Int, c: Int, divisor: Int) {
@@ -44,20 +37,4 @@ proof fn rounded_parts(a: Int, b: Int, c: Int, divisor: Int) {
   spec off =
     nearest(a, divisor) + nearest(b, divisor) + nearest(c, divisor) - nearest(a + b + c, divisor)
   claim -1 <= off <= 1
-
-  is_nearest(a, divisor)
-  is_nearest(b, divisor)
-  is_nearest(c, divisor)
-  is_nearest(a + b + c, divisor)
-  prove -2 * divisor < off * divisor < 2 * divisor
-}
-
-proof fn rounded_at_most(total: Int, weight: Int, length: Int) {
-  require length > 0, 0 <= total <= weight * length
-
-  spec people = nearest(total, length * one_person)
-  claim people * one_person <= weight + one_person / 2
-
-  is_nearest(total, length * one_person)
-  prove people * one_person * length <= (weight + one_person / 2) * length
 }

@@ -28,12 +28,6 @@ proof fn same_pieces_same_seconds(a: [Piece], b: [Piece], program: Int) {
   claim every counted: Counted {
     seconds_with(a, program, counted) == seconds_with(b, program, counted)
   }
-
-  prove every second: Int {
-    every mode: Mode {
-      has_second(a, program, second, mode) == has_second(b, program, second, mode)
-    }
-  }
 }
 
 proof fn modes_are_apart(pieces: [Piece], program: Int, seconds: [Int]) {
@@ -49,5 +43,47 @@ proof fn modes_are_apart(pieces: [Piece], program: Int, seconds: [Int]) {
 
   if seconds.size > 0 {
     modes_are_apart(pieces, program, seconds[..seconds.size - 1])
+  }
+}
+
+spec fn has_added(
+  pieces: [Piece],
+  before: [Piece],
+  slots: [Slot],
+  interval: Interval,
+  delay: Int,
+) -> Bool {
+  every program: Int {
+    every second: Int {
+      every mode: Mode {
+        has_second(pieces, program, second, mode)
+          == (has_second(before, program, second, mode) or any slot in slots {
+            slot.program == program
+              and is_on_screen(slot.airing, interval, delay, second)
+              and is_mode(mode, slot.airing.showing, delay)
+          })
+      }
+    }
+  }
+}
+
+spec fn has_played(
+  pieces: [Piece],
+  before: [Piece],
+  program: Int,
+  parts: [Span],
+  played: Span,
+) -> Bool {
+  every other: Int {
+    every second: Int {
+      every mode: Mode {
+        has_second(pieces, other, second, mode)
+          == (has_second(before, other, second, mode)
+            or (other == program
+              and mode is :catch_up
+              and played.has(second)
+              and spans.covers(parts, second)))
+      }
+    }
   }
 }

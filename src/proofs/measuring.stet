@@ -38,18 +38,6 @@ proof fn others_are_ignored(program: Text, a: [Broadcast], b: [Broadcast]) {
       }
     }
   }
-
-  prove every it in a {
-    if it.airing.program == program { b.has(it) }
-  }
-
-  prove every it in b {
-    if it.airing.program == program { a.has(it) }
-  }
-
-  prove every second: Int {
-    has_aired(a, program, second) == has_aired(b, program, second)
-  }
 }
 
 // Keys whose amount is 0 can be left out of a sum.
@@ -65,8 +53,6 @@ proof fn sum_of_some(some_keys: [Text], all_keys: [Text], amount: fn(Text) -> In
   if all_keys.last() is some(last) {
     earlier = all_keys[..all_keys.size - 1]
     if some_keys.find(last) is some(at) {
-      distinct_without(some_keys, at, key => key)
-      sum_without(some_keys, at, amount)
       prove every i, key in some_keys {
         if i != at {
           some_keys.without(at)[if i < at { i } else { i - 1 }] == key
@@ -136,14 +122,6 @@ proof fn seconds_are_within_length(
   spec in_all = seconds_seen(state, member, period, program, :all_modes)
   claim 0 <= seconds_seen(state, member, period, program, counted) <= in_all
   claim in_all <= length_of(logged(state, period.to), program)
-
-  prove every second: Int {
-    every mode: Mode {
-      if saw(state, member, period, program, second, mode) {
-        has_aired(logged(state, period.to), program, second)
-      }
-    }
-  }
 }
 
 proof fn tally_matches(
@@ -178,7 +156,6 @@ proof fn tally_matches(
     seconds_match(seen, member, schedule, state, query, name)
   }
 
-  prove names.all_distinct(name => name)
   prove every i, it in watched {
     query.programs.has(names[i])
       and it.length == length_of(logged(state, period.to), names[i])
@@ -203,8 +180,6 @@ proof fn tally_matches(
     watched.sum(it => it.seconds_of(counted))
       == query.programs.keys().sum(program => seconds_seen(state, member, period, program, counted))
   } by {
-    prove watched.map(it => it.seconds_of(counted))
-      == names.map(name => seconds_seen(state, member, period, name, counted))
     sum_of_some(
       names,
       query.programs.keys(),
@@ -227,16 +202,6 @@ pub proof fn more_programs_reach_no_fewer(
   require every program in query.programs { wider.programs.has(program) }
 
   claim estimates.reaches_no_fewer(first.viewers, second.viewers)
-
-  prove every i, viewer in first.viewers {
-    second.viewers[i].weighted == viewer.weighted
-      and (second.viewers[i].is_reached or not viewer.is_reached)
-  } by {
-    prove is_viewer(viewer, state, first.sample.members[i], query)
-    prove is_viewer(second.viewers[i], state, first.sample.members[i], wider)
-    unfold is_viewer(viewer, state, first.sample.members[i], query)
-    unfold is_viewer(second.viewers[i], state, first.sample.members[i], wider)
-  }
 }
 
 proof fn nobody_sees_more_than_aired(measured: Measurement, state: State, query: Query) {
@@ -248,20 +213,12 @@ proof fn nobody_sees_more_than_aired(measured: Measurement, state: State, query:
     seconds_of(viewer, :all_modes) <= measured.length
   } by {
     member = measured.sample.members[i]
-    prove is_viewer(viewer, state, member, query)
-    unfold is_viewer(viewer, state, member, query)
     prove every program in query.programs.keys() {
       seconds_seen(state, member, query.period, program, :all_modes)
         <= length_of(logged(state, query.period.to), program)
     } by {
       seconds_are_within_length(state, member, query.period, program, :all_modes)
     }
-
-    sum_le(
-      query.programs.keys(),
-      program => seconds_seen(state, member, query.period, program, :all_modes),
-      program => length_of(logged(state, query.period.to), program),
-    )
   }
 }
 
@@ -289,7 +246,6 @@ pub proof fn only_own_airings_count(
     others_are_ignored(program, logged(one, period.to), logged(other, period.to))
   }
 
-  prove first.length == second.length
   prove every i, viewer in first.viewers { viewer == second.viewers[i] } by {
     member = first.sample.members[i]
     prove is_viewer(viewer, one, member, query)
@@ -308,10 +264,6 @@ pub proof fn only_own_airings_count(
     prove every counted: Counted {
       seconds_of(viewer, counted) == seconds_of(second.viewers[i], counted)
     }
-
-    prove seconds_of(viewer, :live) == seconds_of(second.viewers[i], :live)
-    prove seconds_of(viewer, :repeat) == seconds_of(second.viewers[i], :repeat)
-    prove seconds_of(viewer, :catch_up) == seconds_of(second.viewers[i], :catch_up)
   }
 }
 
@@ -330,10 +282,6 @@ proof fn same_seconds_seen(
     == seconds_seen(other, member, period, program, counted)
 
   others_are_ignored(program, logged(one, period.to), logged(other, period.to))
-  prove every interval: Interval {
-    was_reported(one, member.home, period, interval)
-      == was_reported(other, member.home, period, interval)
-  }
 
   prove every second: Int {
     every mode: Mode {
