@@ -2,6 +2,7 @@
 // what a measurement means, in terms of the stored rows alone.
 part proofs/measuring
 
+import ./airings { Broadcast }
 import ./broadcasts { logged }
 import ./days { Period }
 import ./diaries { was_reported }
@@ -10,10 +11,9 @@ import ./matching { Counted, Mode, Seen, shows, Watched }
 import ./population { Population }
 import ./sampling { Member, Sample }
 import ./schedules { has_aired, length_of, Schedule }
+import ./spans
 import ./state { State }
 import ./viewing { Interval }
-import ./airings { Broadcast }
-import ./spans
 
 // There's one viewer for each member of the sample. `length` is the programs' seconds together.
 pub data Measurement {

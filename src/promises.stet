@@ -6,8 +6,8 @@ import ./days { Period }
 import ./measuring { Query }
 import ./names { Name }
 import ./producers
-import ./sampling
 import ./results
+import ./sampling
 import ./state { State }
 import ./withholding { Threshold }
 

@@ -36,15 +36,15 @@ data Question is Json {
 fn show_audience(_: Researcher, request: Request, question: Question) -> Breakdown {
   period = days.read_period(question.from, question.to)
   least = settings.Given<Threshold>.get()
-  query = Query {
-    programs: Set<Text>.of(question.programs),
-    period,
-    min_seconds: question.min_seconds,
-  }
-
   database.read(request, state => {
     for i, id in question.programs {
       refusals.check(state.programs.has(id), "programs[{i}]", "isn't in the catalog")
+    }
+
+    query = Query {
+      programs: Set<Text>.of(question.programs),
+      period,
+      min_seconds: question.min_seconds,
     }
 
     audience_of(state, query, least)
