@@ -82,28 +82,47 @@ and `_`. A list takes `limit` and `cursor`, and gives `items` and the `next` cur
 
 ## How far it's checked
 
-**Proved:**
-- Given what each panelist saw, reach is the rounded sum of the weights of those who saw enough, each
-  counted once.
-- With the same weights, adding programs to what each panelist saw never lowers reach.
-- Where stretches of a program overlap, each second counts once.
-- For one airing and one interval on its channel, just the seconds that were on the screen are
-  credited, whatever the delay.
-- Given the reports that came, a home passes as having reported exactly if, on each day, it has a
-  meter in service and a report from every such meter.
-- Given how many panelists a figure rests on, it's withheld if that's too few. If only some parts of
-  a total are withheld, one of those rests on enough panelists.
-- The tests of who may see a program pass a producer for their own programs and no others.
+**Proved,** from the stored rows to the figures of any question that gets an answer:
+- **The sample** has each panelist who counts, once, in their own age group and region, and nobody
+  from a home whose meters didn't all report. It uses the population of the period's first day.
+- **A panelist is credited** with just the seconds of each program that aired and were on their
+  screen, on a channel at any delay or on demand. Each second counts once, as live, a repeat or
+  catch-up, on however many channels and devices it was seen.
+- **Reach** is the rounded sum of the weights of those who saw enough of one of the programs.
+- **Average audience** is the weighted seconds over the programs' length, rounded. It's never more
+  than the people that the panelists stand for, and its three modes add up to within one person of it.
+- **Adding programs** to a question never gets it refused for want of a sample, and never lowers the
+  total reach or has it withheld. Nor does it lower a group's reach, where both answers show that.
+- **Each figure is withheld** if it rests on too few panelists, except that an unused mode is 0. If
+  only some parts of a total are withheld, one of those rests on enough. Besides that one, nothing is
+  withheld that needn't be.
+- **A producer's summary,** or its refusal, doesn't depend on any other program or its airings, and
+  another's program is refused just as a missing one is. That says nothing of how long a reply takes.
+
+It's also proved that a report or a log that's accepted has just what was sent, and that no route
+saves viewing from before a home's consent, or two panelists of a home under one id.
+
+The proofs take the store's word for how its tables work. src/measuring.stet says what a measurement
+means, src/results.stet what's shown of it, and src/promises.stet how two answers compare.
+
+**Checked by the compiler:** only src/diaries.stet can read what a home watched, and only for a
+researcher's or a producer's question. package.stet has those limits.
 
 **Checked on every call:** the weights of each age group and region add up to within half a person
-of its total, or the question is refused. Every change is checked too: airings on a channel don't
-overlap, and a report is saved only by its own meter, for a home that had consented.
+of its total, or the question is refused. A question also ends with a 500, and no wrong figure, if
+stored airings overlap, a home's panelists share an id, or a report that's due wasn't read. Every
+change is checked too: airings on a channel don't overlap, a report is saved only by its own meter,
+a home keeps its history, and a withdrawn home's keys go with it.
 
-**Only tested:** all that connects those proofs. That's finding the airings and reports, which days
-a tenure covers, that neither the weights nor one program's seconds depend on the other programs,
-average audience and its split by mode, and that each figure that's sent goes through withholding.
-Random panels are compared with a second-by-second model for those. Also only tested are that raking
-finds weights, who may call each route, erasure, and what survives crashes and disk faults.
+**Only tested:**
+- That a fair request is accepted, that raking finds weights and which ones, that the extra part
+  that's withheld is the smallest, and the counts of `GET /sample`. Random panels of three age groups
+  and three regions are compared with a second-by-second model.
+- The way in and out: who may call each route, reading a question and `MIN_PANELISTS`, the age groups'
+  names, and writing JSON.
+- That a producer's catalog says nothing of others' programs, and that the replies to admins, playout
+  and meters don't depend on what a home watched. Each test changes the secret, and compares replies.
+- Erasure, and what survives crashes and disk faults.
 
 test/full_size.py runs the built server with the largest bodies. slow/year.sh gives it a year of
 1,500 homes, which took 0.5 GB of disk, and 6 seconds to answer for all 52,704 programs.
