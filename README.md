@@ -90,23 +90,25 @@ and `_`. A list takes `limit` and `cursor`, and gives `items` and the `next` cur
   catch-up, on however many channels and devices it was seen.
 - **Reach** is the rounded sum of the weights of those who saw enough of one of the programs.
 - **Average audience** is the weighted seconds over the programs' length, rounded. It's never more
-  than the people that the panelists stand for, and its three modes add up to within one person of it.
+  than the people that the panelists stand for, and its three modes add up to within one person of
+  it.
 - **Adding programs** to a question never gets it refused for want of a sample, and never lowers the
   total reach or has it withheld. Nor does it lower a group's reach, where both answers show that.
 - **Each figure is withheld** if it rests on too few panelists, except that an unused mode is 0. If
-  only some parts of a total are withheld, one of those rests on enough. Besides that one, nothing is
-  withheld that needn't be.
+  only some parts of a total are withheld, one of those rests on enough. Besides that one, nothing
+  is withheld that needn't be.
 - **A producer's summary,** or its refusal, doesn't depend on any other program or its airings, and
-  another's program is refused just as a missing one is. That says nothing of how long a reply takes.
+  another's program is refused just as a missing one is. That says nothing of how long a reply
+  takes.
 
-It's also proved that a report or a log that's accepted has just what was sent, and that no route
-saves viewing from before a home's consent, or two panelists of a home under one id.
+It's also proved that a report or a log that's read from a body has just what was sent, and that no
+route saves viewing from before a home's consent, or two panelists of a home under one id.
 
 The proofs take the store's word for how its tables work. src/measuring.stet says what a measurement
 means, src/results.stet what's shown of it, and src/promises.stet how two answers compare.
 
-**Checked by the compiler:** only src/diaries.stet can read what a home watched, and only for a
-researcher's or a producer's question. package.stet has those limits.
+**Checked by the compiler:** only src/diaries.stet can read what a home watched, and only the
+modules that answer researchers and producers can have it measured. package.stet has those limits.
 
 **Checked on every call:** the weights of each age group and region add up to within half a person
 of its total, or the question is refused. A question also ends with a 500, and no wrong figure, if
@@ -116,12 +118,13 @@ a home keeps its history, and a withdrawn home's keys go with it.
 
 **Only tested:**
 - That a fair request is accepted, that raking finds weights and which ones, that the extra part
-  that's withheld is the smallest, and the counts of `GET /sample`. Random panels of three age groups
-  and three regions are compared with a second-by-second model.
-- The way in and out: who may call each route, reading a question and `MIN_PANELISTS`, the age groups'
-  names, and writing JSON.
-- That a producer's catalog says nothing of others' programs, and that the replies to admins, playout
-  and meters don't depend on what a home watched. Each test changes the secret, and compares replies.
+  that's withheld is the smallest, and the counts of `GET /sample`. Random panels of three age
+  groups and three regions are compared with a second-by-second model.
+- The way in and out: who may call each route, reading a question and `MIN_PANELISTS`, the age
+  groups' names, saving a body under the right key, and writing JSON.
+- That a producer's catalog says nothing of others' programs, and that the replies to admins,
+  playout and meters don't depend on what a home watched. Each test changes the secret, and compares
+  replies.
 - Erasure, and what survives crashes and disk faults.
 
 test/full_size.py runs the built server with the largest bodies. slow/year.sh gives it a year of
