@@ -1,5 +1,5 @@
 #!/usr/bin/env python3
-"""Runs the built server with a panel of realistic shape, and then with the largest bodies.
+"""Runs the built server with a panel of realistic shape, the largest bodies and a stuck meter.
 
 PROGRAM is the server, and PORT a free port. HOMES and DAYS set the panel's size.
 """
@@ -15,6 +15,8 @@ PORT = int(os.environ["PORT"])
 HOMES = int(os.environ.get("HOMES", 400))
 DAYS = [date(2024, 1, 1) + timedelta(i) for i in range(int(os.environ.get("DAYS", 7)))]
 PERIOD = {"from": str(DAYS[0]), "to": str(DAYS[-1])}
+YEAR = [date(2020, 1, 1) + timedelta(i) for i in range(366)]
+WHOLE_YEAR = {"from": str(YEAR[0]), "to": str(YEAR[-1])}
 ADMIN = "the-token-of-the-admin"
 CHANNELS = ["tv1", "tv2", "tv3"]
 REGIONS = {"north": 500_000, "west": 1_500_000, "south": 3_000_000}
@@ -44,8 +46,8 @@ def key(**grant):
     return Client(ADMIN).call("POST", "/keys", {"label": "test", "grant": grant}, 201)["token"]
 
 
-def start_server():
-    settings = {**os.environ, "ADMIN_TOKENS": f"ada:{ADMIN}"}
+def start_server(**more):
+    settings = {**os.environ, "ADMIN_TOKENS": f"ada:{ADMIN}", **more}
     with open("server.log", "a") as log:
         server = subprocess.Popen(os.environ["PROGRAM"], env=settings, stdout=subprocess.PIPE, stderr=log)
     assert server.stdout.readline(), "the server didn't start"
@@ -141,6 +143,32 @@ def check_largest():
     assert total["reach"] == total["average_audience"] == 3_000_000_000, total
 
 
+def send_stuck_day(token, day):
+    Client(ADMIN).put(f"/channels/tv1/logs/{day}", {"airings": [
+        {"program": program, "showing": "first", **stretch(day, start, 100)}
+        for program, start in [("news", 0), ("weather", 100)]
+    ]})
+    Client(token).put(f"/reports/{day}", {"intervals": [watching("p0", day, 90, 20, "tv1")] * 8000})
+
+
+def check_stuck_meter():
+    """One meter fills each report of a year with the same interval, which spans two programs."""
+    put_population(YEAR[0], {3: 3000}, {"north": 3000})
+    for program in ["news", "weather"]:
+        Client(ADMIN).put(f"/programs/{program}", {"title": "A program", "producer": "tv1"})
+    enroll("stuck", "north", ["2000-01-01"] * 30, ["tv"])
+    token = key(role="meter", home="stuck", meter="tv")
+    with ProcessPoolExecutor(2) as pool:
+        list(pool.map(send_stuck_day, [token] * len(YEAR), YEAR))
+    Client(token).put(f"/reports/{YEAR[0]}", {"intervals": [
+        watching(f"p{i}", YEAR[0], 90, 20, "tv1") for i in range(1, 30)
+    ]})
+
+    # Everyone saw 20 of the 200 seconds.
+    total = ask(["news", "weather"], WHOLE_YEAR)["total"]
+    assert total["average_audience"] == 300, total
+
+
 def main():
     server = start_server()
     try:
@@ -158,6 +186,9 @@ def main():
 
         server.terminate()
         assert server.wait(30) == 0, "the server didn't stop cleanly"
+
+        server = start_server(DATA="stuck", STET_MEMORY="256M")
+        check_stuck_meter()
     finally:
         server.kill()
 
