@@ -1,3 +1,4 @@
+import random
 import ./viewing { FromChannel, OnDemand }
 
 fn on(
@@ -76,4 +77,26 @@ test "a second that's seen again, on any channel or device, counts once" {
   live = tuned("tv1", 1_000, 1_300)
   expect credit([played("film", 0, 900), tuned("tv2", 5_200, 5_500), live, live])
     == [(0, 300, 200, 400)]
+}
+
+// A question keeps a Seen for a whole period, so one that grew with each interval would let a
+// single meter use up its memory.
+test "what's kept of a panelist's viewing is limited by what aired, however much is reported" (
+  seed: u32,
+) {
+  set_time_limit(120s)
+  var rng = random.new(seed), seen = Seen()
+  (schedule, spread, longest) = (evening(), 1 + rng.below(1_200), 1 << rng.below(10))
+  for _ in 0..20_000 {
+    (start, seconds) = (rng.below(spread), 1 + rng.below(longest))
+    (channel, from) = [("tv1", 1_000), ("tv2", 1_000), ("tv2", 5_000)][rng.below(3)]
+    interval = if rng.below(4) == 0 {
+      played("film", start, seconds)
+    } else {
+      tuned(channel, from + start, from + start + seconds, rng.below(120))
+    }
+
+    seen.add(interval, schedule)
+    expect seen.pieces.size <= 6 * schedule.total_length()
+  }
 }
