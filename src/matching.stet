@@ -78,8 +78,15 @@ spec fn is_mode(mode: Mode, showing: Showing, delay: Int) -> Bool {
   }
 }
 
-// What one panelist has seen so far, on any device.
-pub type Seen { pieces: List<Piece>, pub readonly intervals: ProofOnly<List<Interval>> }
+// What one panelist has seen so far, on any device. The pieces are merged each time they've
+// doubled, so seconds that are reported over and over take no more room.
+pub type Seen {
+  pieces: List<Piece>,
+  merge_at: Int = fewest_to_merge,
+  pub readonly intervals: ProofOnly<List<Interval>>,
+}
+
+const fewest_to_merge = 4_096
 
 // Whether it has just the seconds that its intervals show.
 pub spec fn Seen.is_matched_to(self, schedule: Schedule) -> Bool {
@@ -114,7 +121,45 @@ pub fn Seen.add(edit self, interval: Interval, schedule: Schedule) {
   claim if (old self).is_matched_to(schedule) { @is_matched_to(schedule) }
 
   @add_pieces(interval, schedule)
+  if @pieces.size >= @merge_at {
+    @pieces = merge(@pieces)
+    @merge_at = max(2 * @pieces.size, fewest_to_merge)
+  }
+
   @intervals = proof_only(@intervals + [interval])
+}
+
+// Returns the same seconds, each once for each mode that it was seen in.
+fn merge(pieces: [Piece]) -> List<Piece> {
+  claim every program: Int {
+    every second: Int {
+      every mode: Mode {
+        has_second(result, program, second, mode) == has_second(pieces, program, second, mode)
+      }
+    }
+  }
+
+  var merged = List<Piece>()
+  groups = pieces.group_by(piece => (piece.program, piece.mode))
+  for (program, mode), group in groups {
+    invariant every other: Size {
+      every second: Int {
+        every way: Mode {
+          has_second(merged, other, second, way)
+            == (has_second(pieces, other, second, way) and not _rest.has((other, way)))
+        }
+      }
+    }
+
+    distinct = spans.merge(group.map(piece => piece.span))
+    prove every second: Int {
+      spans.covers(distinct, second) == has_second(pieces, program, second, mode)
+    }
+
+    merged.append(distinct.map(span => Piece { program, mode, span }))
+  }
+
+  merged
 }
 
 // Viewing of anything that isn't in the schedule is ignored.

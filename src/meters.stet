@@ -21,8 +21,8 @@ pub fn add_routes(edit router: http.Router<Client>) {
   })
 }
 
-// Overlaps are harmless, since a second counts once. But a meter that's stuck repeating itself
-// could leave so much to match that no question about its days could be answered.
+// Overlaps are harmless, since a second counts once. But a long interval is matched to many
+// airings, so a meter that's stuck repeating one would slow down every question about its days.
 const max_seconds_per_panelist = 2 * days.seconds_per_day
 
 data IntervalBody { panelist: Name, start: Moment, end: Moment, source: Source }
