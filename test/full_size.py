@@ -169,6 +169,33 @@ def check_stuck_meter():
     assert total["average_audience"] == 300, total
 
 
+def send_regional_day(token, day):
+    system = Client(ADMIN)
+    system.put(f"/programs/all-of-{day}", {"title": "A program", "producer": "tv1"})
+    log = {"airings": [
+        {"program": f"all-of-{day}", "showing": "first", "position": start, **stretch(day, start, 720)}
+        for start in range(0, 86_400, 720)
+    ]}
+    for i in range(24):
+        system.put(f"/channels/regional-{i}/logs/{day}", log)
+    Client(token).put(f"/reports/{day}", {"intervals": [
+        watching(f"p{i}", day, 0, 8640, f"regional-{i % 24}") for i in range(30)
+    ]})
+
+
+def check_many_channels():
+    """All that aired in a year on 24 regional channels, which is a million airings."""
+    put_population(YEAR[0], {3: 3000}, {"north": 3000})
+    enroll("regional", "north", ["2000-01-01"] * 30, ["tv"])
+    token = key(role="meter", home="regional", meter="tv")
+    with ProcessPoolExecutor(4) as pool:
+        list(pool.map(send_regional_day, [token] * len(YEAR), YEAR))
+
+    # Everyone saw a tenth of each day.
+    total = ask([f"all-of-{day}" for day in YEAR], WHOLE_YEAR)["total"]
+    assert (total["reach"], total["average_audience"]) == (3000, 300), total
+
+
 def main():
     server = start_server()
     try:
@@ -183,6 +210,7 @@ def main():
         server = start_server()
         check_panel(programs)
         check_largest()
+        check_many_channels()
 
         server.terminate()
         assert server.wait(30) == 0, "the server didn't stop cleanly"
