@@ -29,8 +29,9 @@ fn add_routes(edit router: http.Router<Client>) {
   programs.add_routes(edit router)
   withdrawals.add_routes(edit router)
 
-  // A year of reports takes much longer to read than a request usually gets.
-  router.with(http.Options { time_limit: 10m, cpu: 60s }, group => {
+  // A year of reports takes much longer to read than a request usually gets. A question also
+  // holds every airing of its programs, and can't be asked in parts, since reach doesn't add up.
+  router.with(http.Options { time_limit: 10m, cpu: 60s, memory: system.no_limit }, group => {
     producers.add_routes(edit group)
     research.add_routes(edit group)
   })
