@@ -128,7 +128,7 @@ fn set_up_customer(name: Str) -> Customer {
     refused: [
       (system, "/* except /programs /programs/:program /channels/* /healthz"),
       (analyst, "/* except /programs /audience /sample /healthz"),
-      (meters[0], "/* except /programs /reports/* /healthz"),
+      (meters[0], "/* except /reports/* /healthz"),
     ],
     leavers: [
       (scenes.holder_of(spare), admin().new_request("DELETE", "/keys/{spare.text_at("id")}", "")),

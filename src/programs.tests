@@ -29,3 +29,15 @@ test "a producer's list has only their own programs, on every page" {
     expect rest.body == `{"items":[{"id":"c","title":"The c","producer":"fjord"}],"next":null}`
   })
 }
+
+test "all but meters may list programs" {
+  with_server(() => {
+    add_program("news")
+    for client in [admin(), playout(), researcher(), producer("newsroom")] {
+      expect client.get("/programs").int_at("items.size") == 1
+    }
+
+    tv = scenes.enroll("h1", "north", [("ann", 1980)])[0]
+    expect tv.get("/programs").status() == 403
+  })
+}
