@@ -18,3 +18,6 @@ limits src/main.stet
 
   // A change that skipped its proof would leave a hole in those of `State.rules`.
   nobody may use saved_state.Tx.skip_proof
+
+  // Each route has to say which roles may call it, by one of the checks in src/access.stet.
+  nobody may use http.SignedIn.admit, http.Anyone.admit, http.IfSignedIn.admit
