@@ -100,6 +100,17 @@ pub Reporter is verbs.Caller<Client> {
   }
 }
 
+// Anyone but a meter. `may_list` says which programs they see.
+pub check CatalogReader { pub role: Role }
+
+pub CatalogReader is verbs.Caller<Client> {
+  checks = ["not_meter"]
+  fn admit(take by: SignedIn<Client>, _given: (), edit _tx: NoDatabase) -> CatalogReader {
+    if by.id.role is :holder(:meter(_)) { fail not_allowed() }
+    CatalogReader { role: by.id.role }
+  }
+}
+
 pub fn may_list(role: Role, program: Program) -> Bool {
   // A producer sees their own programs and no others.
   claim if role is :holder(:producer(own)) { result == (program.producer == own.producer) }

@@ -1,9 +1,9 @@
 // The catalog of programs. A program is one piece of content, such as an episode, however often it
 // airs.
 import json { Json }
-import server/http { Request, Response, SignedIn }
+import server/http { Request, Response }
 import server/verbs { Verbs }
-import ./access { Client, Playout }
+import ./access { CatalogReader, Client, Playout }
 import ./names { Name, Title }
 import ./paging { Listing, Wanted }
 import ./state { database, Program }
@@ -17,10 +17,10 @@ data ProgramBody is Json { title: Title, producer: Name }
 
 data ProgramView is Json { id: Text, title: Text, producer: Text }
 
-fn list(caller: SignedIn<Client>, request: Request, wanted: Wanted) -> Listing<ProgramView> {
+fn list(reader: CatalogReader, request: Request, wanted: Wanted) -> Listing<ProgramView> {
   database.read(request, state => {
     page = state.programs.all().page(wanted.cursor, wanted.limit, (id, program) => {
-      if not access.may_list(caller.id.role, program) { return none }
+      if not access.may_list(reader.role, program) { return none }
       ProgramView { id, title: program.title, producer: program.producer }
     })
 
