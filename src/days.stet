@@ -13,7 +13,12 @@ pub fn second_of(moment: Moment) -> Int {
   moment.micros().floor_div(1_000_000)
 }
 
-pub fn start_of(day: Date) -> Int { day.day_number() * seconds_per_day }
+pub fn start_of(day: Date) -> Int {
+  claim result * 1_000_000 == day.start_of_day().micros()
+
+  day.day_number() * seconds_per_day
+}
+
 pub fn end_of(day: Date) -> Int { start_of(day) + seconds_per_day }
 
 // The days that a result covers. Both ends are included.

@@ -61,6 +61,15 @@ fn read_report(home: Home, day: Date, body: ReportBody) -> Report {
     }
   }
 
+  // Consent, tenures and periods are judged by a report's day, so it has no other day's viewing.
+  claim if succeeds {
+    every interval: Interval {
+      if result.has(interval) {
+        days.start_of(day) <= interval.start and interval.end <= days.start_of(day) + 86_400
+      }
+    }
+  }
+
   var intervals = List<Interval>()
   for i, sent in body.intervals {
     invariant intervals.size == i
