@@ -1,3 +1,4 @@
+import random
 import ./population { AgeGroup, Region }
 
 fn population_of(age_groups: [Int], regions: [Int]) -> Population {
@@ -76,6 +77,31 @@ test "a panel with someone in every cell is always weighted" (grid: [(CellCount,
     panel.grow_by(count, Cell { age_group: i / 3, region: i % 3 })
     by_age[i / 3] += people
     by_region[i % 3] += people
+  }
+
+  total = weigh(panel, population_of(by_age, by_region)).sum(it => it.weight)
+  expect (total - by_age.sum() * one_person).abs() < one_person / 100
+}
+
+// The totals come from giving each panelist 200 to 20,000 people, so weights that fit do exist.
+test "a thin panel with empty cells is weighted" (seed: u32) {
+  set_time_limit(120s)
+  var rng = random.new(seed)
+  (age_groups, regions) = (2 + rng.below(7), 2 + rng.below(20))
+  var panel = List.filled_by(max(age_groups, regions), i => Cell {
+    age_group: i % age_groups,
+    region: i % regions,
+  })
+
+  for _ in 0..rng.below(100) {
+    panel.push(Cell { age_group: rng.below(age_groups), region: rng.below(regions) })
+  }
+
+  var by_age = List.filled(age_groups, 0), by_region = List.filled(regions, 0)
+  for cell in panel {
+    people = [200, 2_000, 20_000][rng.below(3)]
+    by_age[cell.age_group] += people
+    by_region[cell.region] += people
   }
 
   total = weigh(panel, population_of(by_age, by_region)).sum(it => it.weight)

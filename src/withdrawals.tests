@@ -59,3 +59,24 @@ test "all of a home's reports are erased, in batches, and no other home's" {
   expect state.erasures.size() == 0
   expect state.reports.count_under("h1") == 0 and state.reports.size() == 2 * reports_per_batch
 }
+
+test "a day after a withdrawal, no file has the home's viewing" with scenarios {
+  restarts = each(false, true)
+  scenes.with_server(() => {
+    tv = enroll("h1", "south", [("cy", 1990)])[0]
+    source = scenes.tuned_to("telltale")
+    send_report(tv, 1, [scenes.interval("cy", "01T20:00:00", "01T21:00:00", source)])
+    scenarios.wait(24h)
+    expect scenarios.count_files_containing("telltale") > 0
+
+    expect admin().delete("/homes/h1").status() == 204
+    if restarts {
+      scenarios.wait(1m)
+      scenarios.kill()
+      scenarios.start([])
+    }
+
+    scenarios.wait(24h)
+    expect scenarios.count_files_containing("telltale") == 0
+  })
+}
