@@ -3,7 +3,21 @@
 ## Open questions
 SPEC.md is a brief, so each of these was decided here. The owner may want another answer.
 
-- **How many panelists are too few?** Fewer than 30, unless the operator sets another number.
+- **Must withholding stand up to someone who does the sums?** It doesn't, so keys are for trusted
+  staff. Stopping that would take noise in the figures, or only fixed sets of programs and days.
+  Rounding coarsely would make it harder.
+  - Two answers can be subtracted. If a program with one viewer is withheld, asking about a popular
+    one with it and without it gives its exact reach and average. Nearby periods work too.
+  - One answer can be enough, where `GET /sample` gives the weights away. If a northerner stands for
+    2,000 people and a southerner for 2,637, a reach of 82,637 has exactly one southerner.
+  - A reach that's all of a group's population, or nearly, tells of those who weren't reached.
+- **May one person manage both the homes and the keys?** An admin does. So they can issue themselves
+  a researcher's key, ask before and after changing a panelist's tenure, and learn what that named
+  person watched. The keys that an admin issued also outlast their own token. Separate roles would
+  make it take two people.
+- **How many panelists are too few?** Fewer than 30, unless the operator sets another number. It
+  counts viewers, whatever their weights. So a large group that hardly watched is withheld, though
+  that's what would show it to be badly served. Counting the group's sample would show it.
 - **How much watching counts toward reach?** Three minutes of one program, or all of a shorter one.
   The minutes needn't be in a row. A researcher may ask for another length.
 - **Must a home report on every day of a period?** Yes, from every meter that's in service. One
@@ -13,9 +27,12 @@ SPEC.md is a brief, so each of these was decided here. The owner may want anothe
 - **How late may catch-up be?** There's no fixed window. Viewing counts if it took place in the
   period that's asked about, so a period of eight days gives "live plus seven".
 - **Does watching twice count twice?** No, not even toward average audience.
-- **Should two answers be checked against each other?** They aren't. Someone who compares answers
-  for nearly the same programs or days can work out a difference that rests on few panelists, though
-  not their names. So keys are for trusted staff.
+- **Should old days ever be closed?** They aren't, so that mistakes can be corrected. But until its
+  key is revoked, even a meter that's out of service can replace its old reports. A new region
+  applies to all of a home's past. And a panelist who's added with a past date counts as having
+  watched nothing, until those days' reports are sent again.
+- **Should an average be over just what aired in the period?** It's over the programs' whole length.
+  So one that runs past the last midnight, or aired before the period, pulls the average down.
 - **Can one person withdraw consent, and be erased?** Only a whole home can. A person can leave the
   panel, which keeps their earlier viewing.
 
@@ -25,9 +42,9 @@ SPEC.md is a brief, so each of these was decided here. The owner may want anothe
 3. Viewing is credited only to the part of a program that really aired, and that was on the screen.
 4. A home whose meters didn't report is left out before weighting, and the weights of the rest add
    up to the population of every age group and region.
-5. No result that rests on too few panelists is shown, or can be had by taking the other parts from
-   their total.
-6. A producer sees only their own programs, and nobody can read what one home watched.
+5. No result that rests on too few panelists is shown, or is all that's left when an answer's other
+   parts are taken from their total.
+6. A producer sees only their own programs, and no reply shows what one home watched.
 7. Viewing is kept only for homes that consent, and only a home's own meters can report it.
 
 ## Other rules
@@ -48,7 +65,8 @@ SPEC.md is a brief, so each of these was decided here. The owner may want anothe
 - A home has one region, for all time. One that moves should be ended, and enrolled under a new id.
 - A question gets 409 if no population applies, no home reported, an age group or region has nobody,
   a home that reported is in a region with no total, or the weights can't be fitted. Groups are never
-  merged, and weights aren't capped.
+  merged, and weights aren't capped. Raking stops after 10,000 rounds, which can be too few if the
+  only fit has some panelists weigh thousands of times as much as others.
 
 **Withholding**
 - Reach rests on the panelists who were reached, and an average on those who saw any of it. So a
@@ -66,7 +84,7 @@ SPEC.md is a brief, so each of these was decided here. The owner may want anothe
   be dropped from a home, only ended.
 - A population's age groups and regions must add up to the same number.
 - A withdrawn home's id gets 409 until its viewing is erased, which takes moments. The store's files
-  may hold the old bytes until they're next rewritten, and backups keep them.
+  may hold the old bytes for a day, and backups keep them.
 - An admin sees no results without a researcher's or a producer's key.
 - The sizes are 366 days in a period, 50 panelists and 50 meters in a home, 30 age groups and 100
   regions of 100 million people each, 1 MiB for a log or a report, and 8 MiB for a question.

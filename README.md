@@ -15,6 +15,7 @@ programs, across live, repeat and catch-up viewing. NOTES.md has the open questi
 | `MIN_PANELISTS` | A figure that rests on fewer is withheld. The default is 30, and 2 is only for trying it out |
 | `HOST`, `PORT`, `DATA` | Where it listens and keeps its data: 127.0.0.1, 8080 and `data` |
 | `HOSTS` | The host names that it's called by, once it's deployed |
+| `STET_MEMORY` | The most memory that it may use, such as `4G`. The default is all there is. A question about a million airings takes 0.5 GB, and gets 507 or 503 if there's no room |
 
 This measures one program with a panel of one home. Ann sees all of it live, and Bo half of it.
 
@@ -95,20 +96,24 @@ and `_`. A list takes `limit` and `cursor`, and gives `items` and the `next` cur
 - **Adding programs** to a question never gets it refused for want of a sample, and never lowers the
   total reach or has it withheld. Nor does it lower a group's reach, where both answers show that.
 - **Each figure is withheld** if it rests on too few panelists, except that an unused mode is 0. If
-  only some parts of a total are withheld, one of those rests on enough. Besides that one, nothing
-  is withheld that needn't be.
+  any other part of a total is shown beside some that are withheld, one of those rests on enough.
+  Besides that one, nothing is withheld that needn't be. A withheld figure can often still be worked
+  out, as NOTES.md explains.
 - **A producer's summary,** or its refusal, doesn't depend on any other program or its airings, and
   another's program is refused just as a missing one is. That says nothing of how long a reply
   takes.
 
-It's also proved that a report or a log that's read from a body has just what was sent, and that no
-route saves viewing from before a home's consent, or two panelists of a home under one id.
+It's also proved that a report or a log that's read from a body has just what was sent, that a
+report has only its own day's viewing, and that no route saves one for a day before a home's
+consent, or two panelists of a home under one id.
 
-The proofs take the store's word for how its tables work. src/measuring.stet says what a measurement
-means, src/results.stet what's shown of it, and src/promises.stet how two answers compare.
+The proofs take the store's word for how its tables work, and assume that memory and time don't run
+out. src/measuring.stet says what a measurement means, src/results.stet what's shown of it, and
+src/promises.stet how two answers compare.
 
-**Checked by the compiler:** only src/diaries.stet can read what a home watched, and only the
-modules that answer researchers and producers can have it measured. package.stet has those limits.
+**Checked by the compiler:** only src/diaries.stet can read a report's intervals, and only the
+modules that answer researchers and producers can have them measured. package.stet has those limits.
+They don't stop a module from comparing whole reports, as to see whether one is empty.
 
 **Checked on every call:** the weights of each age group and region add up to within half a person
 of its total, or the question is refused. A question also ends with a 500, and no wrong figure, if
@@ -121,11 +126,13 @@ a home keeps its history, and a withdrawn home's keys go with it.
   that's withheld is the smallest, and the counts of `GET /sample`. Random panels of three age
   groups and three regions are compared with a second-by-second model.
 - The way in and out: who may call each route, reading a question and `MIN_PANELISTS`, the age
-  groups' names, saving a body under the right key, and writing JSON.
+  groups' order and names, saving a body under the right key, and writing JSON.
 - That a producer's catalog says nothing of others' programs, and that the replies to admins,
   playout and meters don't depend on what a home watched. Each test changes the secret, and compares
   replies.
+- That a meter that repeats itself doesn't use up a question's memory.
 - Erasure, and what survives crashes and disk faults.
 
-test/full_size.py runs the built server with the largest bodies. slow/year.sh gives it a year of
-1,500 homes, which took 0.5 GB of disk, and 6 seconds to answer for all 52,704 programs.
+test/full_size.py runs the built server with the largest bodies, a million airings and a stuck
+meter. slow/year.sh gives it a year of 1,500 homes, which took 0.5 GB of disk, and 6 seconds to
+answer for all 52,704 programs.

@@ -7,7 +7,7 @@ limits src/main.stet
   // `including` lets an operator link a subfolder to another disk, which they name in MORE_DATA.
   may edit ($DATA or data) including $MORE_DATA
 
-  // What a home watched can only reach a reply by way of a researcher's or a producer's question.
+  // A report's intervals can only be read by way of a researcher's or a producer's question.
   only src/diaries may use src/viewing.Report.viewing
   only src/measuring may use src/diaries.stet
   only src/producers, src/promises, src/research may use src/measuring.measure
