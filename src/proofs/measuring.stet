@@ -53,12 +53,6 @@ proof fn sum_of_some(some_keys: [Text], all_keys: [Text], amount: fn(Text) -> In
   if all_keys.last() is some(last) {
     earlier = all_keys[..all_keys.size - 1]
     if some_keys.find(last) is some(at) {
-      prove every i, key in some_keys {
-        if i != at {
-          some_keys.without(at)[if i < at { i } else { i - 1 }] == key
-        }
-      }
-
       sum_of_some(some_keys.without(at), earlier, amount)
     } else {
       sum_of_some(some_keys, earlier, amount)
@@ -166,14 +160,6 @@ proof fn tally_matches(
 
   prove every name in query.programs {
     names.has(name) or seen.seconds(schedule, name, :all_modes) <= 0
-  }
-
-  prove every name in query.programs {
-    every counted: Counted {
-      names.has(name) or seconds_seen(state, member, period, name, counted) == 0
-    }
-  } by {
-    seconds_are_within_length(state, member, period, name, counted)
   }
 
   prove every counted: Counted {
