@@ -65,7 +65,7 @@ is the people who saw their average second. A figure that's withheld is `null`.
 | Admin | `PUT`, `GET /homes/:home`, `GET /homes` | Enrolls or amends a home. A tenure may have a last day, `to` |
 | Admin | `DELETE /homes/:home` | Withdraws a home's consent, and erases its viewing |
 | Admin | `GET /missing-reports/:day` | The meters that haven't reported |
-| Playout, admin | `PUT /programs/:program` | Adds or amends a program |
+| Playout, admin | `PUT /programs/:program` | Adds or amends a program, which may have up to ten `genres` |
 | Playout, admin | `PUT /channels/:channel/logs/:day` | The airings that began on that day. `showing` is `first` or `repeat`, and `position` is the second of the program that an airing starts at, as after a break |
 | Meter | `PUT /reports/:day` | All that it saw on a day that's over, even if that's nothing |
 | Researcher | `POST /audience` | Results for `programs`, from viewing on the days `from` to `to`. `min_seconds` replaces the three minutes |

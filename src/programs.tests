@@ -1,4 +1,5 @@
-import server/scenarios { anonymous }
+import json
+import server/scenarios { Reply, anonymous, kill, start }
 import ./scenes { add_program, admin, playout, producer, researcher, with_server }
 
 with scenarios
@@ -24,9 +25,10 @@ test "a producer's list has only their own programs, on every page" {
 
     fjord = producer("fjord")
     first = fjord.get("/programs?limit=1")
-    expect first.json_at("items") == `[{"id":"a","title":"The a","producer":"fjord"}]`
+    expect first.json_at("items") == `[{"id":"a","title":"The a","producer":"fjord","genres":[]}]`
     rest = fjord.get("/programs?cursor={first.text_at("next")}")
-    expect rest.body == `{"items":[{"id":"c","title":"The c","producer":"fjord"}],"next":null}`
+    expect rest.body
+      == `{"items":[{"id":"c","title":"The c","producer":"fjord","genres":[]}],"next":null}`
   })
 }
 
@@ -39,5 +41,38 @@ test "all but meters may list programs" {
 
     tv = scenes.enroll("h1", "north", [("ann", 1980)])[0]
     expect tv.get("/programs").status() == 403
+  })
+}
+
+fn save_with(genres: [Text]) -> Reply {
+  body = json.object().put("title", "The Film").put("producer", "fjord").put("genres", genres)
+  admin().put("/programs/film", body.finish())
+}
+
+test "the catalog shows a program's genres, until it's saved without them" {
+  with_server(() => {
+    expect save_with(["nordic", "drama"]).status() == 204
+    kill()
+    start([])
+    expect producer("fjord").get("/programs").json_at("items.0.genres") == `["nordic","drama"]`
+
+    add_program("film")
+    expect researcher().get("/programs").json_at("items.0.genres") == "[]"
+  })
+}
+
+test "a program has up to ten genres, which are distinct ids" {
+  with_server(() => {
+    eleven = List.filled_by(11, i => "genre-{i}")
+    expect save_with([]).status() == 204 and save_with(eleven[..10]).status() == 204
+    for (reply, field) in [
+      (save_with(eleven), "genres"),
+      (save_with(["news", "drama", "news"]), "genres"),
+      (save_with(["news", "Drama"]), "genres[1]"),
+    ] {
+      expect reply.status() == 400 and reply.text_at("field") == field
+    }
+
+    expect admin().get("/programs").int_at("items.0.genres.size") == 10
   })
 }

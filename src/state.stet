@@ -11,7 +11,10 @@ import ./panel { Home }
 import ./population { Population }
 import ./viewing { Report }
 
-pub data Program { title: Title, producer: Name }
+pub type Genres = List<Name>
+  where it.size <= 10 and Set.of(it).size == it.size, "must be at most 10 different ids"
+
+pub data Program { title: Title, producer: Name, genres: Genres = [] }
 
 // What a key lets its holder do.
 pub type Grant = playout | researcher | producer(ForProducer) | meter(ForMeter)
