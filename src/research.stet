@@ -5,11 +5,10 @@ import time { Date }
 import server/http { Request }
 import server/verbs { Verbs }
 import ./access { Client, Researcher }
+import ./coverage { Names }
 import ./days { Dates }
 import ./estimates
 import ./measuring { Query }
-import ./names { Name }
-import ./refusals
 import ./results { Breakdown }
 import ./sampling { Sample }
 import ./state { database, State }
@@ -23,11 +22,10 @@ pub fn add_routes(edit router: http.Router<Client>) {
   )
 }
 
-type Programs = List<Name> where 1 <= it.size
 type MinSeconds = Int where 1 <= it
 
 data Question is Json {
-  programs: Programs,
+  programs: Names,
   from: Date,
   to: Date,
   min_seconds: MinSeconds = estimates.usual_min_seconds,
@@ -37,12 +35,8 @@ fn show_audience(_: Researcher, request: Request, question: Question) -> Breakdo
   period = days.read_period(question.from, question.to)
   least = settings.Given<Threshold>.get()
   database.read(request, state => {
-    for i, id in question.programs {
-      refusals.check(state.programs.has(id), "programs[{i}]", "isn't in the catalog")
-    }
-
     query = Query {
-      programs: Set<Text>.of(question.programs),
+      programs: coverage.listed(state, question.programs),
       period,
       min_seconds: question.min_seconds,
     }
