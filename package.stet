@@ -10,11 +10,12 @@ limits src/main.stet
   // A report's intervals can only be read by way of a researcher's or a producer's question.
   only src/diaries may use src/viewing.Report.viewing
   only src/measuring may use src/diaries.stet
-  only src/producers, src/promises, src/research may use src/measuring.measure
+  only src/producers, src/promises, src/research, src/weeks may use src/measuring.measure
+  only src/promises, src/research may use src/weeks.measure
   only src/promises may use src/producers.summary_for
 
   // So every figure is made where it's withheld.
-  only src/results may use src/estimates.reach, src/estimates.average
+  only src/results, src/weekly_results may use src/estimates.reach, src/estimates.average
 
   // A change that skipped its proof would leave a hole in those of `State.rules`.
   nobody may use saved_state.Tx.skip_proof

@@ -1,5 +1,6 @@
 // Time is counted in whole seconds since 1970. A day is a day in UTC, which turns in the Nordic
 // small hours and is never made longer or shorter by a clock change.
+import error
 import time { Date }
 import server/http
 import ./refusals
@@ -37,6 +38,18 @@ pub fn read_period(from: Date, to: Date) -> Period {
   refusals.check(from <= to, "to", "is before from")
   refusals.check(time.days_between(from, to) < 366, "to", "makes a period of over 366 days")
   Period { from, to }
+}
+
+// Seven days each, starting on `from`.
+pub fn read_weeks(from: Date, count: Size) -> List<Period> {
+  var weeks = List<Period>()
+  for i in 0..count {
+    (some(first), some(last)) = (from.plus_days(7 * i), from.plus_days(7 * i + 6))
+      else fail error.with_field(error.bad_request("run past the year 9999"), "weeks")
+    weeks.push(Period { from: first, to: last })
+  }
+
+  weeks
 }
 
 pub const max_position = 10_000_000  // This allows about 115 days of slow TV.

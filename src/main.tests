@@ -99,7 +99,10 @@ fn set_up_customer(name: Str) -> Customer {
   meters =
     ["north", "south"].map(region => enroll(region, region, [("ann", 2000), ("bo", 1950)])[0])
   viewing = access_test.names.map(it => interval("ann", "01T20:00:00", "01T20:30:00", tuned_to(it)))
-  for meter in meters { send_report(meter, 1, viewing) }
+  for meter in meters {
+    send_report(meter, 1, viewing)
+    for day in 2..=7 { send_report(meter, day, []) }
+  }
 
   gone = admin().get("/homes/north").body.replace(`"tenure":{`, `"tenure":{"to":"2027-01-31",`)
   expect admin().put("/homes/{name}-gone", gone).status() == 204
@@ -109,6 +112,7 @@ fn set_up_customer(name: Str) -> Customer {
   expect maker.get("/programs/{program}/summary?{dates}").status() == 200
   expect analyst.get("/sample?{dates}").status() == 200
   expect analyst.post("/audience", question.replace("film", program)).status() == 200
+  expect analyst.post("/weekly-reach", `{"from":"2027-02-01","weeks":1}`).status() == 200
 
   spare = scenes.issue_key(name, "\{\"role\":\"producer\",\"producer\":\"{name}\"}")
   Customer {
@@ -123,11 +127,12 @@ fn set_up_customer(name: Str) -> Customer {
       "/populations/*",
       "/reports/*",
       "/sample",
+      "/weekly-reach",
       "PUT /programs/:program",
     ],
     refused: [
       (system, "/* except /programs /programs/:program /channels/* /healthz"),
-      (analyst, "/* except /programs /audience /sample /healthz"),
+      (analyst, "/* except /programs /audience /sample /weekly-reach /healthz"),
       (meters[0], "/* except /reports/* /healthz"),
     ],
     leavers: [

@@ -90,6 +90,7 @@ fn pry(client: TestClient, home: Str) -> List<Reply> {
   log = scenes.log_of([scenes.airing("film", "01T20:00:00", "01T21:00:00")])
   reads.map(path => client.get(path)) + [
     client.post("/audience", `{"programs":["film"],"from":"2027-02-01","to":"2027-02-01"}`),
+    client.post("/weekly-reach", `{"from":"2027-02-01","weeks":1}`),
     client.put("/homes/h1", home.replace(`"tenure":{`, `"tenure":{"to":"2027-01-31",`)),
     client.put("/homes/h1", home),
     client.put("/channels/tv1/logs/2027-02-01", scenes.log_of([])),

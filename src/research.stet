@@ -12,14 +12,16 @@ import ./measuring { Query }
 import ./results { Breakdown }
 import ./sampling { Sample }
 import ./state { database, State }
+import ./weekly_results { WeeklyReach }
+import ./weeks { WeeklyQuery }
 import ./withholding { Threshold }
 
 pub fn add_routes(edit router: http.Router<Client>) {
   router.read("GET /sample", show_sample)
-  router.with(
-    http.Options { max_body: 8 << 20 },
-    group => group.read("POST /audience", show_audience),
-  )
+  router.with(http.Options { max_body: 8 << 20 }, group => {
+    group.read("POST /audience", show_audience)
+    group.read("POST /weekly-reach", show_weekly_reach)
+  })
 }
 
 type MinSeconds = Int where 1 <= it
@@ -55,6 +57,31 @@ fn audience_of(state: State, query: Query, least: Threshold) -> Breakdown {
   }
 
   results.break_down(measuring.measure(state, query), least)
+}
+
+type WeekCount = Int where 1 <= it <= 53
+
+data WeeklyQuestion is Json {
+  from: Date,
+  weeks: WeekCount,
+  programs: Names?,
+  genres: Names?,
+  min_seconds: MinSeconds = estimates.usual_min_seconds,
+}
+
+fn show_weekly_reach(_: Researcher, request: Request, question: WeeklyQuestion) -> WeeklyReach {
+  least = settings.Given<Threshold>.get()
+  database.read(request, state => weekly_reach_of(state, question, least))
+}
+
+fn weekly_reach_of(state: State, question: WeeklyQuestion, least: Threshold) -> WeeklyReach {
+  query = WeeklyQuery {
+    periods: days.read_weeks(question.from, question.weeks),
+    programs: coverage.covered(state, question.programs, question.genres),
+    min_seconds: question.min_seconds,
+  }
+
+  weekly_results.summarize(weeks.measure(state, query), least)
 }
 
 data GroupSize { group: Text, population: Int, panelists: Int }

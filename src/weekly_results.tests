@@ -1,0 +1,184 @@
+import json
+import server/scenarios { Reply }
+import ./scenes { admin, holder_of, issue_key, meter_grant, playout, producer, researcher }
+
+with scenarios
+
+// The weeks begin on 2, 9 and 16 March 2026.
+fn march(day: Int) -> Text { "2026-03-{day.zero_pad(2)}" }
+
+fn half_hour_on(day: Int) -> Text {
+  "\"start\":\"{march(day)}T12:00:00Z\",\"end\":\"{march(day)}T12:30:00Z\""
+}
+
+fn put_population(day: Str, regions: [(Str, Int)], from_ages: [Int] = [3]) {
+  people = regions.sum(region => region.1) / from_ages.size
+  ages = from_ages.map(age => json.object().put("from_age", age).put("people", people).finish())
+  places = regions.map(it => json.object().put("id", it.0).put("people", it.1).finish())
+  body = "\{\"age_groups\":[{ages.join(",")}],\"regions\":[{places.join(",")}]}"
+  expect admin().put("/populations/{day}", body).status() == 204
+}
+
+fn save_program(id: Str, genres: [Str]) {
+  body = json.object().put("title", id).put("producer", "newsroom").put("genres", genres).finish()
+  expect admin().put("/programs/{id}", body).status() == 204
+}
+
+// Sends a day on which the home's adult watched this source from noon to half past, or nothing.
+fn report(home: Str, day: Int, source: Text?) {
+  var intervals = List<Text>()
+  if source is some(seen) {
+    intervals.push("\{\"panelist\":\"adult\",{half_hour_on(day)},\"source\":{seen}}")
+  }
+
+  meter = holder_of(issue_key(home, meter_grant(home, "tv")))
+  expect meter.put("/reports/{march(day)}", scenes.report_of(intervals)).status() == 204
+}
+
+// Five homes of one adult, whose meters report from 2 to 22 March, except as `unsent` says. While
+// all report, a northerner stands for 200 people and a southerner for 300.
+fn with_march(unsent: [(Str, Int)], scene: fn()) {
+  scenes.with_server(() => {
+    put_population("2026-01-01", [("north", 400), ("south", 900)])
+    aired: List<(Text, List<Str>, Int, List<Str>)> = [
+      ("news-1", ["news"], 2, ["n1", "n2", "s1", "s2"]),
+      ("film", ["drama", "nordic"], 3, ["s1", "s3"]),
+      ("news-2", ["news"], 9, ["n1", "s1", "s2"]),
+      ("news-3", ["news"], 16, ["n1", "s1"]),
+    ]
+
+    for (id, genres, day, _) in aired {
+      save_program(id, genres)
+      airing = "\{\"program\":\"{id}\",\"showing\":\"first\",{half_hour_on(day)}}"
+      expect admin().put("/channels/tv1/logs/{march(day)}", scenes.log_of([airing])).status() == 204
+    }
+
+    for home in ["n1", "n2", "s1", "s2", "s3"] {
+      enroll(home, if home.starts_with("n") { "north" } else { "south" })
+      for day in 2..=22 {
+        if unsent.has((home, day)) { continue }
+        has_watched = aired.any(it => it.2 == day and it.3.has(home))
+        report(home, day, if has_watched { scenes.tuned_to("tv1") } else { none })
+      }
+    }
+
+    scene()
+  })
+}
+
+fn enroll(home: Str, region: Str, born: Str = "1980-06-01") {
+  tenure = `"tenure":{"from":"2026-01-01"}`
+  body = "\{\"region\":\"{region}\",\"consented_on\":\"2026-01-01\","
+    + "\"panelists\":[\{\"id\":\"adult\",\"born\":\"{born}\",{tenure}}],"
+    + "\"meters\":[\{\"id\":\"tv\",{tenure}}]}"
+  expect admin().put("/homes/{home}", body).status() == 204
+}
+
+const news = `,"genres":["news"]`
+
+fn ask(more: Str = news, from: Str = "2026-03-02", weeks: Int = 3) -> Reply {
+  researcher().post("/weekly-reach", "\{\"from\":\"{from}\",\"weeks\":{weeks}{more}}")
+}
+
+// One field of every week, as in "1000 null 500".
+fn weekly(reply: Reply, field: Str = "reach") -> Text {
+  List.filled_by(reply.int_at("weeks.size"), i => reply.json_at("weeks.{i}.{field}")).join(" ")
+}
+
+test "each week of a genre is listed" {
+  with_march([], () => {
+    expect ask().json_at("weeks")
+      == `[{"from":"2026-03-02","panelists":5,"reach":1000,"error":null},`
+        + `{"from":"2026-03-09","panelists":5,"reach":800,"error":null},`
+        + `{"from":"2026-03-16","panelists":5,"reach":500,"error":null}]`
+  })
+}
+
+test "with neither list a question covers the catalog, and with both it covers both" {
+  with_march([], () => {
+    all = ask("")
+    expect weekly(all) == "1300 800 500"
+    expect ask(news + `,"programs":["film"]`).body == all.body
+    expect ask(`,"genres":["news","drama","nordic"]`).body == all.body
+
+    // The present genres apply to past weeks.
+    save_program("film", ["news"])
+    expect ask().body == all.body
+  })
+}
+
+test "a home that misses a day is left out of that week alone" {
+  with_march([("s3", 11)], () => {
+    reply = ask()
+    expect weekly(reply, "panelists") == "5 4 5" and weekly(reply) == "1000 1100 500"
+  })
+}
+
+test "a week that can't be measured is listed with its error, and hides no other" {
+  with_march([], () => {
+    four = ask(weeks: 4)
+    expect four.json_at("weeks.3")
+      == `{"from":"2026-03-23","panelists":null,"reach":null,"error":"no_sample"}`
+    expect weekly(four) == "1000 800 500 null"
+  })
+}
+
+test "if no week can be measured, the question is refused as the first is" {
+  with_march([("n1", 22), ("n2", 22)], () => {
+    for (from, to, code) in [
+      ("2026-03-23", "2026-03-29", "no_sample"),
+      ("2025-12-29", "2026-01-04", "no_population"),
+      ("2026-03-16", "2026-03-22", "cannot_weight"),
+    ] {
+      reply = ask(from: from, weeks: 2)
+      expect reply.status() == 409 and reply.text_at("error") == code
+      first = json.object().put("programs", ["film"]).put("from", from).put("to", to).finish()
+      expect reply.body == researcher().post("/audience", first).body
+    }
+  })
+}
+
+test "a week with too few viewers is withheld, along with the smallest other" {
+  with_march([], () => {
+    report("s1", 16, none)
+    expect weekly(ask()) == "1000 null null"
+  })
+}
+
+test "weeks begin on any day, and catch-up counts when it's watched" {
+  with_march([], () => {
+    expect weekly(ask("", "2026-03-03", weeks: 2)) == "1100 500"
+    report("s3", 22, scenes.playing("news-1"))
+    expect weekly(ask()) == "1000 800 800"
+  })
+}
+
+test "a bad question is refused with the field that's wrong" {
+  with_march([], () => {
+    expect ask(weeks: 53).int_at("weeks.size") == 53
+    expect ask(from: "9999-12-25", weeks: 1).status() == 409
+    for (reply, field) in [
+      (ask(weeks: 0), "weeks"),
+      (ask(weeks: 54), "weeks"),
+      (ask(from: "9999-12-25", weeks: 2), "weeks"),
+      (ask(from: "2026-02-30"), "from"),
+      (ask(`,"genres":[]`), "genres"),
+      (ask(`,"genres":["news","sport"]`), "genres[1]"),
+      (ask(`,"programs":[]`), "programs"),
+      (ask(`,"programs":["film","flim"]`), "programs[1]"),
+      (ask(`,"min_seconds":0`), "min_seconds"),
+    ] {
+      expect reply.status() == 400 and reply.text_at("field") == field
+    }
+  })
+}
+
+test "only a researcher may ask for weekly reach" {
+  with_march([], () => {
+    meter = holder_of(issue_key("meter", meter_grant("n1", "tv")))
+    for client in [admin(), producer("newsroom"), playout(), meter] {
+      expect client.post("/weekly-reach", "\{\"from\":\"2026-03-02\",\"weeks\":3{news}}").status()
+        == 403
+    }
+  })
+}
