@@ -7,21 +7,37 @@ import ./weighting { one_person, Weighted }
 // How much of a program counts toward reach, unless a researcher says otherwise.
 pub const usual_min_seconds = 180
 
+// A panelist's own id is only unique within their home.
+pub data Identity { home: Text, id: Text }
+
 // One panelist, and their seconds of all the programs that are asked about.
-pub data Viewer { weighted: Weighted, is_reached: Bool, live: Size, repeat: Size, catch_up: Size }
+pub data Viewer {
+  who: Identity,
+  weighted: Weighted,
+  is_reached: Bool,
+  live: Size,
+  repeat: Size,
+  catch_up: Size,
+}
 
 // A number of people, and how many panelists' viewing it rests on.
 pub data Estimate { people: Int, panelists: Int }
 
 // Each program is judged by itself. A test on a share of all of them together could stop passing
 // when one was added.
-pub fn Viewer.new(weighted: Weighted, watched: [Watched], min_seconds: Int) -> Viewer {
-  claim stands_for(result, weighted, watched, min_seconds)
+pub fn Viewer.new(
+  take who: Identity,
+  weighted: Weighted,
+  watched: [Watched],
+  min_seconds: Int,
+) -> Viewer {
+  claim result.who == old who and stands_for(result, weighted, watched, min_seconds)
   claim every counted: Counted {
     seconds_of(result, counted) == watched.sum(program => program.seconds_of(counted))
   }
 
   Viewer {
+    who,
     weighted,
     is_reached: watched.any(program => program.seconds() >= min(min_seconds, program.length)),
     live: watched.sum(program => program.live),
@@ -67,6 +83,31 @@ pub spec fn panelists_reached(viewers: [Viewer]) -> Int { viewers.count(it => it
 spec fn reached_weight(viewers: [Viewer]) -> Int {
   viewers.filter(viewer => viewer.is_reached).sum(viewer => viewer.weighted.weight)
 }
+
+// The whole population or one group of it, in one measured week.
+pub data Cohort { population: Int, viewers: List<Viewer> }
+
+pub type Percent = Decimal(1)
+pub data Mean { population: Int, reach: Estimate, percent: Percent }
+
+// Takes the same group in each measured week. Nothing is rounded until the weeks are added up.
+pub fn mean_reach(weeks: [Cohort]) -> Mean {
+  people = weeks.sum(week => week.population)
+  weight =
+    weeks.sum(week => week.viewers.sum(it => if it.is_reached { it.weighted.weight } else { 0 }))
+  reached =
+    Set.of(weeks.flat_map(week => week.viewers.filter(it => it.is_reached).map(it => it.who)))
+  Mean {
+    population: divide_rounding(people, weeks.size),
+    reach: Estimate {
+      people: divide_rounding(weight, weeks.size * one_person),
+      panelists: reached.size,
+    },
+    percent: Percent.units(divide_rounding(weight, people * (one_person / 1_000))),
+  }
+}
+
+fn divide_rounding(total: Int, divisor: Int) -> Int { (total + divisor / 2) / divisor }
 
 pub spec fn seconds_of(viewer: Viewer, counted: Counted) -> Int {
   match counted {

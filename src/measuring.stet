@@ -6,7 +6,7 @@ import ./airings { Broadcast }
 import ./broadcasts { logged }
 import ./days { Period }
 import ./diaries { was_reported }
-import ./estimates { seconds_of, Viewer }
+import ./estimates { Identity, seconds_of, Viewer }
 import ./matching { Counted, Mode, Seen, shows, Watched }
 import ./population { Population }
 import ./sampling { Member, Sample }
@@ -58,7 +58,8 @@ spec fn are_viewers(viewers: [Viewer], state: State, members: [Member], query: Q
 
 spec fn is_viewer(viewer: Viewer, state: State, member: Member, query: Query) -> Bool {
   opaque
-  viewer.weighted == member.weighted
+  viewer.who == Identity { home: member.home, id: member.id }
+    and viewer.weighted == member.weighted
     and viewer.is_reached
       == (any program in query.programs { saw_enough(state, member, query, program) })
     and every counted: Counted {
@@ -162,5 +163,5 @@ fn viewer_of(
   spec before = seen
   watched = seen.by_program(schedule)
   proof tally_matches(watched, before, member, schedule, state, query)
-  Viewer(member.weighted, watched, query.min_seconds)
+  Viewer(Identity { home: member.home, id: member.id }, member.weighted, watched, query.min_seconds)
 }

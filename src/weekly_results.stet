@@ -1,17 +1,38 @@
 // The weekly reach that's sent to researchers. Every figure here passes through withholding.stet.
 import json { Json }
 import time { Date }
-import ./estimates
+import ./estimates { Cohort, Percent }
+import ./measuring { Measurement }
 import ./weeks { measurements, Week }
 import ./withholding { Threshold }
 
 pub data WeekResult { from: Date, panelists: Int?, reach: Int?, error: Text? }
 pub WeekResult is Json { writes_null = true }
 
-pub data WeeklyReach is Json { weeks: List<WeekResult> }
+// `weeks` is how many were measured.
+pub data Total { weeks: Int, population: Int, reach: Int?, percent: Percent? }
+pub Total is Json { writes_null = true }
+
+pub data WeeklyReach is Json { weeks: List<WeekResult>, total: Total }
 
 pub fn summarize(weeks: [Week], least: Threshold) -> WeeklyReach {
-  WeeklyReach { weeks: by_week(weeks, least) }
+  measured = measurements(weeks)
+  WeeklyReach { weeks: by_week(weeks, least), total: total_of(measured, least) }
+}
+
+fn total_of(measured: [Measurement], least: Threshold) -> Total {
+  mean = estimates.mean_reach(measured.map(week => Cohort {
+    population: week.population.people(),
+    viewers: week.viewers,
+  }))
+
+  reach = withholding.disclose(mean.reach, least)
+  Total {
+    weeks: measured.size,
+    population: mean.population,
+    reach,
+    percent: reach.map(_ => mean.percent),
+  }
 }
 
 // Only the measured weeks are parts of the total, so one that was refused hides no other.

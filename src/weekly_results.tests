@@ -85,8 +85,9 @@ fn weekly(reply: Reply, field: Str = "reach") -> Text {
   List.filled_by(reply.int_at("weeks.size"), i => reply.json_at("weeks.{i}.{field}")).join(" ")
 }
 
-test "each week of a genre is listed" {
+test "each week of a genre is listed, with their average" {
   with_march([], () => {
+    expect ask().json_at("total") == `{"weeks":3,"population":1300,"reach":767,"percent":59.0}`
     expect ask().json_at("weeks")
       == `[{"from":"2026-03-02","panelists":5,"reach":1000,"error":null},`
         + `{"from":"2026-03-09","panelists":5,"reach":800,"error":null},`
@@ -98,6 +99,7 @@ test "with neither list a question covers the catalog, and with both it covers b
   with_march([], () => {
     all = ask("")
     expect weekly(all) == "1300 800 500"
+    expect all.json_at("total") == `{"weeks":3,"population":1300,"reach":867,"percent":66.7}`
     expect ask(news + `,"programs":["film"]`).body == all.body
     expect ask(`,"genres":["news","drama","nordic"]`).body == all.body
 
@@ -111,15 +113,17 @@ test "a home that misses a day is left out of that week alone" {
   with_march([("s3", 11)], () => {
     reply = ask()
     expect weekly(reply, "panelists") == "5 4 5" and weekly(reply) == "1000 1100 500"
+    expect reply.int_at("total.reach") == 867
   })
 }
 
-test "a week that can't be measured is listed with its error, and hides no other" {
+test "a week that can't be measured is listed with its error, and left out of the rest" {
   with_march([], () => {
     four = ask(weeks: 4)
     expect four.json_at("weeks.3")
       == `{"from":"2026-03-23","panelists":null,"reach":null,"error":"no_sample"}`
     expect weekly(four) == "1000 800 500 null"
+    expect four.json_at("total") == ask().json_at("total")
   })
 }
 
@@ -141,7 +145,24 @@ test "if no week can be measured, the question is refused as the first is" {
 test "a week with too few viewers is withheld, along with the smallest other" {
   with_march([], () => {
     report("s1", 16, none)
-    expect weekly(ask()) == "1000 null null"
+    reply = ask()
+    expect weekly(reply) == "1000 null null"
+
+    // Withheld weeks still count toward the average.
+    expect reply.json_at("total") == `{"weeks":3,"population":1300,"reach":667,"percent":51.3}`
+  })
+}
+
+test "one panelist is too few however many weeks they watch, and two in different weeks are enough" {
+  with_march([], () => {
+    for (home, day) in [("s1", 9), ("s2", 9), ("s1", 16)] { report(home, day, none) }
+    alone = ask(from: "2026-03-09", weeks: 2)
+    expect alone.json_at("total") == `{"weeks":2,"population":1300,"reach":null,"percent":null}`
+
+    report("n1", 16, none)
+    report("n2", 16, scenes.tuned_to("tv1"))
+    in_turn = ask(from: "2026-03-09", weeks: 2)
+    expect weekly(in_turn) == "null null" and in_turn.int_at("total.reach") == 200
   })
 }
 
