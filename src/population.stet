@@ -43,6 +43,13 @@ pub fn Population.find_region(self, id: Str) -> Size? {
   @regions.find_where(region => region.id == id)
 }
 
+// The numbers of people may differ, and so may the regions' order.
+pub fn Population.has_same_groups(self, other: Population) -> Bool {
+  @age_groups.map(group => group.from_age) == other.age_groups.map(group => group.from_age)
+    and @regions.all(region => other.find_region(region.id) is not none)
+    and other.regions.all(region => @find_region(region.id) is not none)
+}
+
 // Someone who was born on 29 February gets older on 1 March in other years.
 pub fn age_on(day: Date, born: Date) -> Int {
   // They have had that birthday, and not the next.

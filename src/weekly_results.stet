@@ -3,6 +3,7 @@ import json { Json }
 import time { Date }
 import ./estimates { Cohort, Percent }
 import ./measuring { Measurement }
+import ./population { Population }
 import ./weeks { measurements, Week }
 import ./withholding { Threshold }
 
@@ -13,11 +14,29 @@ pub WeekResult is Json { writes_null = true }
 pub data Total { weeks: Int, population: Int, reach: Int?, percent: Percent? }
 pub Total is Json { writes_null = true }
 
-pub data WeeklyReach is Json { weeks: List<WeekResult>, total: Total }
+pub data GroupMean { group: Text, population: Int, reach: Int?, percent: Percent? }
+pub GroupMean is Json { writes_null = true }
+
+pub data WeeklyReach is Json {
+  weeks: List<WeekResult>,
+  total: Total,
+  age_groups: List<GroupMean>,
+  regions: List<GroupMean>,
+}
+
+// A region goes by its id, since its position may change from week to week.
+type Group = age_group(Size) | region(Text)
 
 pub fn summarize(weeks: [Week], least: Threshold) -> WeeklyReach {
   measured = measurements(weeks)
-  WeeklyReach { weeks: by_week(weeks, least), total: total_of(measured, least) }
+  first = measured[0].population
+  age_groups = List.filled_by(first.age_groups.size, i => Group.age_group(i))
+  WeeklyReach {
+    weeks: by_week(weeks, least),
+    total: total_of(measured, least),
+    age_groups: by_group(measured, age_groups, least),
+    regions: by_group(measured, first.regions.map(region => Group.region(region.id)), least),
+  }
 }
 
 fn total_of(measured: [Measurement], least: Threshold) -> Total {
@@ -32,6 +51,42 @@ fn total_of(measured: [Measurement], least: Threshold) -> Total {
     population: mean.population,
     reach,
     percent: reach.map(_ => mean.percent),
+  }
+}
+
+fn by_group(measured: [Measurement], groups: [Group], least: Threshold) -> List<GroupMean> {
+  means = groups.map(group => estimates.mean_reach(measured.map(week => cohort_of(week, group))))
+  reach = withholding.disclose_parts(means.map(mean => mean.reach), least)
+  List.filled_by(groups.size, i => GroupMean {
+    group: groups[i].name_in(measured[0].population),
+    population: means[i].population,
+    reach: reach[i],
+    percent: reach[i].map(_ => means[i].percent),
+  })
+}
+
+fn Group.name_in(self, totals: Population) -> Text {
+  match self {
+    :age_group(i) => totals.age_group_name(i)
+    :region(id) => id
+  }
+}
+
+// Those who were in the group that week. Someone may be in the next age group a week later.
+fn cohort_of(week: Measurement, group: Group) -> Cohort {
+  Measurement { population: totals, viewers, .. } = week
+  match group {
+    :age_group(i) => Cohort {
+      population: totals.age_groups[i].people,
+      viewers: viewers.filter(it => it.weighted.cell.age_group == i),
+    }
+    :region(id) => {
+      i = totals.find_region(id) else panic("the measured weeks have the same regions")
+      Cohort {
+        population: totals.regions[i].people,
+        viewers: viewers.filter(it => it.weighted.cell.region == i),
+      }
+    }
   }
 }
 

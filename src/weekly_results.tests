@@ -54,7 +54,7 @@ fn with_march(unsent: [(Str, Int)], scene: fn()) {
     }
 
     for home in ["n1", "n2", "s1", "s2", "s3"] {
-      enroll(home, if home.starts_with("n") { "north" } else { "south" })
+      enroll(home, region_of(home))
       for day in 2..=22 {
         if unsent.has((home, day)) { continue }
         has_watched = aired.any(it => it.2 == day and it.3.has(home))
@@ -64,6 +64,10 @@ fn with_march(unsent: [(Str, Int)], scene: fn()) {
 
     scene()
   })
+}
+
+fn region_of(home: Str) -> Text {
+  if home.starts_with("n") { "north" } else { "south" }
 }
 
 fn enroll(home: Str, region: Str, born: Str = "1980-06-01") {
@@ -80,18 +84,23 @@ fn ask(more: Str = news, from: Str = "2026-03-02", weeks: Int = 3) -> Reply {
   researcher().post("/weekly-reach", "\{\"from\":\"{from}\",\"weeks\":{weeks}{more}}")
 }
 
-// One field of every week, as in "1000 null 500".
-fn weekly(reply: Reply, field: Str = "reach") -> Text {
-  List.filled_by(reply.int_at("weeks.size"), i => reply.json_at("weeks.{i}.{field}")).join(" ")
+// One field of all that's in a list, as in "1000 null 500".
+fn column(reply: Reply, list: Str, field: Str = "reach") -> Text {
+  List.filled_by(reply.int_at("{list}.size"), i => reply.json_at("{list}.{i}.{field}")).join(" ")
 }
 
-test "each week of a genre is listed, with their average" {
+fn weekly(reply: Reply, field: Str = "reach") -> Text { column(reply, "weeks", field) }
+
+test "each week of a genre is listed, with their average in all and in each group" {
   with_march([], () => {
-    expect ask().json_at("total") == `{"weeks":3,"population":1300,"reach":767,"percent":59.0}`
-    expect ask().json_at("weeks")
-      == `[{"from":"2026-03-02","panelists":5,"reach":1000,"error":null},`
+    expect ask().body
+      == `{"weeks":[{"from":"2026-03-02","panelists":5,"reach":1000,"error":null},`
         + `{"from":"2026-03-09","panelists":5,"reach":800,"error":null},`
-        + `{"from":"2026-03-16","panelists":5,"reach":500,"error":null}]`
+        + `{"from":"2026-03-16","panelists":5,"reach":500,"error":null}],`
+        + `"total":{"weeks":3,"population":1300,"reach":767,"percent":59.0},`
+        + `"age_groups":[{"group":"3+","population":1300,"reach":767,"percent":59.0}],`
+        + `"regions":[{"group":"north","population":400,"reach":267,"percent":66.7},`
+        + `{"group":"south","population":900,"reach":500,"percent":55.6}]}`
   })
 }
 
@@ -100,6 +109,7 @@ test "with neither list a question covers the catalog, and with both it covers b
     all = ask("")
     expect weekly(all) == "1300 800 500"
     expect all.json_at("total") == `{"weeks":3,"population":1300,"reach":867,"percent":66.7}`
+    expect column(all, "regions") == "267 600"
     expect ask(news + `,"programs":["film"]`).body == all.body
     expect ask(`,"genres":["news","drama","nordic"]`).body == all.body
 
@@ -113,7 +123,7 @@ test "a home that misses a day is left out of that week alone" {
   with_march([("s3", 11)], () => {
     reply = ask()
     expect weekly(reply, "panelists") == "5 4 5" and weekly(reply) == "1000 1100 500"
-    expect reply.int_at("total.reach") == 867
+    expect reply.int_at("total.reach") == 867 and column(reply, "regions") == "267 600"
   })
 }
 
@@ -122,8 +132,7 @@ test "a week that can't be measured is listed with its error, and left out of th
     four = ask(weeks: 4)
     expect four.json_at("weeks.3")
       == `{"from":"2026-03-23","panelists":null,"reach":null,"error":"no_sample"}`
-    expect weekly(four) == "1000 800 500 null"
-    expect four.json_at("total") == ask().json_at("total")
+    expect four.body.replace(",{four.json_at("weeks.3")}", "") == ask().body
   })
 }
 
@@ -150,6 +159,7 @@ test "a week with too few viewers is withheld, along with the smallest other" {
 
     // Withheld weeks still count toward the average.
     expect reply.json_at("total") == `{"weeks":3,"population":1300,"reach":667,"percent":51.3}`
+    expect column(reply, "regions") == "267 400"
   })
 }
 
@@ -166,11 +176,81 @@ test "one panelist is too few however many weeks they watch, and two in differen
   })
 }
 
+test "a region that rests on one panelist is withheld, along with the other" {
+  with_march([], () => {
+    reply = ask(from: "2026-03-09", weeks: 2)
+    expect weekly(reply) == "800 500"
+    expect reply.json_at("total") == `{"weeks":2,"population":1300,"reach":650,"percent":50.0}`
+    expect column(reply, "regions") == "null null"
+    expect column(reply, "regions", "percent") == "null null"
+
+    // The north is still too thin in each week, but now has two panelists in all.
+    report("n1", 16, none)
+    report("n2", 16, scenes.tuned_to("tv1"))
+    expect column(ask(from: "2026-03-09", weeks: 2), "regions") == "200 450"
+  })
+}
+
+test "the population's numbers and its regions' order may change" {
+  with_march([], () => {
+    put_population("2026-03-09", [("south", 1_200), ("north", 400)])
+    reply = ask()
+    expect weekly(reply) == "1000 1000 600"
+    expect reply.json_at("total") == `{"weeks":3,"population":1500,"reach":867,"percent":57.8}`
+    expect reply.json_at("regions")
+      == `[{"group":"north","population":400,"reach":267,"percent":66.7},`
+        + `{"group":"south","population":1100,"reach":600,"percent":54.5}]`
+  })
+}
+
+test "measured weeks must have the same age groups and regions" {
+  with_march([], () => {
+    put_population("2026-03-09", [("south", 1_200), ("north", 400)], [4])
+    expect ask().status() == 409 and ask().text_at("error") == "groups_changed"
+
+    // Nobody lives in the west, so only the last week is measured, and it sets the groups.
+    put_population("2026-01-01", [("north", 400), ("south", 900), ("west", 100)], [4])
+    expect admin().delete("/populations/2026-03-09").status() == 204
+    put_population("2026-03-16", [("south", 900), ("north", 400)], [4])
+    expect weekly(ask(), "error") == `"cannot_weight" "cannot_weight" null`
+    expect column(ask(), "regions", "group") == `"south" "north"`
+
+    // Now the first week has a region that the last lacks.
+    enroll("w1", "west")
+    for day in 2..=8 { report("w1", day, none) }
+    expect ask(weeks: 2).status() == 200 and ask().text_at("error") == "groups_changed"
+  })
+}
+
+test "someone who moves up an age group counts in each for the weeks that they were in it" {
+  with_march([], () => {
+    put_population("2026-01-01", [("north", 400), ("south", 900)], [3, 40])
+    for home in ["n2", "s3"] { enroll(home, region_of(home), born: "2000-01-01") }
+    enroll("s2", "south", born: "1986-03-05")
+
+    // The young are reached only in the first week, when s2 is still one of them beside n2.
+    reply = ask()
+    expect column(reply, "age_groups", "group") == `"3-39" "40+"`
+    expect not column(reply, "age_groups").contains("null")
+    report("s2", 2, none)
+    expect column(ask(), "age_groups") == "null null"
+  })
+}
+
 test "weeks begin on any day, and catch-up counts when it's watched" {
   with_march([], () => {
     expect weekly(ask("", "2026-03-03", weeks: 2)) == "1100 500"
     report("s3", 22, scenes.playing("news-1"))
     expect weekly(ask()) == "1000 800 800"
+  })
+}
+
+test "it takes three minutes to be reached, unless the researcher says otherwise" {
+  with_march([], () => {
+    report("s2", 22, scenes.playing("news-1", 1_620))
+    report("s3", 22, scenes.playing("news-1", 1_621))
+    expect weekly(ask()) == "1000 800 800"
+    expect weekly(ask(news + `,"min_seconds":179`)) == "1000 800 1100"
   })
 }
 

@@ -22,8 +22,10 @@ pub fn measure(state: State, query: WeeklyQuery) -> List<Week> {
     outcome: outcome_of(state, query.about(period)),
   })
 
-  if weeks.all(week => week.outcome is :refused(_)) and weeks[0].outcome is :refused(first) {
-    fail first
+  totals = measurements(weeks).map(week => week.population)
+  if totals.is_empty() and weeks[0].outcome is :refused(first) { fail first }
+  if not totals.all(it => it.has_same_groups(totals[0])) {
+    fail error.conflict("the weeks have different age groups or regions", code: "groups_changed")
   }
 
   weeks
