@@ -21,6 +21,7 @@ ADMIN = "the-token-of-the-admin"
 CHANNELS = ["tv1", "tv2", "tv3"]
 REGIONS = {"north": 500_000, "west": 1_500_000, "south": 3_000_000}
 AGES = {3: 800_000, 15: 1_900_000, 45: 2_300_000}
+GENRES = [f"genre-{i}" for i in range(10)]
 BORN = ["2015-06-01", "1995-06-01", "1950-06-01"]
 TENURE = {"from": "2020-01-01"}
 
@@ -86,6 +87,15 @@ def ask(programs, period):
     return result
 
 
+def ask_weekly(first_day, weeks, **more):
+    began = time.monotonic()
+    question = {"from": str(first_day), "weeks": weeks, **more}
+    result = Client(key(role="researcher")).call("POST", "/weekly-reach", question)
+    seconds = time.monotonic() - began
+    print(f"{weeks} weeks from {first_day}, with {list(more)}: {seconds:.2f} s")
+    return result, seconds
+
+
 def air_day(day):
     """Each channel airs 48 programs of half an hour."""
     system, programs = Client(ADMIN), []
@@ -93,7 +103,7 @@ def air_day(day):
         airings = []
         for slot in range(48):
             programs.append(f"{channel}-{day}-{slot}")
-            system.put(f"/programs/{programs[-1]}", {"title": "A program", "producer": channel})
+            system.put(f"/programs/{programs[-1]}", {"title": "A program", "producer": channel, "genres": GENRES})
             airings.append({"program": programs[-1], "showing": "first", **stretch(day, slot * 1800, 1800)})
         system.put(f"/channels/{channel}/logs/{day}", {"airings": airings})
     return programs
@@ -123,12 +133,24 @@ def check_panel(programs):
     assert ask([f"tv1-{DAYS[0]}-36"], PERIOD)["total"]["reach"] > 0
 
 
+def check_weekly_panel(programs):
+    """The last week runs past the reports, so it can't be measured."""
+    measured = len(DAYS) // 7
+    for lists in [{}, {"programs": programs, "genres": GENRES}]:
+        result, seconds = ask_weekly(DAYS[0], measured + 1, **lists)
+        assert seconds < 30, "a year of weeks is due within 30 seconds"
+        assert [week["reach"] for week in result["weeks"]] == [5_000_000] * measured + [None], result
+        assert result["total"] == {"weeks": measured, "population": 5_000_000, "reach": 5_000_000, "percent": 100}
+        assert [group["reach"] for group in result["regions"]] == list(REGIONS.values()), result
+        assert [group["reach"] for group in result["age_groups"]] == list(AGES.values()), result
+
+
 def check_largest():
     """The most groups, the largest homes, and a log, reports and a question that nearly fill a body."""
     day, system = date(2025, 6, 1), Client(ADMIN)
     regions = {f"r{i}": 30_000_000 for i in range(100)}
     put_population(day, {age: 100_000_000 for age in range(6, 36)}, regions)
-    system.put("/programs/clip", {"title": "å" * 200, "producer": "tv1"})
+    system.put("/programs/clip", {"title": "å" * 200, "producer": "tv1", "genres": ["clip"]})
     system.put(f"/channels/tv1/logs/{day}", {"airings": [
         {"program": "clip", "showing": "first", "position": 20 * i, **stretch(day, 10 * i, 10)} for i in range(8640)
     ]})
@@ -136,11 +158,16 @@ def check_largest():
     for i, region in enumerate(regions):
         enroll(region, region, [f"{2019 - age % 30}-01-01" for age in range(i, i + 50)], ["tv"])
         intervals = [watching(f"p{n % 50}", day, n // 50 * 576, 576, "tv1") for n in range(7500)]
-        Client(key(role="meter", home=region, meter="tv")).put(f"/reports/{day}", {"intervals": intervals})
+        device = Client(key(role="meter", home=region, meter="tv"))
+        for later in range(7):
+            device.put(f"/reports/{day + timedelta(later)}", {"intervals": [] if later else intervals})
 
     one_day = {"from": str(day), "to": str(day)}
     total = ask(["clip"] * 1_000_000, one_day)["total"]
     assert total["reach"] == total["average_audience"] == 3_000_000_000, total
+    result, _ = ask_weekly(day, 53, genres=["clip"] * 1_000_000)
+    assert [group["reach"] for group in result["regions"]] == list(regions.values()), result
+    assert [group["percent"] for group in result["age_groups"]] == [100] * 30, result
 
 
 def send_stuck_day(token, day):
@@ -168,6 +195,10 @@ def check_stuck_meter():
     total = ask(["news", "weather"], WHOLE_YEAR)["total"]
     assert total["average_audience"] == 300, total
 
+    # Everyone was reached in the first of 52 weeks, and only the stuck meter's panelist in the rest.
+    total = ask_weekly(YEAR[0], 53, min_seconds=10)[0]["total"]
+    assert total["reach"] == round((3000 + 51 * 100) / 52), total
+
 
 def send_regional_day(token, day):
     system = Client(ADMIN)
@@ -194,6 +225,8 @@ def check_many_channels():
     # Everyone saw a tenth of each day.
     total = ask([f"all-of-{day}" for day in YEAR], WHOLE_YEAR)["total"]
     assert (total["reach"], total["average_audience"]) == (3000, 300), total
+    total = ask_weekly(YEAR[0], 53)[0]["total"]
+    assert (total["weeks"], total["reach"]) == (52, 3000), total
 
 
 def main():
@@ -209,6 +242,7 @@ def main():
         server.wait()
         server = start_server()
         check_panel(programs)
+        check_weekly_panel(programs)
         check_largest()
         check_many_channels()
 
