@@ -1,7 +1,7 @@
 // Which programs a question is about.
 import ./names { Name }
 import ./refusals
-import ./state { State }
+import ./state { Program, State }
 
 pub type Names = List<Name> where 1 <= it.size
 
@@ -11,7 +11,7 @@ pub spec fn is_covered(state: State, programs: Names?, genres: Names?, id: Text)
   state.programs.row(id) is some(program)
     and ((programs is none and genres is none)
       or (programs is some(ids) and any it in ids { it == id })
-      or (genres is some(wanted) and any genre in wanted { program.genres.has(genre) }))
+      or (genres is some(wanted) and has_any(program, wanted)))
 }
 
 pub fn covered(state: State, programs: Names?, genres: Names?) -> Set<Text> {
@@ -27,6 +27,13 @@ pub fn covered(state: State, programs: Names?, genres: Names?) -> Set<Text> {
 }
 
 pub fn listed(state: State, programs: [Name]) -> Set<Text> {
+  claim succeeds == every id in programs { state.programs.row(id) is not none }
+  claim if succeeds {
+    every id: Text {
+      result.has(id) == any it in programs { it == id }
+    }
+  }
+
   for i, id in programs {
     refusals.check(state.programs.has(id), "programs[{i}]", "isn't in the catalog")
   }
@@ -35,6 +42,12 @@ pub fn listed(state: State, programs: [Name]) -> Set<Text> {
 }
 
 fn with_genres(state: State, genres: [Name]) -> Set<Text> {
+  claim if succeeds {
+    every id: Text {
+      result.has(id) == (state.programs.row(id) is some(program) and has_any(program, genres))
+    }
+  }
+
   catalog = state.programs.all().to_list()
   in_use = Set.of(catalog.flat_map(((_, program)) => program.genres))
   for i, genre in genres {
@@ -42,5 +55,22 @@ fn with_genres(state: State, genres: [Name]) -> Set<Text> {
   }
 
   wanted = Set.of(genres)
-  Set.of(catalog.filter(it => it.1.genres.any(genre => wanted.has(genre))).map(it => it.0))
+  var ids = Set<Text>()
+  for at, (id, program) in catalog {
+    invariant every other: Text {
+      ids.has(other) == any it in catalog[..at] { it.0 == other and has_any(it.1, genres) }
+    }
+
+    if program.genres.any(genre => wanted.has(genre)) { ids.add(id) }
+  }
+
+  prove every id: Text {
+    if state.programs.row(id) is some(program) { catalog.has((id, program)) }
+  }
+
+  ids
+}
+
+spec fn has_any(program: Program, genres: [Name]) -> Bool {
+  any genre in genres { program.genres.has(genre) }
 }

@@ -42,6 +42,8 @@ pub fn read_period(from: Date, to: Date) -> Period {
 
 // Seven days each, starting on `from`.
 pub fn read_weeks(from: Date, count: Size) -> List<Period> {
+  claim if succeeds { result.size == count and are_weeks(result, from) }
+
   var weeks = List<Period>()
   for i in 0..count {
     (some(first), some(last)) = (from.plus_days(7 * i), from.plus_days(7 * i + 6))
@@ -50,6 +52,13 @@ pub fn read_weeks(from: Date, count: Size) -> List<Period> {
   }
 
   weeks
+}
+
+pub spec fn are_weeks(periods: [Period], from: Date) -> Bool {
+  every i, week in periods {
+    week.from.day_number() == from.day_number() + 7 * i
+      and week.to.day_number() == week.from.day_number() + 6
+  }
 }
 
 pub const max_position = 10_000_000  // This allows about 115 days of slow TV.

@@ -31,6 +31,11 @@ pub fn measure(state: State, query: Query) -> Measurement {
     sampling.is_sample(result.sample, state, query.period) and is_measurement(result, state, query)
   }
 
+  claim if succeeds { sampling.drawn(state, query.period) == result.sample }
+  claim if fails refusal {
+    sampling.drawn(state, query.period) is none and refusal.status == 409
+  }
+
   // However often they watched, nobody is credited with more seconds than aired.
   claim if succeeds {
     every viewer in result.viewers { seconds_of(viewer, :all_modes) <= result.length }

@@ -45,9 +45,18 @@ pub fn Population.find_region(self, id: Str) -> Size? {
 
 // The numbers of people may differ, and so may the regions' order.
 pub fn Population.has_same_groups(self, other: Population) -> Bool {
+  claim result == have_same_groups(self, other)
+
   @age_groups.map(group => group.from_age) == other.age_groups.map(group => group.from_age)
     and @regions.all(region => other.find_region(region.id) is not none)
     and other.regions.all(region => @find_region(region.id) is not none)
+}
+
+pub spec fn have_same_groups(a: Population, b: Population) -> Bool {
+  a.age_groups.size == b.age_groups.size
+    and (every i, group in a.age_groups { group.from_age == b.age_groups[i].from_age })
+    and (every region in a.regions { b.regions.any(it => it.id == region.id) })
+    and every region in b.regions { a.regions.any(it => it.id == region.id) }
 }
 
 // Someone who was born on 29 February gets older on 1 March in other years.

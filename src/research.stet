@@ -75,6 +75,14 @@ fn show_weekly_reach(_: Researcher, request: Request, question: WeeklyQuestion) 
 }
 
 fn weekly_reach_of(state: State, question: WeeklyQuestion, least: Threshold) -> WeeklyReach {
+  claim if succeeds {
+    any weeks.measure(read_from, asked) returned measured {
+      identical(read_from, state)
+        and is_asked(asked, state, question)
+        and result == weekly_results.summarize(measured, least)
+    }
+  }
+
   query = WeeklyQuery {
     periods: days.read_weeks(question.from, question.weeks),
     programs: coverage.covered(state, question.programs, question.genres),
@@ -82,6 +90,15 @@ fn weekly_reach_of(state: State, question: WeeklyQuestion, least: Threshold) -> 
   }
 
   weekly_results.summarize(weeks.measure(state, query), least)
+}
+
+spec fn is_asked(query: WeeklyQuery, state: State, question: WeeklyQuestion) -> Bool {
+  query.periods.size == question.weeks
+    and days.are_weeks(query.periods, question.from)
+    and query.min_seconds == question.min_seconds
+    and every id: Text {
+      query.programs.has(id) == coverage.is_covered(state, question.programs, question.genres, id)
+    }
 }
 
 data GroupSize { group: Text, population: Int, panelists: Int }

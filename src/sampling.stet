@@ -22,10 +22,21 @@ data Chosen { home: Text, id: Text, cell: Cell }
 // of it. Their ages and the population are those of its first day.
 pub fn draw(state: State, period: Period) -> Sample {
   claim if succeeds { is_sample(result, state, period) }
+  claim if succeeds { drawn(state, period) == result } else { drawn(state, period) is none }
+  claim if fails refusal { refusal.status == 409 }
 
   totals = state.population_on(period.from)
     else fail error.conflict("no population totals apply to the first day", code: "no_population")
   sample_from(candidates(state, period), totals, period)
+}
+
+// What `draw` gives, or none if it refuses. A claim can't call `draw`, which reads the disk.
+pub spec fn drawn(state: State, period: Period) -> Sample? {
+  opaque
+  totals = try state.population_on(period.from)
+  homes = candidates_in(state, period)
+  if homes.size > Size.max_items() { return none }  // No store holds that many.
+  sample_from(homes, totals, period) catch _ { return none }
 }
 
 pub spec fn is_sample(sample: Sample, state: State, period: Period) -> Bool {

@@ -1,11 +1,14 @@
 // The weekly reach that's sent to researchers. Every figure here passes through withholding.stet.
 import json { Json }
 import time { Date }
-import ./estimates { Cohort, Percent }
+import ./estimates {
+  Cohort, Mean, different_panelists, mean_people_reached, mean_population, panelists_reached,
+  people_reached, Percent, tenths_of_percent,
+}
 import ./measuring { Measurement }
 import ./population { Population }
-import ./weeks { measurements, Week }
-import ./withholding { Threshold }
+import ./weeks { can_be_averaged, measurements, Week }
+import ./withholding { are_disclosed, is_disclosed, Threshold }
 
 pub data WeekResult { from: Date, panelists: Int?, reach: Int?, error: Text? }
 pub WeekResult is Json { writes_null = true }
@@ -28,18 +31,50 @@ pub data WeeklyReach is Json {
 type Group = age_group(Size) | region(Text)
 
 pub fn summarize(weeks: [Week], least: Threshold) -> WeeklyReach {
+  proved require can_be_averaged(measurements(weeks))
+
+  claim is_summary(result, weeks, least)
+
   measured = measurements(weeks)
   first = measured[0].population
-  age_groups = List.filled_by(first.age_groups.size, i => Group.age_group(i))
   WeeklyReach {
     weeks: by_week(weeks, least),
     total: total_of(measured, least),
-    age_groups: by_group(measured, age_groups, least),
-    regions: by_group(measured, first.regions.map(region => Group.region(region.id)), least),
+    age_groups: by_group(measured, age_groups_of(first), least),
+    regions: by_group(measured, regions_of(first), least),
   }
 }
 
+pub spec fn is_summary(reply: WeeklyReach, weeks: [Week], least: Threshold) -> Bool {
+  measured = measurements(weeks)
+  if measured.is_empty() { return false }
+  first = measured[0].population
+  are_listed(reply.weeks, weeks, least)
+    and is_total(reply.total, measured, least)
+    and are_groups(reply.age_groups, measured, age_groups_of(first), least)
+    and are_groups(reply.regions, measured, regions_of(first), least)
+    and reply.regions.map(it => it.group) == first.regions.map(it => Text(it.id))
+}
+
+fn age_groups_of(totals: Population) -> List<Group> {
+  claim result.size == totals.age_groups.size
+    and every i, group in result { group == :age_group(i) }
+
+  List.filled_by(totals.age_groups.size, i => Group.age_group(i))
+}
+
+fn regions_of(totals: Population) -> List<Group> {
+  claim result.size == totals.regions.size
+    and every i, group in result { group == :region(totals.regions[i].id) }
+
+  totals.regions.map(region => Group.region(region.id))
+}
+
 fn total_of(measured: [Measurement], least: Threshold) -> Total {
+  proved require measured.size > 0
+
+  claim is_total(result, measured, least)
+
   mean = estimates.mean_reach(measured.map(week => Cohort {
     population: week.population.people(),
     viewers: week.viewers,
@@ -54,8 +89,78 @@ fn total_of(measured: [Measurement], least: Threshold) -> Total {
   }
 }
 
+spec fn is_total(total: Total, measured: [Measurement], least: Threshold) -> Bool {
+  cohorts = everyone_in(measured)
+  total.weeks == measured.size
+    and total.population == mean_population(cohorts)
+    and is_disclosed(
+      total.reach,
+      mean_people_reached(cohorts),
+      different_panelists(cohorts).size(),
+      least,
+    )
+    and is_percent(total.percent, total.reach, cohorts)
+}
+
+spec fn everyone_in(measured: [Measurement]) -> List<Cohort> {
+  measured.map(week => Cohort {
+    population: week.population.age_groups.sum(group => group.people),
+    viewers: week.viewers,
+  })
+}
+
+spec fn is_percent(percent: Percent?, reach: Int?, cohorts: [Cohort]) -> Bool {
+  if reach is none {
+    percent is none
+  } else {
+    percent is some(it) and it.units == tenths_of_percent(cohorts)
+  }
+}
+
+spec fn are_groups(
+  shown: [GroupMean],
+  measured: [Measurement],
+  groups: [Group],
+  least: Threshold,
+) -> Bool {
+  are_disclosed(
+    shown.map(it => it.reach),
+    groups.map(group => mean_people_reached(cohorts_in(measured, group))),
+    groups.map(group => different_panelists(cohorts_in(measured, group)).size()),
+    least,
+  )
+    and every i, it in shown {
+      cohorts = cohorts_in(measured, groups[i])
+      it.population == mean_population(cohorts) and is_percent(it.percent, it.reach, cohorts)
+    }
+}
+
+// A week that lacks the group is left out, but `can_be_averaged` allows no such week.
+spec fn cohorts_in(measured: [Measurement], group: Group) -> List<Cohort> {
+  measured.filter_map(week => cohort_in(week, group))
+}
+
+spec fn cohort_in(week: Measurement, group: Group) -> Cohort? {
+  Measurement { population: totals, viewers, .. } = week
+  match group {
+    :age_group(i) => Cohort {
+      population: (try totals.age_groups.get(i)).people,
+      viewers: viewers.filter(it => it.weighted.cell.age_group == i),
+    }
+    :region(id) => Cohort {
+      population: (try totals.regions.first_where(it => it.id == id)).people,
+      viewers: viewers.filter(it => totals.find_region(id) == it.weighted.cell.region),
+    }
+  }
+}
+
 fn by_group(measured: [Measurement], groups: [Group], least: Threshold) -> List<GroupMean> {
-  means = groups.map(group => estimates.mean_reach(measured.map(week => cohort_of(week, group))))
+  proved require measured.size > 0
+
+  claim are_groups(result, measured, groups, least)
+  claim every i, it in result { it.group == groups[i].name_in(measured[0].population) }
+
+  means = groups.map(group => mean_of(measured, group))
   reach = withholding.disclose_parts(means.map(mean => mean.reach), least)
   List.filled_by(groups.size, i => GroupMean {
     group: groups[i].name_in(measured[0].population),
@@ -63,6 +168,21 @@ fn by_group(measured: [Measurement], groups: [Group], least: Threshold) -> List<
     reach: reach[i],
     percent: reach[i].map(_ => means[i].percent),
   })
+}
+
+fn mean_of(measured: [Measurement], group: Group) -> Mean {
+  proved require measured.size > 0
+
+  claim estimates.is_mean(result, cohorts_in(measured, group))
+
+  var cohorts = List<Cohort>()
+  for at, week in measured {
+    invariant cohorts.size == at and cohorts == cohorts_in(measured[..at], group)
+
+    cohorts.push(cohort_of(week, group))
+  }
+
+  estimates.mean_reach(cohorts)
 }
 
 fn Group.name_in(self, totals: Population) -> Text {
@@ -74,6 +194,8 @@ fn Group.name_in(self, totals: Population) -> Text {
 
 // Those who were in the group that week. Someone may be in the next age group a week later.
 fn cohort_of(week: Measurement, group: Group) -> Cohort {
+  claim cohort_in(week, group) == result
+
   Measurement { population: totals, viewers, .. } = week
   match group {
     :age_group(i) => Cohort {
@@ -92,12 +214,20 @@ fn cohort_of(week: Measurement, group: Group) -> Cohort {
 
 // Only the measured weeks are parts of the total, so one that was refused hides no other.
 fn by_week(weeks: [Week], least: Threshold) -> List<WeekResult> {
+  claim are_listed(result, weeks, least)
+
   reach =
     withholding.disclose_parts(measurements(weeks).map(it => estimates.reach(it.viewers)), least)
   var listed = List<WeekResult>(), next = 0
-  for Week { from, outcome } in weeks {
+  for at, Week { from, outcome } in weeks {
+    invariant listed.size == at and every i, it in listed { is_listed(it, weeks[i]) }
+    invariant next == measurements(weeks[..at]).size and next <= reach.size
+    invariant listed.filter(it => it.error is none).map(it => it.reach) == reach[..next]
+
     match outcome {
       :measured(it) => {
+        prove measurements(weeks)
+          == measurements(weeks[..at]) + [it] + measurements(weeks[at + 1..])
         listed.push(WeekResult {
           from,
           panelists: it.viewers.size,
@@ -114,4 +244,28 @@ fn by_week(weeks: [Week], least: Threshold) -> List<WeekResult> {
   }
 
   listed
+}
+
+spec fn are_listed(listed: [WeekResult], weeks: [Week], least: Threshold) -> Bool {
+  measured = measurements(weeks)
+  listed.size == weeks.size
+    and (every i, it in listed { is_listed(it, weeks[i]) })
+    and are_disclosed(
+      listed.filter(it => it.error is none).map(it => it.reach),
+      measured.map(week => people_reached(week.viewers)),
+      measured.map(week => panelists_reached(week.viewers)),
+      least,
+    )
+}
+
+spec fn is_listed(listed: WeekResult, week: Week) -> Bool {
+  listed.from == week.from and match week.outcome {
+    :measured(it) => listed.error is none
+      and listed.panelists == it.viewers.size
+      and (listed.reach is none or listed.reach == people_reached(it.viewers))
+    :refused(why) => listed.error is some(code)
+      and code == why.client_code()
+      and listed.panelists is none
+      and listed.reach is none
+  }
 }

@@ -4,9 +4,12 @@ import error
 import time { Date }
 import ./days { Period }
 import ./measuring { Measurement, Query }
+import ./population
+import ./sampling
 import ./state { State }
 
 pub data WeeklyQuery { programs: Set<Text>, periods: List<Period>, min_seconds: Int }
+  where periods.size > 0
 
 pub type Outcome = measured(Measurement) | refused(error.Error)
 pub data Week { from: Date, outcome: Outcome }
@@ -17,10 +20,18 @@ pub fn WeeklyQuery.about(self, period: Period) -> Query {
 }
 
 pub fn measure(state: State, query: WeeklyQuery) -> List<Week> {
-  weeks = query.periods.map(period => Week {
-    from: period.from,
-    outcome: outcome_of(state, query.about(period)),
-  })
+  claim succeeds == is_answerable(state, query.periods)
+  claim if succeeds {
+    are_weeks(result, state, query) and can_be_averaged(measurements(result))
+  }
+
+  var weeks = List<Week>()
+  for at, period in query.periods {
+    invariant weeks.size == at
+      and every i, week in weeks { is_week(week, state, query.about(query.periods[i])) }
+
+    weeks.push(week_of(state, query.about(period)))
+  }
 
   totals = measurements(weeks).map(week => week.population)
   if totals.is_empty() and weeks[0].outcome is :refused(first) { fail first }
@@ -28,16 +39,55 @@ pub fn measure(state: State, query: WeeklyQuery) -> List<Week> {
     fail error.conflict("the weeks have different age groups or regions", code: "groups_changed")
   }
 
+  prove every period in query.periods {
+    if sampling.drawn(state, period) is some(sample) {
+      population.have_same_groups(sample.population, totals[0])
+    }
+  }
+
   weeks
 }
 
-fn outcome_of(state: State, query: Query) -> Outcome {
+// Some week has a sample, and all that have one have the same groups. The programs play no part.
+pub spec fn is_answerable(state: State, periods: [Period]) -> Bool {
+  (any period in periods { sampling.drawn(state, period) is not none }) and every one in periods {
+    every other in periods {
+      if sampling.drawn(state, one) is some(a) and sampling.drawn(state, other) is some(b) {
+        population.have_same_groups(a.population, b.population)
+      }
+    }
+  }
+}
+
+pub spec fn are_weeks(weeks: [Week], state: State, query: WeeklyQuery) -> Bool {
+  weeks.size == query.periods.size
+    and every i, week in weeks { is_week(week, state, query.about(query.periods[i])) }
+}
+
+pub spec fn can_be_averaged(measured: [Measurement]) -> Bool {
+  measured.size > 0 and every week in measured {
+    population.have_same_groups(week.population, measured[0].population)
+  }
+}
+
+pub spec fn is_week(week: Week, state: State, query: Query) -> Bool {
+  week.from == query.period.from and match week.outcome {
+    :measured(it) => sampling.drawn(state, query.period) == it.sample
+      and sampling.is_sample(it.sample, state, query.period)
+      and measuring.is_measurement(it, state, query)
+    :refused(why) => sampling.drawn(state, query.period) is none and why.status == 409
+  }
+}
+
+fn week_of(state: State, query: Query) -> Week {
+  claim is_week(result, state, query)
+
+  from = query.period.from
   measured = measuring.measure(state, query) catch refusal {
-    if refusal.status != 409 { fail refusal }
-    return :refused(refusal)
+    return Week { from, outcome: :refused(refusal) }
   }
 
-  :measured(measured)
+  Week { from, outcome: :measured(measured) }
 }
 
 pub fn measurements(weeks: [Week]) -> List<Measurement> {
