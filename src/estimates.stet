@@ -2,7 +2,7 @@
 part proofs/estimates
 
 import ./matching { Counted, Watched }
-import ./weighting { one_person, Weighted }
+import ./weighting { Cell, one_person, Weighted }
 
 // How much of a program counts toward reach, unless a researcher says otherwise.
 pub const usual_min_seconds = 180
@@ -249,4 +249,31 @@ pub spec fn reaches_no_fewer(before: [Viewer], after: [Viewer]) -> Bool {
   before.size == after.size and every i, viewer in before {
     after[i].weighted == viewer.weighted and (after[i].is_reached or not viewer.is_reached)
   }
+}
+
+// Any part of the panel that's chosen by cell, such as a region, reaches no fewer too.
+pub proof fn part_reaches_no_fewer(before: [Viewer], after: [Viewer], is_in: fn(Cell) -> Bool) {
+  require reaches_no_fewer(before, after)
+
+  claim reaches_no_fewer(
+    before.filter(it => is_in(it.weighted.cell)),
+    after.filter(it => is_in(it.weighted.cell)),
+  )
+
+  if before.size > 0 {
+    part_reaches_no_fewer(before[..before.size - 1], after[..after.size - 1], is_in)
+  }
+}
+
+pub proof fn more_reached_never_lowers_mean(before: [Cohort], after: [Cohort]) {
+  require each_reaches_no_fewer(before, after)
+
+  claim mean_people_reached(before) <= mean_people_reached(after)
+
+  more_reached_weigh_more_in_all(before, after)
+}
+
+pub spec fn each_reaches_no_fewer(before: [Cohort], after: [Cohort]) -> Bool {
+  before.size == after.size
+    and every i, week in before { reaches_no_fewer(week.viewers, after[i].viewers) }
 }

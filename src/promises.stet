@@ -9,6 +9,8 @@ import ./producers
 import ./results
 import ./sampling
 import ./state { State }
+import ./weekly_results
+import ./weeks { WeeklyQuery }
 import ./withholding { Threshold }
 
 // Asks the same question about some programs, and then about those and more. If the first gets an
@@ -33,6 +35,57 @@ pub fn more_programs_never_lower_reach(
   (before, after) = (results.break_down(first, least), results.break_down(second, least))
   proof results.more_reached_shows_no_less(before, after, first, second, least)
   proof_only(results.shows_no_less_reach(before, after))
+}
+
+// The same for weekly reach: in each week, in the total and in each group.
+pub fn more_programs_never_lower_weekly_reach(
+  state: State,
+  query: WeeklyQuery,
+  more: Set<Text>,
+  least: Threshold,
+) -> ProofOnly<Bool> fails nothing {
+  proved require every program in query.programs { more.has(program) }
+
+  claim result
+
+  wider = WeeklyQuery { ..query, programs: more }
+  first = weeks.measure(state, query) catch _ { return proof_only(true) }
+  second = weeks.measure(state, wider) catch _ { return proof_only(false) }
+  proof weeks.more_programs_reach_no_fewer(first, second, state, query, wider)
+  before = weekly_results.summarize(first, least)
+  after = weekly_results.summarize(second, least)
+  proof weekly_results.more_reached_shows_no_less(before, after, first, second, least)
+  proof_only(weekly_results.shows_no_less_reach(before, after))
+}
+
+// Asks about some weeks, and then about one of them as `POST /audience` does. That week has an
+// error and no figures just if it's refused there, and otherwise shows no other reach.
+pub fn a_week_is_as_if_asked_alone(
+  state: State,
+  query: WeeklyQuery,
+  at: Size,
+  least: Threshold,
+) -> ProofOnly<Bool> fails nothing {
+  proved require at < query.periods.size
+
+  claim result
+
+  together = weeks.measure(state, query) catch _ { return proof_only(true) }
+  week = weekly_results.summarize(together, least).weeks[at]
+  asked = Query {
+    programs: query.programs,
+    period: query.periods[at],
+    min_seconds: query.min_seconds,
+  }
+
+  alone = measuring.measure(state, asked) catch _ {
+    return proof_only(week.error is not none and week.reach is none and week.panelists is none)
+  }
+
+  :measured(in_run) = together[at].outcome else return proof_only(false)
+  proof measuring.only_own_airings_count(in_run, alone, state, state, asked)
+  reach = results.break_down(alone, least).total.reach
+  proof_only(week.error is none and (week.reach is none or week.reach == reach))
 }
 
 // The next two show that a summary says nothing of other producers' programs. Each asks for it in

@@ -1,4 +1,6 @@
 // The weekly reach that's sent to researchers. Every figure here passes through withholding.stet.
+part proofs/weekly_results
+
 import json { Json }
 import time { Date }
 import ./estimates {
@@ -220,7 +222,7 @@ fn by_week(weeks: [Week], least: Threshold) -> List<WeekResult> {
     withholding.disclose_parts(measurements(weeks).map(it => estimates.reach(it.viewers)), least)
   var listed = List<WeekResult>(), next = 0
   for at, Week { from, outcome } in weeks {
-    invariant listed.size == at and every i, it in listed { is_listed(it, weeks[i]) }
+    invariant listed.size == at and every i, it in listed { is_listed(it, weeks[i], least) }
     invariant next == measurements(weeks[..at]).size and next <= reach.size
     invariant listed.filter(it => it.error is none).map(it => it.reach) == reach[..next]
 
@@ -249,7 +251,7 @@ fn by_week(weeks: [Week], least: Threshold) -> List<WeekResult> {
 spec fn are_listed(listed: [WeekResult], weeks: [Week], least: Threshold) -> Bool {
   measured = measurements(weeks)
   listed.size == weeks.size
-    and (every i, it in listed { is_listed(it, weeks[i]) })
+    and (every i, it in listed { is_listed(it, weeks[i], least) })
     and are_disclosed(
       listed.filter(it => it.error is none).map(it => it.reach),
       measured.map(week => people_reached(week.viewers)),
@@ -258,14 +260,61 @@ spec fn are_listed(listed: [WeekResult], weeks: [Week], least: Threshold) -> Boo
     )
 }
 
-spec fn is_listed(listed: WeekResult, week: Week) -> Bool {
+spec fn is_listed(listed: WeekResult, week: Week, least: Threshold) -> Bool {
   listed.from == week.from and match week.outcome {
     :measured(it) => listed.error is none
       and listed.panelists == it.viewers.size
-      and (listed.reach is none or listed.reach == people_reached(it.viewers))
+      and (listed.reach is none
+        or is_disclosed(
+          listed.reach,
+          people_reached(it.viewers),
+          panelists_reached(it.viewers),
+          least,
+        ))
     :refused(why) => listed.error is some(code)
       and code == why.client_code()
       and listed.panelists is none
       and listed.reach is none
   }
+}
+
+pub spec fn shows_no_less_reach(before: WeeklyReach, after: WeeklyReach) -> Bool {
+  are_no_less(before.weeks.map(it => it.reach), after.weeks.map(it => it.reach))
+    and are_no_less([before.total.reach], [after.total.reach])
+    and are_no_less(before.age_groups.map(it => it.reach), after.age_groups.map(it => it.reach))
+    and are_no_less(before.regions.map(it => it.reach), after.regions.map(it => it.reach))
+}
+
+spec fn are_no_less(before: [Int?], after: [Int?]) -> Bool {
+  before.size == after.size and every i, figure in before {
+    if figure is some(was) and after[i] is some(now) { was <= now }
+  }
+}
+
+pub proof fn more_reached_shows_no_less(
+  before: WeeklyReach,
+  after: WeeklyReach,
+  first: [Week],
+  second: [Week],
+  least: Threshold,
+) {
+  require is_summary(before, first, least), is_summary(after, second, least)
+  require weeks.each_reaches_no_fewer(first, second)
+
+  claim shows_no_less_reach(before, after)
+
+  weeks.measurements_reach_no_fewer(first, second)
+  (fewer, more) = (measurements(first), measurements(second))
+  totals = fewer[0].population
+  weeks_reach_no_less(before.weeks, after.weeks, first, second, least)
+  estimates.more_reached_never_lowers_mean(everyone_in(fewer), everyone_in(more))
+  groups_reach_no_less(
+    before.age_groups,
+    after.age_groups,
+    fewer,
+    more,
+    age_groups_of(totals),
+    least,
+  )
+  groups_reach_no_less(before.regions, after.regions, fewer, more, regions_of(totals), least)
 }

@@ -3,6 +3,7 @@
 import error
 import time { Date }
 import ./days { Period }
+import ./estimates
 import ./measuring { Measurement, Query }
 import ./population
 import ./sampling
@@ -92,4 +93,64 @@ fn week_of(state: State, query: Query) -> Week {
 
 pub fn measurements(weeks: [Week]) -> List<Measurement> {
   weeks.filter_map(week => if week.outcome is :measured(it) { it } else { none })
+}
+
+// Whether they're the same weeks and samples, and all who were reached in a week still are.
+pub spec fn reach_no_fewer(before: [Measurement], after: [Measurement]) -> Bool {
+  before.size == after.size and every i, week in before { reaches_no_fewer(week, after[i]) }
+}
+
+spec fn reaches_no_fewer(before: Measurement, after: Measurement) -> Bool {
+  before.population == after.population
+    and estimates.reaches_no_fewer(before.viewers, after.viewers)
+}
+
+// The same for weeks as they're listed, of which the same ones are refused.
+pub spec fn each_reaches_no_fewer(before: [Week], after: [Week]) -> Bool {
+  before.size == after.size and every i, week in before {
+    match week.outcome {
+      :measured(was) => after[i].outcome is :measured(now) and reaches_no_fewer(was, now)
+      :refused(_) => after[i].outcome is :refused(_)
+    }
+  }
+}
+
+pub proof fn more_programs_reach_no_fewer(
+  first: [Week],
+  second: [Week],
+  state: State,
+  query: WeeklyQuery,
+  wider: WeeklyQuery,
+) {
+  require are_weeks(first, state, query), are_weeks(second, state, wider)
+  require query.periods == wider.periods, query.min_seconds == wider.min_seconds
+  require every program in query.programs { wider.programs.has(program) }
+
+  claim each_reaches_no_fewer(first, second)
+
+  prove every i, period in query.periods {
+    if first[i].outcome is :measured(was) and second[i].outcome is :measured(now) {
+      reaches_no_fewer(was, now)
+    }
+  } by {
+    if first[i].outcome is :measured(was) and second[i].outcome is :measured(now) {
+      measuring.more_programs_reach_no_fewer(
+        was,
+        now,
+        state,
+        query.about(period),
+        wider.about(period),
+      )
+    }
+  }
+}
+
+pub proof fn measurements_reach_no_fewer(before: [Week], after: [Week]) {
+  require each_reaches_no_fewer(before, after)
+
+  claim reach_no_fewer(measurements(before), measurements(after))
+
+  if before.size > 0 {
+    measurements_reach_no_fewer(before[..before.size - 1], after[..after.size - 1])
+  }
 }

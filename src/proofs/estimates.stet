@@ -11,6 +11,18 @@ proof fn more_reached_weigh_more(before: [Viewer], after: [Viewer]) {
   }
 }
 
+proof fn more_reached_weigh_more_in_all(before: [Cohort], after: [Cohort]) {
+  require each_reaches_no_fewer(before, after)
+
+  claim 0 <= weekly_weight(before) <= weekly_weight(after)
+
+  if before.size > 0 {
+    last = before.size - 1
+    more_reached_weigh_more_in_all(before[..last], after[..last])
+    more_reached_weigh_more(before[last].viewers, after[last].viewers)
+  }
+}
+
 proof fn seconds_add_up(viewers: [Viewer]) {
   claim every counted: Counted { weighted_seconds(viewers, counted) >= 0 }
   claim weighted_seconds(viewers, :all_modes)

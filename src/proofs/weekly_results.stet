@@ -1,0 +1,64 @@
+part of weekly_results
+
+proof fn groups_reach_no_less(
+  before: [GroupMean],
+  after: [GroupMean],
+  first: [Measurement],
+  second: [Measurement],
+  groups: [Group],
+  least: Threshold,
+) {
+  require are_groups(before, first, groups, least), are_groups(after, second, groups, least)
+  require weeks.reach_no_fewer(first, second)
+
+  claim are_no_less(before.map(it => it.reach), after.map(it => it.reach))
+
+  prove every group in groups {
+    mean_people_reached(cohorts_in(first, group)) <= mean_people_reached(cohorts_in(second, group))
+  } by {
+    cohorts_reach_no_fewer(first, second, group)
+    estimates.more_reached_never_lowers_mean(cohorts_in(first, group), cohorts_in(second, group))
+  }
+}
+
+proof fn cohorts_reach_no_fewer(first: [Measurement], second: [Measurement], group: Group) {
+  require weeks.reach_no_fewer(first, second)
+
+  claim estimates.each_reaches_no_fewer(cohorts_in(first, group), cohorts_in(second, group))
+
+  if first.size > 0 {
+    last = first.size - 1
+    cohorts_reach_no_fewer(first[..last], second[..last], group)
+    (before, after) = (first[last].viewers, second[last].viewers)
+    totals = first[last].population
+    match group {
+      :age_group(i) => estimates.part_reaches_no_fewer(before, after, cell => cell.age_group == i)
+      :region(id) => estimates.part_reaches_no_fewer(
+        before,
+        after,
+        cell => totals.find_region(id) == cell.region,
+      )
+    }
+  }
+}
+
+proof fn weeks_reach_no_less(
+  before: [WeekResult],
+  after: [WeekResult],
+  first: [Week],
+  second: [Week],
+  least: Threshold,
+) {
+  require are_listed(before, first, least), are_listed(after, second, least)
+  require weeks.each_reaches_no_fewer(first, second)
+
+  claim are_no_less(before.map(it => it.reach), after.map(it => it.reach))
+
+  prove every i, listed in before {
+    if listed.reach is some(was) and after[i].reach is some(now) { was <= now }
+  } by {
+    if first[i].outcome is :measured(fewer) and second[i].outcome is :measured(more) {
+      estimates.more_reached_never_lowers_reach(fewer.viewers, more.viewers)
+    }
+  }
+}
