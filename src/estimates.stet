@@ -277,3 +277,23 @@ pub spec fn each_reaches_no_fewer(before: [Cohort], after: [Cohort]) -> Bool {
   before.size == after.size
     and every i, week in before { reaches_no_fewer(week.viewers, after[i].viewers) }
 }
+
+pub spec fn reaches_only(viewers: [Viewer], few: [Identity]) -> Bool {
+  every viewer in viewers { not viewer.is_reached or few.has(viewer.who) }
+}
+
+pub proof fn mean_rests_on_no_more(weeks: [Cohort], few: [Identity]) {
+  require every week in weeks { reaches_only(week.viewers, few) }
+
+  claim different_panelists(weeks).size() <= few.size
+
+  pigeonhole(different_panelists(weeks).keys(), who => who, few)
+}
+
+pub proof fn reach_rests_on_no_more(viewers: [Viewer], few: [Identity]) {
+  require viewers.all_distinct(it => it.who), reaches_only(viewers, few)
+
+  claim panelists_reached(viewers) <= few.size
+
+  pigeonhole(viewers.filter(it => it.is_reached), it => it.who, few)
+}

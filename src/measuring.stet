@@ -36,6 +36,8 @@ pub fn measure(state: State, query: Query) -> Measurement {
     sampling.drawn(state, query.period) is none and refusal.status == 409
   }
 
+  claim if succeeds { result.viewers.all_distinct(viewer => viewer.who) }
+
   // However often they watched, nobody is credited with more seconds than aired.
   claim if succeeds {
     every viewer in result.viewers { seconds_of(viewer, :all_modes) <= result.length }

@@ -1,8 +1,10 @@
-// Rules that compare two questions. Nothing calls this code: `stet prove` proves it.
+// Rules about whole answers, most of which compare two. Nothing calls this code: `stet prove`
+// proves it.
 import error
 import ./access { Producer }
 import ./broadcasts { logged }
 import ./days { Period }
+import ./estimates { Identity }
 import ./measuring { Query }
 import ./names { Name }
 import ./producers
@@ -86,6 +88,31 @@ pub fn a_week_is_as_if_asked_alone(
   proof measuring.only_own_airings_count(in_run, alone, state, state, asked)
   reach = results.break_down(alone, least).total.reach
   proof_only(week.error is none and (week.reach is none or week.reach == reach))
+}
+
+// If all who were ever reached are among too few panelists, no reach is shown, however many weeks
+// they watched.
+pub fn a_few_viewers_show_nothing(
+  state: State,
+  query: WeeklyQuery,
+  few: [Identity],
+  least: Threshold,
+) -> ProofOnly<Bool> fails nothing {
+  proved require few.size < least.panelists
+
+  claim result
+
+  together = weeks.measure(state, query) catch _ { return proof_only(true) }
+  reply = weekly_results.summarize(together, least)
+  spec are_few = every week in weeks.measurements(together) {
+    estimates.reaches_only(week.viewers, few)
+  }
+
+  prove if are_few { weekly_results.shows_no_reach(reply) } by {
+    weekly_results.few_reached_show_nothing(reply, together, few, least)
+  }
+
+  proof_only(not are_few or weekly_results.shows_no_reach(reply))
 }
 
 // The next two show that a summary says nothing of other producers' programs. Each asks for it in

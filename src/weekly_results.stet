@@ -4,8 +4,8 @@ part proofs/weekly_results
 import json { Json }
 import time { Date }
 import ./estimates {
-  Cohort, Mean, different_panelists, mean_people_reached, mean_population, panelists_reached,
-  people_reached, Percent, tenths_of_percent,
+  Cohort, different_panelists, Identity, Mean, mean_people_reached, mean_population,
+  panelists_reached, people_reached, Percent, tenths_of_percent,
 }
 import ./measuring { Measurement }
 import ./population { Population }
@@ -317,4 +317,34 @@ pub proof fn more_reached_shows_no_less(
     least,
   )
   groups_reach_no_less(before.regions, after.regions, fewer, more, regions_of(totals), least)
+}
+
+pub spec fn shows_no_reach(reply: WeeklyReach) -> Bool {
+  reply.total.reach is none
+    and reply.total.percent is none
+    and reply.weeks.all(it => it.reach is none)
+    and reply.age_groups.all(it => it.reach is none and it.percent is none)
+    and reply.regions.all(it => it.reach is none and it.percent is none)
+}
+
+pub proof fn few_reached_show_nothing(
+  reply: WeeklyReach,
+  weeks: [Week],
+  few: [Identity],
+  least: Threshold,
+) {
+  require is_summary(reply, weeks, least), few.size < least.panelists
+  require every week in measurements(weeks) {
+    week.viewers.all_distinct(it => it.who) and estimates.reaches_only(week.viewers, few)
+  }
+
+  claim shows_no_reach(reply)
+
+  measured = measurements(weeks)
+  estimates.mean_rests_on_no_more(everyone_in(measured), few)
+  groups_show_nothing(reply.age_groups, measured, age_groups_of(measured[0].population), few, least)
+  groups_show_nothing(reply.regions, measured, regions_of(measured[0].population), few, least)
+  prove every i, listed in reply.weeks { listed.reach is none } by {
+    if weeks[i].outcome is :measured(it) { estimates.reach_rests_on_no_more(it.viewers, few) }
+  }
 }

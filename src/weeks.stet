@@ -76,6 +76,7 @@ pub spec fn is_week(week: Week, state: State, query: Query) -> Bool {
     :measured(it) => sampling.drawn(state, query.period) == it.sample
       and sampling.is_sample(it.sample, state, query.period)
       and measuring.is_measurement(it, state, query)
+      and it.viewers.all_distinct(viewer => viewer.who)
     :refused(why) => sampling.drawn(state, query.period) is none and why.status == 409
   }
 }

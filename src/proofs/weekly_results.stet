@@ -62,3 +62,22 @@ proof fn weeks_reach_no_less(
     }
   }
 }
+
+proof fn groups_show_nothing(
+  shown: [GroupMean],
+  measured: [Measurement],
+  groups: [Group],
+  few: [Identity],
+  least: Threshold,
+) {
+  require are_groups(shown, measured, groups, least), few.size < least.panelists
+  require every week in measured { estimates.reaches_only(week.viewers, few) }
+
+  claim shown.all(it => it.reach is none and it.percent is none)
+
+  prove every group in groups {
+    different_panelists(cohorts_in(measured, group)).size() <= few.size
+  } by {
+    estimates.mean_rests_on_no_more(cohorts_in(measured, group), few)
+  }
+}
