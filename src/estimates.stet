@@ -66,11 +66,17 @@ pub fn reach(viewers: [Viewer]) -> Estimate {
   // It's never more than the people that the panelists stand for.
   claim result.people * one_person <= viewers.sum(it => it.weighted.weight) + one_person / 2
 
-  weight = viewers.sum(viewer => if viewer.is_reached { viewer.weighted.weight } else { 0 })
+  weight = weigh_reached(viewers)
   Estimate {
     people: (weight + one_person / 2) / one_person,
     panelists: viewers.count(viewer => viewer.is_reached),
   }
+}
+
+fn weigh_reached(viewers: [Viewer]) -> Int {
+  claim result == reached_weight(viewers)
+
+  viewers.sum(viewer => if viewer.is_reached { viewer.weighted.weight } else { 0 })
 }
 
 // Each panelist who was reached adds their weight once, and the sum is rounded to a whole person.
@@ -97,19 +103,20 @@ pub fn mean_reach(weeks: [Cohort]) -> Mean {
   claim is_mean(result, weeks)
 
   people = weeks.sum(week => week.population)
-  weight =
-    weeks.sum(week => week.viewers.sum(it => if it.is_reached { it.weighted.weight } else { 0 }))
+  weight = weeks.sum(week => weigh_reached(week.viewers))
   reached =
     Set.of(weeks.flat_map(week => week.viewers.filter(it => it.is_reached).map(it => it.who)))
   prove weight == weekly_weight(weeks)
-  prove SpecSet.of(reached.keys()) == different_panelists(weeks)
+  tenths = divide_rounding(weight, people * (one_person / 1_000))
+  prove tenths == tenths_of_percent(weeks) by { thousands_cancel(weight, people) }
+  prove reached.size == different_panelists(weeks).size()
   Mean {
     population: divide_rounding(people, weeks.size),
     reach: Estimate {
       people: divide_rounding(weight, weeks.size * one_person),
       panelists: reached.size,
     },
-    percent: Percent.units(divide_rounding(weight, people * (one_person / 1_000))),
+    percent: Percent.units(tenths),
   }
 }
 

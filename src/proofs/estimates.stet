@@ -50,3 +50,9 @@ proof fn rounded_parts(a: Int, b: Int, c: Int, divisor: Int) {
     nearest(a, divisor) + nearest(b, divisor) + nearest(c, divisor) - nearest(a + b + c, divisor)
   claim -1 <= off <= 1
 }
+
+proof fn thousands_cancel(weight: Int, people: Int) {
+  require weight >= 0, people > 0
+
+  claim nearest(weight, people * 1_000) == nearest(1_000 * weight, people * one_person)
+}
