@@ -80,16 +80,142 @@ pub spec fn are_in_sequence(slots: [Slot]) -> Bool {
 pub fn Schedule.new(aired: [Broadcast]) -> Schedule {
   claim result.aired == aired
 
-  programs = programs_of(aired)
-  numbers = numbers_of(programs)
-  var channels = Map<Text, List<Slot>>()
-  for channel, group in aired.group_by(it => it.channel) {
-    invariant every known, slots in channels { are_slots_of(slots, known, aired, numbers) }
+  var schedule = Schedule { numbers: Map(), programs: [], channels: Map(), aired: proof_only([]) }
+  schedule.add(aired)
+  schedule
+}
 
-    channels[channel] = slots_of(group, numbers)
+// On each channel, these have to come after the airings that it has already.
+pub fn Schedule.add(edit self, later: [Broadcast]) {
+  claim @aired == old @aired + later
+
+  add_programs(edit @programs, edit @numbers, later, @aired)
+  add_slots(edit @channels, later, @numbers, @aired)
+  @aired = proof_only(@aired + later)
+}
+
+fn add_programs(
+  edit programs: List<Aired>,
+  edit numbers: Map<Text, Size>,
+  later: [Broadcast],
+  earlier: ProofOnly<List<Broadcast>>,
+) {
+  proved require are_numbered(programs, numbers) and are_programs_of(programs, earlier)
+  proved require every it in earlier { numbers.has(it.airing.program) }
+
+  claim are_numbered(programs, numbers) and are_programs_of(programs, earlier + later)
+  claim every name, number in old numbers { numbers.get(name) == number }
+  claim every it in later { numbers.has(it.airing.program) }
+
+  added = programs_of(later)
+  prove every it in programs {
+    if not added.any(other => other.name == it.name) { is_program_of(it, earlier + later) }
+  } by {
+    if not added.any(other => other.name == it.name) {
+      others_leave_alone(it, earlier, later, earlier + later)
+    }
   }
 
-  Schedule { numbers, programs, channels, aired: proof_only(aired) }
+  for at, program in added {
+    invariant are_numbered(programs, numbers)
+    invariant every name, number in old numbers { numbers.get(name) == number }
+    invariant every done in added[..at] { numbers.has(done.name) }
+    invariant every it in programs {
+      if added[at..].any(other => other.name == it.name) {
+        is_program_of(it, earlier)
+      } else {
+        is_program_of(it, earlier + later)
+      }
+    }
+
+    if numbers.get(program.name) is some(number) {
+      programs[number] = joined(programs[number], program, earlier, proof_only(later))
+    } else {
+      proof others_leave_alone(program, later, earlier, earlier + later)
+      numbers[program.name] = programs.size
+      programs.push(program)
+    }
+  }
+}
+
+fn joined(
+  was: Aired,
+  added: Aired,
+  earlier: ProofOnly<List<Broadcast>>,
+  later: ProofOnly<List<Broadcast>>,
+) -> Aired {
+  proved require was.name == added.name
+  proved require is_program_of(was, earlier) and is_program_of(added, later)
+
+  claim result.name == was.name and is_program_of(result, earlier + later)
+
+  parts = spans.merge(was.parts + added.parts)
+  prove every second: Int {
+    covers(parts, second) == has_aired(earlier + later, was.name, second)
+  }
+
+  Aired { name: was.name, parts, length: spans.distinct_seconds(parts) }
+}
+
+// A program is the same beside other programs' airings.
+proof fn others_leave_alone(
+  program: Aired,
+  own: [Broadcast],
+  others: [Broadcast],
+  all: [Broadcast],
+) {
+  require is_program_of(program, own), every it in others { it.airing.program != program.name }
+  require all == own + others or all == others + own
+
+  claim is_program_of(program, all)
+
+  prove every second: Int {
+    has_aired(all, program.name, second) == has_aired(own, program.name, second)
+  }
+}
+
+fn add_slots(
+  edit channels: Map<Text, List<Slot>>,
+  later: [Broadcast],
+  numbers: Map<Text, Size>,
+  earlier: ProofOnly<List<Broadcast>>,
+) {
+  proved require every it in earlier { channels.has(it.channel) }
+  proved require every channel, slots in channels { are_slots_of(slots, channel, earlier, numbers) }
+
+  claim every it in earlier + later { channels.has(it.channel) }
+  claim every channel, slots in channels { are_slots_of(slots, channel, earlier + later, numbers) }
+
+  groups = later.group_by(it => it.channel)
+  for channel, group in groups {
+    invariant every it in earlier { channels.has(it.channel) }
+    invariant every it in later { channels.has(it.channel) or _rest.has(it.channel) }
+    invariant every known, slots in channels {
+      if _rest.has(known) {
+        are_slots_of(slots, known, earlier, numbers)
+      } else {
+        are_slots_of(slots, known, earlier + later, numbers)
+      }
+    }
+
+    added = slots_of(group, numbers)
+    prove are_slots_of(added, channel, later, numbers)
+    append_slots(edit channels.get_or_insert(channel, []), added)
+  }
+}
+
+fn append_slots(edit slots: List<Slot>, take later: List<Slot>) {
+  proved require are_in_sequence(slots) and are_in_sequence(later)
+
+  claim slots == old slots + old later and are_in_sequence(slots)
+
+  if slots.last() is some(last)
+      and later.first() is some(next)
+      and next.airing.start < last.airing.end {
+    panic("`State.rules` lets a channel air one thing at a time")
+  }
+
+  slots.append(later)
 }
 
 fn programs_of(aired: [Broadcast]) -> List<Aired> {
@@ -122,17 +248,6 @@ fn program_of(name: Text, group: [Broadcast], aired: ProofOnly<List<Broadcast>>)
 
   prove every second: Int { covers(parts, second) == has_aired(aired, name, second) }
   Aired { name, parts: spans.merge(parts), length: spans.distinct_seconds(parts) }
-}
-
-fn numbers_of(programs: [Aired]) -> Map<Text, Size> {
-  proved require programs.all_distinct(program => program.name)
-
-  claim are_numbered(programs, result)
-
-  var numbers = Map<Text, Size>()
-  for number, program in programs { numbers[program.name] = number }
-
-  numbers
 }
 
 // Takes one channel's airings.
