@@ -10,7 +10,8 @@ limits src/main.stet
   // A report's intervals can only be read by way of a researcher's or a producer's question.
   only src/diaries may use src/viewing.Report.viewing
   only src/measuring may use src/diaries.stet
-  only src/producers, src/promises, src/research, src/weeks may use src/measuring.measure
+  only src/producers, src/promises, src/research may use src/measuring.measure
+  only src/weeks may use src/measuring.measure_sample
   only src/promises, src/research may use src/weeks.measure
   only src/promises may use src/producers.summary_for
 

@@ -43,8 +43,63 @@ pub fn airings_of(state: State, programs: Set<Text>, last_day: Date) -> List<Bro
     result.has(it) == (programs.has(it.airing.program) and logged(state, last_day).has(it))
   }
 
+  airings_from(state, programs, logs_with(state, programs, last_day).keys())
+}
+
+// The same, in batches. Each goes up to one of the days, from where the batch before it stopped.
+pub fn airings_by(state: State, programs: Set<Text>, days: [Date]) -> List<List<Broadcast>> {
+  proved require days.size > 0 and days.is_sorted()
+
+  claim result.size == days.size
+    and every i, batch in result { is_batch(batch, state, programs, days, i) }
+
+  logs = logs_with(state, programs, days[days.size - 1]).keys()
+  var batches = List<List<Broadcast>>()
+  for at, day in days {
+    invariant batches.size == at
+      and every i, done in batches { is_batch(done, state, programs, days, i) }
+
+    due = logs.filter(key => key.1 <= day and (at == 0 or key.1 > days[at - 1]))
+    prove day <= days[days.size - 1]
+    prove every program in programs {
+      every key: (Text, Date) {
+        if key.1 <= day and (at == 0 or key.1 > days[at - 1]) and is_aired_in(state, key, program) {
+          due.has(key)
+        }
+      }
+    }
+
+    batch = airings_from(state, programs, due)
+    prove is_batch(batch, state, programs, days, at)
+    batches.push(batch)
+  }
+
+  batches
+}
+
+pub spec fn is_batch(
+  batch: [Broadcast],
+  state: State,
+  programs: Set<Text>,
+  days: [Date],
+  i: Int,
+) -> Bool {
+  0 <= i < days.size and every it: Broadcast {
+    batch.has(it)
+      == (programs.has(it.airing.program) and any day: Date {
+        day <= days[i] and (i == 0 or day > days[i - 1]) and is_in_log(state, it, day)
+      })
+  }
+}
+
+fn airings_from(state: State, programs: Set<Text>, logs: [(Text, Date)]) -> List<Broadcast> {
+  claim every it: Broadcast {
+    result.has(it)
+      == (programs.has(it.airing.program)
+        and any key in logs { key.0 == it.channel and is_in_log(state, it, key.1) })
+  }
+
   var found = List<Broadcast>()
-  logs = logs_with(state, programs, last_day).keys()
   for at, (channel, day) in logs {
     invariant every it: Broadcast {
       found.has(it)

@@ -36,14 +36,14 @@ pub fn measure(state: State, query: Query) -> Measurement {
     sampling.drawn(state, query.period) is none and refusal.status == 409
   }
 
-  claim if succeeds { result.viewers.all_distinct(viewer => viewer.who) }
-
   // However often they watched, nobody is credited with more seconds than aired.
   claim if succeeds {
     every viewer in result.viewers { seconds_of(viewer, :all_modes) <= result.length }
   }
 
-  measured = measure_sample(state, sampling.draw(state, query.period), query)
+  sample = sampling.draw(state, query.period)
+  schedule = Schedule(broadcasts.airings_of(state, query.programs, query.period.to))
+  measured = measure_sample(state, sample, schedule, query)
   proof nobody_sees_more_than_aired(measured, state, query)
   measured
 }
@@ -115,12 +115,17 @@ spec fn saw(
   }
 }
 
-fn measure_sample(state: State, sample: Sample, query: Query) -> Measurement {
-  proved require sampling.has_each_once(sample.members)
+pub fn measure_sample(
+  state: State,
+  sample: Sample,
+  schedule: Schedule,
+  query: Query,
+) -> Measurement {
+  proved require sampling.has_each_once(sample.members) and is_schedule_for(schedule, state, query)
 
   claim result.sample == sample and is_measurement(result, state, query)
+  claim result.viewers.all_distinct(viewer => viewer.who)
 
-  schedule = Schedule(broadcasts.airings_of(state, query.programs, query.period.to))
   proof lengths_match(schedule, state, query)
   var viewers = List<Viewer>()
   while viewers.size < sample.members.size {

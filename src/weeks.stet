@@ -2,15 +2,17 @@
 // out of that week.
 import error
 import time { Date }
+import ./broadcasts
 import ./days { Period }
 import ./estimates
 import ./measuring { Measurement, Query }
 import ./population
 import ./sampling
+import ./schedules { Schedule }
 import ./state { State }
 
 pub data WeeklyQuery { programs: Set<Text>, periods: List<Period>, min_seconds: Int }
-  where periods.size > 0
+  where periods.size > 0 and periods.map(period => period.to).is_sorted()
 
 pub type Outcome = measured(Measurement) | refused(error.Error)
 pub data Week { from: Date, outcome: Outcome }
@@ -26,14 +28,7 @@ pub fn measure(state: State, query: WeeklyQuery) -> List<Week> {
     are_weeks(result, state, query) and can_be_averaged(measurements(result))
   }
 
-  var weeks = List<Week>()
-  for at, period in query.periods {
-    invariant weeks.size == at
-      and every i, week in weeks { is_week(week, state, query.about(query.periods[i])) }
-
-    weeks.push(week_of(state, query.about(period)))
-  }
-
+  weeks = measure_each(state, query)
   totals = measurements(weeks).map(week => week.population)
   if totals.is_empty() and weeks[0].outcome is :refused(first) { fail first }
   if not totals.all(it => it.has_same_groups(totals[0])) {
@@ -81,15 +76,40 @@ pub spec fn is_week(week: Week, state: State, query: Query) -> Bool {
   }
 }
 
-fn week_of(state: State, query: Query) -> Week {
+// Any earlier airing may be watched in a week, but no later one counts. So one schedule grows a
+// week at a time. Making each week's afresh would take far longer than all the rest.
+fn measure_each(state: State, query: WeeklyQuery) -> List<Week> {
+  claim are_weeks(result, state, query)
+
+  batches = broadcasts.airings_by(state, query.programs, query.periods.map(period => period.to))
+  var weeks = List<Week>(), schedule = Schedule([])
+  for at, period in query.periods {
+    invariant weeks.size == at
+      and every i, week in weeks { is_week(week, state, query.about(query.periods[i])) }
+    invariant if at == 0 {
+      schedule.aired.is_empty()
+    } else {
+      measuring.is_schedule_for(schedule, state, query.about(query.periods[at - 1]))
+    }
+
+    schedule.add(batches[at])
+    weeks.push(week_of(state, schedule, query.about(period)))
+  }
+
+  weeks
+}
+
+fn week_of(state: State, schedule: Schedule, query: Query) -> Week {
+  proved require measuring.is_schedule_for(schedule, state, query)
+
   claim is_week(result, state, query)
 
   from = query.period.from
-  measured = measuring.measure(state, query) catch refusal {
+  sample = sampling.draw(state, query.period) catch refusal {
     return Week { from, outcome: :refused(refusal) }
   }
 
-  Week { from, outcome: :measured(measured) }
+  Week { from, outcome: :measured(measuring.measure_sample(state, sample, schedule, query)) }
 }
 
 pub fn measurements(weeks: [Week]) -> List<Measurement> {

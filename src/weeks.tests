@@ -9,7 +9,7 @@ import ./population { AgeGroup, Population, Region }
 import ./results
 import ./sampling
 import ./state { Program }
-import ./viewing { Interval, OnDemand, Report }
+import ./viewing { FromChannel, Interval, OnDemand, Report, Source }
 import ./weekly_results { WeeklyReach }
 import ./withholding { Threshold }
 
@@ -35,9 +35,20 @@ fn random_world(edit rng: Rng) -> State {
     state.populations.put(date(day), random_population(edit rng))
   }
 
+  // Each program has a channel of its own, and gets longer as more of it airs.
   for id in catalog {
-    airing = Airing { program: id, showing: :first, start: 0, end: 100, position: 0 }
-    state.logs.put((id, date(0)), AsRunLog { airings: [airing] })
+    for day in [rng.below(3), 3 + rng.below(25), 3 + rng.below(25)] {
+      start = days.start_of(date(day))
+      airing = Airing {
+        program: id,
+        showing: :first,
+        start,
+        end: start + 40,
+        position: rng.below(60),
+      }
+
+      state.logs.put((id, date(day)), AsRunLog { airings: [airing] })
+    }
   }
 
   (outage, appetite) = (rng.below(50), 1 + rng.below(20))
@@ -64,12 +75,21 @@ fn add_random_home(edit state: State, edit rng: Rng, number: Int, outage: Int, a
     if day == outage or (number >= 3 and rng.below(20) == 0) { continue }
     var intervals = List<Interval>()
     if rng.below(40) < appetite {
-      start = days.start_of(date(day))
+      (start, program) = (days.start_of(date(day)), catalog[rng.below(3)])
+      source: Source = if rng.below(2) == 0 {
+        :on_demand(OnDemand { program, position: 0 })
+      } else {
+        :channel(FromChannel {
+          channel: program,
+          delay_seconds: 86_400 * max(day - rng.below(3), 0),
+        })
+      }
+
       intervals.push(Interval {
         panelist: "p{rng.below(4)}",
         start,
         end: start + rng.below(100),
-        source: :on_demand(OnDemand { program: catalog[rng.below(3)], position: 0 }),
+        source,
       })
     }
 

@@ -133,8 +133,19 @@ def check_panel(programs):
     assert ask([f"tv1-{DAYS[0]}-36"], PERIOD)["total"]["reach"] > 0
 
 
+def repeat_day(day, programs):
+    """19 regional channels show ten minutes of each, which in a year makes a million airings."""
+    log = {"airings": [
+        {"program": program, "showing": "repeat", **stretch(day, 600 * i, 600)} for i, program in enumerate(programs)
+    ]}
+    for i in range(19):
+        Client(ADMIN).put(f"/channels/local-{i}/logs/{day}", log)
+
+
 def check_weekly_panel(programs):
     """The last week runs past the reports, so it can't be measured."""
+    with ProcessPoolExecutor(4) as pool:
+        list(pool.map(repeat_day, DAYS, [programs[i:i + 144] for i in range(0, len(programs), 144)]))
     measured = len(DAYS) // 7
     for lists in [{}, {"programs": programs, "genres": GENRES}]:
         result, seconds = ask_weekly(DAYS[0], measured + 1, **lists)

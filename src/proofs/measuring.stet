@@ -1,6 +1,6 @@
 part of measuring
 
-spec fn is_schedule_for(schedule: Schedule, state: State, query: Query) -> Bool {
+pub spec fn is_schedule_for(schedule: Schedule, state: State, query: Query) -> Bool {
   every it: Broadcast {
     schedule.aired.has(it)
       == (query.programs.has(it.airing.program) and logged(state, query.period.to).has(it))
