@@ -2,7 +2,8 @@
 
 An HTTP service that matches a volunteer panel's viewing to what really aired. It weights the panel
 to the population by age group and region, and gives reach and average audience for any set of
-programs, across live, repeat and catch-up viewing. NOTES.md has the open questions and finer rules.
+programs, across live, repeat and catch-up viewing. It also gives average weekly reach over as much
+as a year, by genre. NOTES.md has an open question and the finer rules.
 
 ## Running it
 
@@ -56,6 +57,28 @@ call $(key '{"role": "researcher"}') POST /audience \
 **Reach** is the people who saw at least three minutes of one of the programs. **Average audience**
 is the people who saw their average second. A figure that's withheld is `null`.
 
+### Weekly reach
+
+A long period keeps few homes, since each has to report on every day of it. `POST /weekly-reach`
+instead measures each week on its own sample, and averages the weeks. It takes `from`, `weeks` (1 to
+53), and optionally `programs`, `genres` and `min_seconds`. It covers the listed programs and all
+that have a listed genre, or with neither list the whole catalog. With enough reports,
+`{"from": "2026-03-02", "weeks": 3, "genres": ["news"]}` gets a reply such as this:
+
+```json
+{"weeks": [{"from": "2026-03-02", "panelists": 5, "reach": 1000, "error": null},
+           {"from": "2026-03-09", "panelists": 5, "reach": 800, "error": null},
+           {"from": "2026-03-16", "panelists": null, "reach": null, "error": "no_sample"}],
+ "total": {"weeks": 2, "population": 1300, "reach": 900, "percent": 69.2},
+ "age_groups": [{"group": "3+", "population": 1300, "reach": 900, "percent": 69.2}],
+ "regions": [{"group": "north", "population": 400, "reach": 300, "percent": 75.0},
+             {"group": "south", "population": 900, "reach": 600, "percent": 66.7}]}
+```
+
+A week that can't be measured has an `error`, and is left out of the averages. An average rests on
+the different panelists who were reached in any week, so a group that's too thin in each week may
+still be shown.
+
 ## Routes
 
 | Who | Route | What it does |
@@ -69,9 +92,10 @@ is the people who saw their average second. A figure that's withheld is `null`.
 | Playout, admin | `PUT /channels/:channel/logs/:day` | The airings that began on that day. `showing` is `first` or `repeat`, and `position` is the second of the program that an airing starts at, as after a break |
 | Meter | `PUT /reports/:day` | All that it saw on a day that's over, even if that's nothing |
 | Researcher | `POST /audience` | Results for `programs`, from viewing on the days `from` to `to`. `min_seconds` replaces the three minutes |
+| Researcher | `POST /weekly-reach` | Each week's reach, and its average in all and by age group and region |
 | Researcher | `GET /sample?from=&to=` | How many homes and panelists count in that period |
 | Producer | `GET /programs/:program/summary?from=&to=` | The `total` for one of their own programs |
-| All but meters | `GET /programs` | The catalog. A producer sees only their own |
+| All but meters | `GET /programs` | The catalog, with each program's genres. A producer sees only their own |
 | Anyone | `GET /healthz` | Whether it's ready |
 
 A PUT replaces what was there, so it's safe to repeat. An interval's `source` is a channel, with
@@ -103,13 +127,27 @@ and `_`. A list takes `limit` and `cursor`, and gives `items` and the `next` cur
   another's program is refused just as a missing one is. That says nothing of how long a reply
   takes.
 
+**Proved of weekly reach,** in the same way:
+- **A question covers** just the programs that it should, in weeks of seven days from its first.
+- **Each week** is measured as `POST /audience` measures those days, and shows that route's reach or
+  none. It has an error, and counts in no average, just if that route would refuse it.
+- **The averages** are plain means over the measured weeks, withheld or not, rounded only at the
+  end. A question with good fields is answered just if some week can be measured, and all that can
+  have the same groups.
+- **Covering more programs** never gets it refused for want of a sample, and never lowers a reach
+  that both answers show.
+- **An average is withheld** if it rests on too few different panelists, and its percent with it.
+  Weeks, age groups and regions hide each other as the parts above do. If too few panelists were
+  ever reached, no reach is shown at all. A panelist here is one id in one home, so someone who's
+  enrolled twice counts twice.
+
 It's also proved that a report or a log that's read from a body has just what was sent, that a
 report has only its own day's viewing, and that no route saves one for a day before a home's
 consent, or two panelists of a home under one id.
 
 The proofs take the store's word for how its tables work, and assume that memory and time don't run
-out. src/measuring.stet says what a measurement means, src/results.stet what's shown of it, and
-src/promises.stet how two answers compare.
+out. src/measuring.stet says what a measurement means, src/results.stet and src/weekly_results.stet
+what's shown of it, and src/promises.stet how two answers compare.
 
 **Checked by the compiler:** only src/diaries.stet can read a report's intervals, and only the
 modules that answer researchers and producers can have them measured. package.stet has those limits.
@@ -119,12 +157,15 @@ They don't stop a module from comparing whole reports, as to see whether one is 
 of its total, or the question is refused. A question also ends with a 500, and no wrong figure, if
 stored airings overlap, a home's panelists share an id, or a report that's due wasn't read. Every
 change is checked too: airings on a channel don't overlap, a report is saved only by its own meter,
-a home keeps its history, and a withdrawn home's keys go with it.
+a home keeps its history, a program has at most ten distinct genres, and a withdrawn home's keys go
+with it.
 
 **Only tested:**
 - That a fair request is accepted, that raking finds weights and which ones, that the extra part
   that's withheld is the smallest, and the counts of `GET /sample`. Random panels of three age
-  groups and three regions are compared with a second-by-second model.
+  groups and three regions are compared with a second-by-second model, and their weekly reach with
+  a plain one.
+- Which error a refused week or weekly question gets, and that an unknown genre is refused.
 - The way in and out: who may call each route, reading a question and `MIN_PANELISTS`, the age
   groups' order and names, saving a body under the right key, and writing JSON.
 - That a producer's catalog says nothing of others' programs, and that the replies to admins,
@@ -134,5 +175,5 @@ a home keeps its history, and a withdrawn home's keys go with it.
 - Erasure, and what survives crashes and disk faults.
 
 test/full_size.py runs the built server with the largest bodies, a million airings and a stuck
-meter. slow/year.sh gives it a year of 1,500 homes, which took 0.5 GB of disk, and 6 seconds to
-answer for all 52,704 programs.
+meter. slow/year.sh gives it a year of 1,500 homes, which took 0.5 GB of disk, and 4 seconds to
+answer for all 52,704 programs. Their weekly reach took 6 seconds, with each on 20 channels.
