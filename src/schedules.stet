@@ -108,14 +108,6 @@ fn add_programs(
   claim every it in later { numbers.has(it.airing.program) }
 
   added = programs_of(later)
-  prove every it in programs {
-    if not added.any(other => other.name == it.name) { is_program_of(it, earlier + later) }
-  } by {
-    if not added.any(other => other.name == it.name) {
-      others_leave_alone(it, earlier, later, earlier + later)
-    }
-  }
-
   for at, program in added {
     invariant are_numbered(programs, numbers)
     invariant every name, number in old numbers { numbers.get(name) == number }
@@ -168,10 +160,6 @@ proof fn others_leave_alone(
   require all == own + others or all == others + own
 
   claim is_program_of(program, all)
-
-  prove every second: Int {
-    has_aired(all, program.name, second) == has_aired(own, program.name, second)
-  }
 }
 
 fn add_slots(
