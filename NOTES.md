@@ -63,8 +63,8 @@
   list the whole catalog. The catalog's present genres apply to all weeks. An empty list, an unknown
   program, or a genre that no program has gets 400. A list that's `null` counts as left out.
 - Weeks are seven days each, starting on `from`. Each is a period of its own, with its own
-  population, sample, weights and ages, so catch-up counts in the week when it's watched. Weeks that
-  would run past the year 9999 get 400.
+  population, sample, weights and ages, so catch-up counts in the week when it's watched. Weeks
+  that would run past the year 9999 get 400.
 - A week that `POST /audience` would refuse with 409 is listed with that code, and left out of every
   average. If all are, the question gets the first week's 409.
 - `population` and `reach` are plain means over the measured weeks, and `percent` is 100 times the

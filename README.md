@@ -132,8 +132,8 @@ and `_`. A list takes `limit` and `cursor`, and gives `items` and the `next` cur
 - **Each week** is measured as `POST /audience` measures those days, and shows that route's reach or
   none. It has an error, and counts in no average, just if that route would refuse it.
 - **The averages** are plain means over the measured weeks, withheld or not, rounded only at the
-  end. A question with good fields is answered just if some week can be measured, and all that can
-  have the same groups.
+  end. Once its fields are accepted, a question is refused just if no week can be measured, or the
+  measured weeks have different groups.
 - **Covering more programs** never gets it refused for want of a sample, and never lowers a reach
   that both answers show.
 - **An average is withheld** if it rests on too few different panelists, and its percent with it.

@@ -110,6 +110,7 @@ test "with neither list a question covers the catalog, and with both it covers b
     expect weekly(all) == "1300 800 500"
     expect all.json_at("total") == `{"weeks":3,"population":1300,"reach":867,"percent":66.7}`
     expect column(all, "regions") == "267 600"
+    expect ask(`,"programs":null,"genres":null`).body == all.body
     expect ask(news + `,"programs":["film"]`).body == all.body
     expect ask(`,"genres":["news","drama","nordic"]`).body == all.body
 

@@ -113,6 +113,12 @@ fn week_of(state: State, schedule: Schedule, query: Query) -> Week {
 }
 
 pub fn measurements(weeks: [Week]) -> List<Measurement> {
+  // Every measured week counts toward the averages, and nothing stands in for a refused one.
+  claim result.size == weeks.count(week => week.outcome is :measured(_))
+  claim every it: Measurement {
+    result.has(it) == any week in weeks { week.outcome is :measured(own) and own == it }
+  }
+
   weeks.filter_map(week => if week.outcome is :measured(it) { it } else { none })
 }
 
