@@ -1,10 +1,10 @@
 # Notes
 
 ## Open questions
-- **Should someone who's enrolled twice count as one panelist?** A panelist is known only by their
-  home's id and their own. A home that moves is enrolled under a new id, so its people count as two
-  different panelists in a weekly average that spans the move, and that average can be shown with
-  fewer real people behind it than the threshold. Stopping that takes an id that follows a person.
+- **Should researchers be free to choose any areas?** Withholding guards one answer at a time, and
+  areas make two answers easier to subtract. If three regions are thin, asking for two of them as an
+  area and then for all three can give the third's figure. Today that's allowed. Stopping it takes a
+  fixed set of areas.
 
 ## Rules that must always hold
 1. A panelist counts once toward reach, however many channels, devices and airings they watched on.
@@ -19,6 +19,9 @@
 7. Viewing is kept only for homes that consent, and only a home's own meters can report it.
 8. A week's reach is what `POST /audience` gives for it, wherever both show it. A week that couldn't
    be measured never counts as nobody watching.
+9. Asking for areas changes nothing else in the answer.
+10. An area's figure, where it's shown, is the sum of its regions' figures before rounding, to the
+    nearest person.
 
 ## Other rules
 **Who is trusted**
@@ -53,6 +56,8 @@
   population, are those of its first day. Those below the first age group are left out.
 - A home has one region, for all time, so a new one applies to all of its past. One that moves
   should be ended, and enrolled under a new id.
+- A panelist is one id in one home, so someone who's enrolled twice, as after a move, counts as two
+  panelists, toward the threshold too.
 - A question gets 409 if no population applies, no home reported, an age group or region has nobody,
   a home that reported is in a region with no total, or the weights can't be fitted. Groups are never
   merged, and weights aren't capped. Raking stops after 10,000 rounds, which can be too few if the
@@ -72,6 +77,15 @@
 - Groups are in the first measured week's order. The population's numbers and its regions' order may
   change, but measured weeks with different age groups or regions get 409 `groups_changed`.
 
+**Areas**
+- Only `POST /audience` takes `areas`, and they aren't stored. Each has its own id and two or more
+  regions, and no region is named twice. They're answered in the order asked. If the list is left
+  out or `null`, the reply has no `areas`.
+- An area is all the panelists of its regions, with the weights that they already have. Their
+  viewers count together toward the threshold.
+- A region that isn't in the period's population gets 400, unless the question gets 409. Any other
+  fault in `areas`, such as a region that doesn't have an id's form, gets 400 even then.
+
 **Withholding**
 - Too few is fewer than 30, unless the operator sets another number. It counts viewers, whatever
   their weights, so a large group that hardly watched is withheld.
@@ -86,6 +100,12 @@
 - If an age group, a region, a mode or a measured week is withheld, so is the one in its list with
   the fewest panelists among those that could be shown, the first on a tie. Adding a program can
   change which that is.
+- By rule 5, an area with enough viewers is still withheld if it would give a thin region away.
+  Taking its shown regions from it leaves its withheld ones, so those, if there are any, must rest
+  on enough panelists together.
+- So must the withheld regions that are in no shown area, since they're what's left of the total. If
+  they don't, one more area is withheld: the one with the fewest panelists among those that could be
+  shown and have a withheld region, the first on a tie. Reach and average audience are judged apart.
 - The sample's sizes are never withheld, since they say nothing of viewing.
 - Figures are rounded to whole people, so parts may not add up exactly.
 
