@@ -72,3 +72,42 @@ fn find_smallest_sound(parts: [Estimate], least: Threshold) -> Size? {
 
   smallest
 }
+
+// A part of a total that's withheld, and the position of the subtotal that it's in, if any.
+pub data Hidden { panelists: Int, subtotal: Size? }
+
+// For figures that each add up some parts of a total, as an area does regions. Which parts are
+// shown is already settled, so a subtotal is withheld wherever it would give the `hidden` ones
+// away.
+pub fn disclose_subtotals(subtotals: [Estimate], hidden: [Hidden], least: Threshold) -> List<Int?> {
+  // Taking a subtotal's shown parts from it leaves its hidden ones.
+  var shown = List.filled_by(subtotals.size, i => {
+    is_safe = are_safe_to_leave(hidden.filter(part => part.subtotal == i), least)
+    if is_safe { disclose(subtotals[i], least) } else { none }
+  })
+
+  // Taking all that's shown from the total leaves the hidden parts that are in no shown subtotal.
+  left = hidden.filter(part => not (part.subtotal is some(i) and shown[i] is not none))
+  if not are_safe_to_leave(left, least) and find_cover(subtotals, hidden, shown) is some(i) {
+    shown[i] = none
+  }
+
+  shown
+}
+
+fn are_safe_to_leave(parts: [Hidden], least: Threshold) -> Bool {
+  parts.is_empty() or parts.sum(part => part.panelists) >= least.panelists
+}
+
+// The smallest shown subtotal that has a hidden part. Withholding one that has none would hide
+// nothing, since its parts could be added up.
+fn find_cover(subtotals: [Estimate], hidden: [Hidden], shown: [Int?]) -> Size? {
+  var smallest: Size? = none
+  for i, subtotal in subtotals {
+    if shown[i] is none or not hidden.any(part => part.subtotal == i) { continue }
+    if smallest is some(best) and subtotals[best].panelists <= subtotal.panelists { continue }
+    smallest = i
+  }
+
+  smallest
+}

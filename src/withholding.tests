@@ -20,3 +20,44 @@ test "a withheld part takes the smallest of the others with it" {
   expect shown([20, 20]) == [-1, -1]
   expect shown([]) == []
 }
+
+// Each subtotal is the panelists of its shown parts together, and those of each hidden part.
+// `outside` has the hidden parts that are in none.
+fn subtotals_shown(subtotals: [(Int, List<Int>)], outside: [Int] = []) -> List<Int> {
+  var hidden = outside.map(panelists => Hidden { panelists, subtotal: none })
+  for i, (_, parts) in subtotals {
+    hidden.append(parts.map(panelists => Hidden { panelists, subtotal: i }))
+  }
+
+  sums = subtotals
+    .map(it => it.0 + it.1.sum())
+    .map(count => Estimate { people: 10 * count, panelists: count })
+  disclose_subtotals(sums, hidden, thirty).map(figure => figure else -1)
+}
+
+test "a subtotal's parts count together toward the threshold" {
+  expect subtotals_shown([(0, [15, 15])], [40]) == [300]
+  expect subtotals_shown([(0, [15, 14])], [40]) == [-1]
+  expect subtotals_shown([(0, [0, 30]), (90, [])]) == [300, 900]
+  expect subtotals_shown([(60, []), (90, [])]) == [600, 900]
+}
+
+test "a subtotal is withheld if taking its shown parts from it would leave too few" {
+  expect subtotals_shown([(90, [each(0, 29)])], [40]) == [-1]
+  expect subtotals_shown([(90, [15, 14])], [40]) == [-1]
+  expect subtotals_shown([(90, [15, 15])], [40]) == [1_200]
+}
+
+test "a subtotal is withheld if taking it from the total would leave too few" {
+  expect subtotals_shown([(90, [40])], [each(0, 29)]) == [-1]
+  expect subtotals_shown([(90, [40])], [15, 15]) == [1_300]
+  expect subtotals_shown([(90, [40]), (0, [15, 14])]) == [-1, -1]
+  expect subtotals_shown([(90, [40]), (0, [15, 14])], [1]) == [1_300, -1]
+  expect subtotals_shown([(0, [20, 20])], [20]) == [-1]
+}
+
+test "the subtotal that's withheld to hide the rest is the first smallest with a hidden part" {
+  expect subtotals_shown([(90, [30]), (0, [20, 20])], [1]) == [1_200, -1]
+  expect subtotals_shown([(0, [10, 30]), (0, [20, 20])], [1]) == [-1, 400]
+  expect subtotals_shown([(70, []), (90, [30])], [1]) == [700, -1]
+}
