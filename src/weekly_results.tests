@@ -1,38 +1,13 @@
 import json
 import server/scenarios { Reply }
+import ./march_scenes { column, enroll, half_hour_on, march, put_population, report }
 import ./scenes { admin, holder_of, issue_key, meter_grant, playout, producer, researcher }
 
 with scenarios
 
-// The weeks begin on 2, 9 and 16 March 2026.
-fn march(day: Int) -> Text { "2026-03-{day.zero_pad(2)}" }
-
-fn half_hour_on(day: Int) -> Text {
-  "\"start\":\"{march(day)}T12:00:00Z\",\"end\":\"{march(day)}T12:30:00Z\""
-}
-
-fn put_population(day: Str, regions: [(Str, Int)], from_ages: [Int] = [3]) {
-  people = regions.sum(region => region.1) / from_ages.size
-  ages = from_ages.map(age => json.object().put("from_age", age).put("people", people).finish())
-  places = regions.map(it => json.object().put("id", it.0).put("people", it.1).finish())
-  body = "\{\"age_groups\":[{ages.join(",")}],\"regions\":[{places.join(",")}]}"
-  expect admin().put("/populations/{day}", body).status() == 204
-}
-
 fn save_program(id: Str, genres: [Str]) {
   body = json.object().put("title", id).put("producer", "newsroom").put("genres", genres).finish()
   expect admin().put("/programs/{id}", body).status() == 204
-}
-
-// Sends a day on which the home's adult watched this source from noon to half past, or nothing.
-fn report(home: Str, day: Int, source: Text?) {
-  var intervals = List<Text>()
-  if source is some(seen) {
-    intervals.push("\{\"panelist\":\"adult\",{half_hour_on(day)},\"source\":{seen}}")
-  }
-
-  meter = holder_of(issue_key(home, meter_grant(home, "tv")))
-  expect meter.put("/reports/{march(day)}", scenes.report_of(intervals)).status() == 204
 }
 
 // Five homes of one adult, whose meters report from 2 to 22 March, except as `unsent` says. While
@@ -70,23 +45,11 @@ fn region_of(home: Str) -> Text {
   if home.starts_with("n") { "north" } else { "south" }
 }
 
-fn enroll(home: Str, region: Str, born: Str = "1980-06-01") {
-  tenure = `"tenure":{"from":"2026-01-01"}`
-  body = "\{\"region\":\"{region}\",\"consented_on\":\"2026-01-01\","
-    + "\"panelists\":[\{\"id\":\"adult\",\"born\":\"{born}\",{tenure}}],"
-    + "\"meters\":[\{\"id\":\"tv\",{tenure}}]}"
-  expect admin().put("/homes/{home}", body).status() == 204
-}
-
 const news = `,"genres":["news"]`
 
+// The weeks begin on 2, 9 and 16 March 2026.
 fn ask(more: Str = news, from: Str = "2026-03-02", weeks: Int = 3) -> Reply {
   researcher().post("/weekly-reach", "\{\"from\":\"{from}\",\"weeks\":{weeks}{more}}")
-}
-
-// One field of all that's in a list, as in "1000 null 500".
-fn column(reply: Reply, list: Str, field: Str = "reach") -> Text {
-  List.filled_by(reply.int_at("{list}.size"), i => reply.json_at("{list}.{i}.{field}")).join(" ")
 }
 
 fn weekly(reply: Reply, field: Str = "reach") -> Text { column(reply, "weeks", field) }
