@@ -112,6 +112,8 @@ fn set_up_customer(name: Str) -> Customer {
   expect maker.get("/programs/{program}/summary?{dates}").status() == 200
   expect analyst.get("/sample?{dates}").status() == 200
   expect analyst.post("/audience", question.replace("film", program)).status() == 200
+  by_area = question.replace("}", `,"areas":[{"id":"all","regions":["north","south"]}]}`)
+  expect analyst.post("/audience", by_area.replace("film", program)).status() == 200
   expect analyst.post("/weekly-reach", `{"from":"2027-02-01","weeks":1}`).status() == 200
 
   spare = scenes.issue_key(name, "\{\"role\":\"producer\",\"producer\":\"{name}\"}")

@@ -5,6 +5,7 @@ import time { Date }
 import server/http { Request }
 import server/verbs { Verbs }
 import ./access { Client, Researcher }
+import ./areas { Areas }
 import ./coverage { Names }
 import ./days { Dates }
 import ./estimates
@@ -31,6 +32,7 @@ data Question is Json {
   from: Date,
   to: Date,
   min_seconds: MinSeconds = estimates.usual_min_seconds,
+  areas: Areas?,
 }
 
 fn show_audience(_: Researcher, request: Request, question: Question) -> Breakdown {
@@ -43,20 +45,23 @@ fn show_audience(_: Researcher, request: Request, question: Question) -> Breakdo
       min_seconds: question.min_seconds,
     }
 
-    audience_of(state, query, least)
+    audience_of(state, query, question.areas, least)
   })
 }
 
-fn audience_of(state: State, query: Query, least: Threshold) -> Breakdown {
+fn audience_of(state: State, query: Query, wanted: Areas?, least: Threshold) -> Breakdown {
   claim if succeeds {
     any measuring.measure(read_from, asked) returned measured {
       identical(read_from, state)
         and asked == query
-        and result == results.break_down(measured, least)
+        and result == results.break_down(measured, least, wanted)
     }
   }
 
-  results.break_down(measuring.measure(state, query), least)
+  if wanted is some(listed) { areas.check_distinct(listed) }
+  measured = measuring.measure(state, query)
+  if wanted is some(listed) { areas.check_known(listed, measured.population) }
+  results.break_down(measured, least, wanted)
 }
 
 type WeekCount = Int where 1 <= it <= 53

@@ -2,11 +2,14 @@
 part proofs/results
 
 import json { Json }
-import ./estimates { average_people, panelists_reached, panelists_watching, people_reached, Viewer }
+import ./areas { Area, Areas }
+import ./estimates {
+  average_people, Estimate, panelists_reached, panelists_watching, people_reached, Viewer,
+}
 import ./matching { Counted }
 import ./measuring { Measurement }
 import ./weighting { Cell }
-import ./withholding { are_disclosed, is_disclosed, Threshold }
+import ./withholding { are_disclosed, Hidden, is_disclosed, Threshold }
 
 // These add up to the average audience, apart from rounding.
 pub data ByMode { live: Int?, repeat: Int?, catch_up: Int? }
@@ -29,6 +32,7 @@ pub data Breakdown is Json {
   total: Summary,
   age_groups: List<GroupResult>,
   regions: List<GroupResult>,
+  areas: List<GroupResult>?,  // Left out of the reply unless they were asked for.
 }
 
 pub fn summarize(measured: Measurement, least: Threshold) -> Summary {
@@ -103,7 +107,7 @@ spec fn is_split(split: ByMode, measured: Measurement, least: Threshold) -> Bool
     )
 }
 
-pub fn break_down(measured: Measurement, least: Threshold) -> Breakdown {
+pub fn break_down(measured: Measurement, least: Threshold, asked: Areas? = none) -> Breakdown {
   claim is_breakdown(result, measured, least)
 
   totals = measured.population
@@ -112,15 +116,17 @@ pub fn break_down(measured: Measurement, least: Threshold) -> Breakdown {
     i => (totals.age_group_name(i), Int(totals.age_groups[i].people)),
   )
   regions = totals.regions.map(region => (Text(region.id), Int(region.people)))
+  by_region = by_group(measured, least, regions, cell => cell.region)
   Breakdown {
     total: summarize(measured, least),
     age_groups: by_group(measured, least, age_groups, cell => cell.age_group),
-    regions: by_group(measured, least, regions, cell => cell.region),
+    regions: by_region,
+    areas: asked.map(it => by_area(measured, least, it, by_region)),
   }
 }
 
 pub spec fn is_breakdown(breakdown: Breakdown, measured: Measurement, least: Threshold) -> Bool {
-  Breakdown { total, age_groups, regions } = breakdown
+  Breakdown { total, age_groups, regions, areas: _ } = breakdown
   totals = measured.population
   is_summary(total, measured, least)
     and age_groups.map(it => it.population) == totals.age_groups.map(it => Int(it.people))
@@ -184,6 +190,65 @@ spec fn are_groups(
       members.map(viewers => panelists_watching(viewers, :all_modes)),
       least,
     )
+}
+
+// A group's figures are withheld separately.
+type Figure = reach | average_audience
+
+fn GroupResult.shown(self, figure: Figure) -> Int? {
+  match figure {
+    :reach => @reach
+    :average_audience => @average_audience
+  }
+}
+
+fn estimate(viewers: [Viewer], length: Size, figure: Figure) -> Estimate {
+  match figure {
+    :reach => estimates.reach(viewers)
+    :average_audience => estimates.average(viewers, length, :all_modes)
+  }
+}
+
+// `regions` is what the same answer shows of them, which decides what it can show of an area.
+fn by_area(
+  measured: Measurement,
+  least: Threshold,
+  asked: [Area],
+  regions: [GroupResult],
+) -> List<GroupResult> {
+  reach = disclose_areas(measured, least, asked, regions, :reach)
+  average = disclose_areas(measured, least, asked, regions, :average_audience)
+  List.filled_by(asked.size, i => GroupResult {
+    group: asked[i].id,
+    population: asked[i].people(measured.population),
+    reach: reach[i],
+    average_audience: average[i],
+  })
+}
+
+fn disclose_areas(
+  measured: Measurement,
+  least: Threshold,
+  asked: [Area],
+  regions: [GroupResult],
+  figure: Figure,
+) -> List<Int?> {
+  Measurement { population, length, viewers, .. } = measured
+  var hidden = List<Hidden>()
+  for i, region in regions {
+    if region.shown(figure) is not none { continue }
+    members = viewers.filter(it => it.weighted.cell.region == i)
+    hidden.push(Hidden {
+      panelists: estimate(members, length, figure).panelists,
+      subtotal: asked.find_where(area => area.has(population, i)),
+    })
+  }
+
+  subtotals = asked.map(area => {
+    estimate(viewers.filter(it => area.has(population, it.weighted.cell.region)), length, figure)
+  })
+
+  withholding.disclose_subtotals(subtotals, hidden, least)
 }
 
 // Which group is withheld to hide another may change, so a group's reach needn't still be shown.

@@ -1,0 +1,38 @@
+// Regions that a question asks to see together. Areas aren't stored.
+import json { Json }
+import ./names { Name }
+import ./population { Population }
+import ./refusals
+
+pub type RegionIds = List<Name> where 2 <= it.size
+pub data Area is Json { id: Name, regions: RegionIds }
+pub type Areas = List<Area> where 1 <= it.size
+
+// `region` is a position in the population's list, as in a panelist's cell.
+pub fn Area.has(self, totals: Population, region: Int) -> Bool {
+  totals.regions.get(region) is some(it) and @regions.has(it.id)
+}
+
+pub fn Area.people(self, totals: Population) -> Int {
+  totals.regions.filter(region => @regions.has(region.id)).sum(region => region.people)
+}
+
+// Withholding relies on this. Areas that overlapped could be subtracted from each other.
+pub fn check_distinct(areas: [Area]) {
+  var ids = Set<Text>(), regions = Set<Text>()
+  for i, area in areas {
+    refusals.check(ids.add(area.id), "areas[{i}].id", "is the id of another area")
+    for j, region in area.regions {
+      refusals.check(regions.add(region), "areas[{i}].regions[{j}]", "is named twice")
+    }
+  }
+}
+
+pub fn check_known(areas: [Area], totals: Population) {
+  for i, area in areas {
+    for j, region in area.regions {
+      is_known = totals.find_region(region) is not none
+      refusals.check(is_known, "areas[{i}].regions[{j}]", "isn't in the period's population")
+    }
+  }
+}
