@@ -80,10 +80,12 @@ def put_population(day, ages, regions):
     })
 
 
-def ask(programs, period):
+def ask(programs, period, status=200, **more):
     began = time.monotonic()
-    result = Client(key(role="researcher")).call("POST", "/audience", {"programs": programs, **period})
-    print(f"{len(programs)} programs, {period['from']} to {period['to']}: {time.monotonic() - began:.2f} s")
+    question = {"programs": programs, **period, **more}
+    result = Client(key(role="researcher")).call("POST", "/audience", question, status)
+    seconds = time.monotonic() - began
+    print(f"{len(programs)} programs, {period['from']} to {period['to']}, with {list(more)}: {seconds:.2f} s")
     return result
 
 
@@ -132,6 +134,9 @@ def check_panel(programs):
     assert [group["reach"] for group in result["age_groups"]] == list(AGES.values()), result
     assert ask([f"tv1-{DAYS[0]}-36"], PERIOD)["total"]["reach"] > 0
 
+    coast = {"group": "coast", "population": 2_000_000, "reach": 2_000_000, "average_audience": round(2_000_000 / 24)}
+    assert ask(programs, PERIOD, areas=[{"id": "coast", "regions": ["north", "west"]}]) == {**result, "areas": [coast]}
+
 
 def repeat_day(day, programs):
     """19 regional channels show ten minutes of each, which in a year makes a million airings."""
@@ -176,9 +181,24 @@ def check_largest():
     one_day = {"from": str(day), "to": str(day)}
     total = ask(["clip"] * 1_000_000, one_day)["total"]
     assert total["reach"] == total["average_audience"] == 3_000_000_000, total
+    check_largest_areas(one_day)
     result, _ = ask_weekly(day, 53, genres=["clip"] * 1_000_000)
     assert [group["reach"] for group in result["regions"]] == list(regions.values()), result
     assert [group["percent"] for group in result["age_groups"]] == [100] * 30, result
+
+
+def areas_of(count, size):
+    return [{"id": f"a{i}", "regions": [f"r{i * size + j}" for j in range(size)]} for i in range(count)]
+
+
+def check_largest_areas(period):
+    """The most areas and the largest one, and then bodies that are full of unknown regions."""
+    for count, size in [(50, 2), (1, 100)]:
+        figures = dict.fromkeys(["population", "reach", "average_audience"], size * 30_000_000)
+        rows = ask(["clip"], period, areas=areas_of(count, size))["areas"]
+        assert rows == [{"group": f"a{i}", **figures} for i in range(count)], rows
+    for count, size, field in [(170_000, 2, "areas[50].regions[0]"), (1, 840_000, "areas[0].regions[100]")]:
+        assert ask(["clip"], period, 400, areas=areas_of(count, size))["field"] == field
 
 
 def send_stuck_day(token, day):
