@@ -9,7 +9,7 @@ import ./estimates {
 import ./matching { Counted }
 import ./measuring { Measurement }
 import ./weighting { Cell }
-import ./withholding { are_disclosed, Hidden, is_disclosed, Threshold }
+import ./withholding { are_disclosed, is_disclosed, Part, Threshold }
 
 // These add up to the average audience, apart from rounding.
 pub data ByMode { live: Int?, repeat: Int?, catch_up: Int? }
@@ -234,21 +234,20 @@ fn disclose_areas(
   figure: Figure,
 ) -> List<Int?> {
   Measurement { population, length, viewers, .. } = measured
-  var hidden = List<Hidden>()
-  for i, region in regions {
-    if region.shown(figure) is not none { continue }
+  parts = List.filled_by(regions.size, i => {
     members = viewers.filter(it => it.weighted.cell.region == i)
-    hidden.push(Hidden {
+    Part {
       panelists: estimate(members, length, figure).panelists,
+      is_hidden: regions[i].shown(figure) is none,
       subtotal: asked.find_where(area => area.has(population, i)),
-    })
-  }
+    }
+  })
 
   subtotals = asked.map(area => {
     estimate(viewers.filter(it => area.has(population, it.weighted.cell.region)), length, figure)
   })
 
-  withholding.disclose_subtotals(subtotals, hidden, least)
+  withholding.disclose_subtotals(subtotals, parts, least)
 }
 
 // Which group is withheld to hide another may change, so a group's reach needn't still be shown.

@@ -73,41 +73,90 @@ fn find_smallest_sound(parts: [Estimate], least: Threshold) -> Size? {
   smallest
 }
 
-// A part of a total that's withheld, and the position of the subtotal that it's in, if any.
-pub data Hidden { panelists: Int, subtotal: Size? }
+// A part of a total, and the position of the subtotal that it's in, if any.
+pub data Part { panelists: Size, is_hidden: Bool, subtotal: Size? }
 
 // For figures that each add up some parts of a total, as an area does regions. Which parts are
-// shown is already settled, so a subtotal is withheld wherever it would give the `hidden` ones
-// away.
-pub fn disclose_subtotals(subtotals: [Estimate], hidden: [Hidden], least: Threshold) -> List<Int?> {
-  // Taking a subtotal's shown parts from it leaves its hidden ones.
+// hidden is already settled, so a subtotal is withheld wherever it would give them away.
+pub fn disclose_subtotals(subtotals: [Estimate], parts: [Part], least: Threshold) -> List<Int?> {
+  claim result.size == subtotals.size
+  claim every i, subtotal in subtotals {
+    if subtotal.panelists >= least.panelists and leaves_enough(i, result, parts, least) {
+      result[i] == subtotal.people
+    } else {
+      result[i] is none
+    }
+  }
+
   var shown = List.filled_by(subtotals.size, i => {
-    is_safe = are_safe_to_leave(hidden.filter(part => part.subtotal == i), least)
+    is_safe = is_safe_to_leave(parts, least, subtotal => subtotal == i)
     if is_safe { disclose(subtotals[i], least) } else { none }
   })
 
-  // Taking all that's shown from the total leaves the hidden parts that are in no shown subtotal.
-  left = hidden.filter(part => not (part.subtotal is some(i) and shown[i] is not none))
-  if not are_safe_to_leave(left, least) and find_cover(subtotals, hidden, shown) is some(i) {
-    shown[i] = none
+  if is_safe_to_leave(parts, least, subtotal => not is_shown(subtotal, shown)) { return shown }
+  cover = find_cover(subtotals, parts, shown) else return shown
+  spec before = shown
+  shown[cover] = none
+  prove not leaves_enough(cover, shown, parts, least) by {
+    sum_same(
+      parts,
+      it => if it.is_hidden and not is_shown(it.subtotal, before) { it.panelists } else { 0 },
+      it => if it.is_hidden and it.subtotal != cover and not is_shown(it.subtotal, shown) {
+        it.panelists
+      } else {
+        0
+      },
+    )
   }
 
   shown
 }
 
-fn are_safe_to_leave(parts: [Hidden], least: Threshold) -> Bool {
-  parts.is_empty() or parts.sum(part => part.panelists) >= least.panelists
+// Taking a subtotal's shown parts from it leaves its hidden ones. Taking it and all else that's
+// shown from the total leaves the hidden parts that are in no shown subtotal.
+pub spec fn leaves_enough(at: Int, shown: [Int?], parts: [Part], least: Threshold) -> Bool {
+  not parts.any(part => part.is_hidden and part.subtotal == at)
+    or (rest_on_enough(parts, least, it => it == at)
+      and rest_on_enough(parts, least, it => it != at and not is_shown(it, shown)))
+}
+
+// Whether the hidden parts of the subtotals that are left, if there are any, rest on enough
+// panelists together.
+pub spec fn rest_on_enough(parts: [Part], least: Threshold, is_left: fn(Size?) -> Bool) -> Bool {
+  not parts.any(it => it.is_hidden and is_left(it.subtotal))
+    or parts.sum(it => if it.is_hidden and is_left(it.subtotal) { it.panelists } else { 0 })
+      >= least.panelists
+}
+
+fn is_safe_to_leave(parts: [Part], least: Threshold, is_left: fn(Size?) -> Bool) -> Bool {
+  claim result == rest_on_enough(parts, least, is_left)
+
+  left = parts.filter(part => part.is_hidden and is_left(part.subtotal))
+  left.is_empty() or left.sum(part => part.panelists) >= least.panelists
+}
+
+pub fn is_shown(subtotal: Size?, shown: [Int?]) -> Bool {
+  subtotal is some(i) and shown.get(i) is some(some(_))
 }
 
 // The smallest shown subtotal that has a hidden part. Withholding one that has none would hide
 // nothing, since its parts could be added up.
-fn find_cover(subtotals: [Estimate], hidden: [Hidden], shown: [Int?]) -> Size? {
+fn find_cover(subtotals: [Estimate], parts: [Part], shown: [Int?]) -> Size? {
+  proved require shown.size == subtotals.size
+
+  claim (result is none) == every i in 0..shown.size { not can_cover(i, parts, shown) }
+  claim if result is some(i) { i < shown.size and can_cover(i, parts, shown) }
+
   var smallest: Size? = none
   for i, subtotal in subtotals {
-    if shown[i] is none or not hidden.any(part => part.subtotal == i) { continue }
+    if not can_cover(i, parts, shown) { continue }
     if smallest is some(best) and subtotals[best].panelists <= subtotal.panelists { continue }
     smallest = i
   }
 
   smallest
+}
+
+fn can_cover(at: Size, parts: [Part], shown: [Int?]) -> Bool {
+  is_shown(at, shown) and parts.any(part => part.is_hidden and part.subtotal == at)
 }

@@ -24,15 +24,19 @@ test "a withheld part takes the smallest of the others with it" {
 // Each subtotal is the panelists of its shown parts together, and those of each hidden part.
 // `outside` has the hidden parts that are in none.
 fn subtotals_shown(subtotals: [(Int, List<Int>)], outside: [Int] = []) -> List<Int> {
-  var hidden = outside.map(panelists => Hidden { panelists, subtotal: none })
-  for i, (_, parts) in subtotals {
-    hidden.append(parts.map(panelists => Hidden { panelists, subtotal: i }))
+  var parts = outside.map(panelists => Part { panelists, is_hidden: true, subtotal: none })
+  for i, (in_shown, hidden) in subtotals {
+    if in_shown > 0 {
+      parts.push(Part { panelists: in_shown, is_hidden: false, subtotal: i })
+    }
+
+    parts.append(hidden.map(panelists => Part { panelists, is_hidden: true, subtotal: i }))
   }
 
   sums = subtotals
     .map(it => it.0 + it.1.sum())
     .map(count => Estimate { people: 10 * count, panelists: count })
-  disclose_subtotals(sums, hidden, thirty).map(figure => figure else -1)
+  disclose_subtotals(sums, parts, thirty).map(figure => figure else -1)
 }
 
 test "a subtotal's parts count together toward the threshold" {
