@@ -214,6 +214,46 @@ spec fn weighted_seconds(viewers: [Viewer], counted: Counted) -> Int {
   viewers.sum(viewer => viewer.weighted.weight * seconds_of(viewer, counted))
 }
 
+// The two figures of a group, which are withheld separately.
+pub type Figure = reach | average_audience
+
+pub spec fn people_in(viewers: [Viewer], length: Int, figure: Figure) -> Int {
+  match figure {
+    :reach => people_reached(viewers)
+    :average_audience => average_people(viewers, length, :all_modes)
+  }
+}
+
+pub spec fn panelists_behind(viewers: [Viewer], figure: Figure) -> Int {
+  match figure {
+    :reach => panelists_reached(viewers)
+    :average_audience => panelists_watching(viewers, :all_modes)
+  }
+}
+
+pub spec fn in_regions(viewers: [Viewer], is_in: fn(Int) -> Bool) -> List<Viewer> {
+  viewers.filter(it => is_in(it.weighted.cell.region))
+}
+
+// Each panelist is in one region, so regions can be added up one at a time.
+pub proof fn one_more_region(
+  viewers: [Viewer],
+  figure: Figure,
+  region: Int,
+  is_in: fn(Int) -> Bool,
+) {
+  spec before = in_regions(viewers, i => i < region and is_in(i))
+  spec added = in_regions(viewers, i => i == region)
+  spec after = in_regions(viewers, i => i < region + 1 and is_in(i))
+  claim panelists_behind(after, figure)
+    == panelists_behind(before, figure)
+      + if is_in(region) { panelists_behind(added, figure) } else { 0 }
+
+  if viewers.size > 0 {
+    one_more_region(viewers[..viewers.size - 1], figure, region, is_in)
+  }
+}
+
 // Each mode is rounded by itself, so together they may be one person off.
 pub proof fn modes_add_up(viewers: [Viewer], length: Int) {
   spec in_modes = average_people(viewers, length, :live)

@@ -55,6 +55,7 @@ fn audience_of(state: State, query: Query, wanted: Areas?, least: Threshold) -> 
       identical(read_from, state)
         and asked == query
         and result == results.break_down(measured, least, wanted)
+        and if wanted is some(listed) { areas.are_known(listed, measured.population) }
     }
   }
 

@@ -1,13 +1,15 @@
 // The results that are sent to people. Every figure here passes through withholding.stet.
-part proofs/results
+part area_results, proofs/results
 
 import json { Json }
 import ./areas { Area, Areas }
 import ./estimates {
-  average_people, Estimate, panelists_reached, panelists_watching, people_reached, Viewer,
+  average_people, Estimate, Figure, in_regions, panelists_behind, people_in, panelists_reached,
+  panelists_watching, people_reached, Viewer,
 }
 import ./matching { Counted }
 import ./measuring { Measurement }
+import ./population { Population }
 import ./weighting { Cell }
 import ./withholding { are_disclosed, is_disclosed, Part, Threshold }
 
@@ -108,7 +110,9 @@ spec fn is_split(split: ByMode, measured: Measurement, least: Threshold) -> Bool
 }
 
 pub fn break_down(measured: Measurement, least: Threshold, asked: Areas? = none) -> Breakdown {
-  claim is_breakdown(result, measured, least)
+  proved require if asked is some(listed) { areas.are_distinct(listed) }
+
+  claim is_breakdown(result, measured, least) and has_areas(result, measured, least, asked)
 
   totals = measured.population
   age_groups = List.filled_by(
@@ -190,64 +194,6 @@ spec fn are_groups(
       members.map(viewers => panelists_watching(viewers, :all_modes)),
       least,
     )
-}
-
-// A group's figures are withheld separately.
-type Figure = reach | average_audience
-
-fn GroupResult.shown(self, figure: Figure) -> Int? {
-  match figure {
-    :reach => @reach
-    :average_audience => @average_audience
-  }
-}
-
-fn estimate(viewers: [Viewer], length: Size, figure: Figure) -> Estimate {
-  match figure {
-    :reach => estimates.reach(viewers)
-    :average_audience => estimates.average(viewers, length, :all_modes)
-  }
-}
-
-// `regions` is what the same answer shows of them, which decides what it can show of an area.
-fn by_area(
-  measured: Measurement,
-  least: Threshold,
-  asked: [Area],
-  regions: [GroupResult],
-) -> List<GroupResult> {
-  reach = disclose_areas(measured, least, asked, regions, :reach)
-  average = disclose_areas(measured, least, asked, regions, :average_audience)
-  List.filled_by(asked.size, i => GroupResult {
-    group: asked[i].id,
-    population: asked[i].people(measured.population),
-    reach: reach[i],
-    average_audience: average[i],
-  })
-}
-
-fn disclose_areas(
-  measured: Measurement,
-  least: Threshold,
-  asked: [Area],
-  regions: [GroupResult],
-  figure: Figure,
-) -> List<Int?> {
-  Measurement { population, length, viewers, .. } = measured
-  parts = List.filled_by(regions.size, i => {
-    members = viewers.filter(it => it.weighted.cell.region == i)
-    Part {
-      panelists: estimate(members, length, figure).panelists,
-      is_hidden: regions[i].shown(figure) is none,
-      subtotal: asked.find_where(area => area.has(population, i)),
-    }
-  })
-
-  subtotals = asked.map(area => {
-    estimate(viewers.filter(it => area.has(population, it.weighted.cell.region)), length, figure)
-  })
-
-  withholding.disclose_subtotals(subtotals, parts, least)
 }
 
 // Which group is withheld to hide another may change, so a group's reach needn't still be shown.
