@@ -2,13 +2,14 @@
 // proves it.
 import error
 import ./access { Producer }
+import ./areas { Areas }
 import ./broadcasts { logged }
 import ./days { Period }
 import ./estimates { Identity }
-import ./measuring { Query }
+import ./measuring { Measurement, Query }
 import ./names { Name }
 import ./producers
-import ./results
+import ./results { Breakdown }
 import ./sampling
 import ./state { State }
 import ./weekly_results
@@ -21,8 +22,10 @@ pub fn more_programs_never_lower_reach(
   state: State,
   query: Query,
   more: Set<Text>,
+  asked: Areas?,
   least: Threshold,
 ) -> ProofOnly<Bool> fails nothing {
+  proved require if asked is some(listed) { areas.are_distinct(listed) }
   proved require every program in query.programs { more.has(program) }
 
   claim result
@@ -34,9 +37,25 @@ pub fn more_programs_never_lower_reach(
   // This is why it holds: the sample and its weights don't depend on the programs.
   prove first.sample == second.sample
   proof measuring.more_programs_reach_no_fewer(first, second, state, query, wider)
-  (before, after) = (results.break_down(first, least), results.break_down(second, least))
-  proof results.more_reached_shows_no_less(before, after, first, second, least)
+  before = results.break_down(first, least, asked)
+  after = results.break_down(second, least, asked)
+  proof results.more_reached_shows_no_less(before, after, first, second, least, asked)
   proof_only(results.shows_no_less_reach(before, after))
+}
+
+// A measurement is made without a look at the areas, since a `Query` doesn't have them.
+pub fn areas_change_nothing_else(
+  measured: Measurement,
+  asked: Areas,
+  least: Threshold,
+) -> ProofOnly<Bool> {
+  proved require areas.are_distinct(asked)
+
+  claim result
+
+  plain = results.break_down(measured, least)
+  with_areas = results.break_down(measured, least, asked)
+  proof_only(plain == Breakdown { ..with_areas, areas: none })
 }
 
 // The same for weekly reach: in each week, in the total and in each group.

@@ -202,6 +202,11 @@ pub spec fn shows_no_less_reach(before: Breakdown, after: Breakdown) -> Bool {
     and (before.total.reach is none or after.total.reach is not none)
     and have_no_less_reach(before.age_groups, after.age_groups)
     and have_no_less_reach(before.regions, after.regions)
+    and if before.areas is some(was) {
+      after.areas is some(now) and have_no_less_reach(was, now)
+    } else {
+      true
+    }
 }
 
 spec fn have_no_less_reach(before: [GroupResult], after: [GroupResult]) -> Bool {
@@ -216,8 +221,10 @@ pub proof fn more_reached_shows_no_less(
   first: Measurement,
   second: Measurement,
   least: Threshold,
+  asked: Areas?,
 ) {
   require is_breakdown(before, first, least), is_breakdown(after, second, least)
+  require has_areas(before, first, least, asked), has_areas(after, second, least, asked)
   require first.population == second.population
   require estimates.reaches_no_fewer(first.viewers, second.viewers)
 
@@ -233,4 +240,7 @@ pub proof fn more_reached_shows_no_less(
     cell => cell.age_group,
   )
   groups_reach_no_less(before.regions, after.regions, first, second, least, cell => cell.region)
+  if asked is some(listed) {
+    areas_reach_no_less(before, after, first, second, least, listed)
+  }
 }

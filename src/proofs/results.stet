@@ -25,6 +25,37 @@ proof fn groups_reach_no_less(
   }
 }
 
+proof fn areas_reach_no_less(
+  before: Breakdown,
+  after: Breakdown,
+  first: Measurement,
+  second: Measurement,
+  least: Threshold,
+  asked: Areas,
+) {
+  require has_areas(before, first, least, asked), has_areas(after, second, least, asked)
+  require first.population == second.population
+  require estimates.reaches_no_fewer(first.viewers, second.viewers)
+
+  claim before.areas is some(was) and after.areas is some(now) and have_no_less_reach(was, now)
+
+  totals = first.population
+  prove every area in asked {
+    people_in(in_regions(first.viewers, i => area.has(totals, i)), first.length, :reach)
+      <= people_in(in_regions(second.viewers, i => area.has(totals, i)), second.length, :reach)
+  } by {
+    estimates.part_reaches_no_fewer(
+      first.viewers,
+      second.viewers,
+      cell => area.has(totals, cell.region),
+    )
+    estimates.more_reached_never_lowers_reach(
+      in_regions(first.viewers, i => area.has(totals, i)),
+      in_regions(second.viewers, i => area.has(totals, i)),
+    )
+  }
+}
+
 proof fn parts_stand_for_regions(
   column: Column,
   parts: [Part],
