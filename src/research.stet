@@ -59,6 +59,14 @@ fn audience_of(state: State, query: Query, wanted: Areas?, least: Threshold) -> 
     }
   }
 
+  // Distinct areas get a question refused only for an unknown region, and never in place of a 409.
+  claim if wanted is some(listed) and areas.are_distinct(listed) and fails refusal {
+    (any measuring.measure(_, _) failed failure { identical(failure, refusal) })
+      or any measuring.measure(_, _) returned measured {
+        not areas.are_known(listed, measured.population)
+      }
+  }
+
   if wanted is some(listed) { areas.check_distinct(listed) }
   measured = measuring.measure(state, query)
   if wanted is some(listed) { areas.check_known(listed, measured.population) }

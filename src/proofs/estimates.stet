@@ -56,3 +56,15 @@ proof fn thousands_cancel(weight: Int, people: Int) {
 
   claim nearest(weight, people * 1_000) == nearest(1_000 * weight, people * one_person)
 }
+
+proof fn one_more_share(viewers: [Viewer], figure: Figure, region: Int, is_in: fn(Int) -> Bool) {
+  spec before = in_regions(viewers, i => i < region and is_in(i))
+  spec added = in_regions(viewers, i => i == region)
+  spec after = in_regions(viewers, i => i < region + 1 and is_in(i))
+  claim unrounded(after, figure)
+    == unrounded(before, figure) + if is_in(region) { unrounded(added, figure) } else { 0 }
+
+  if viewers.size > 0 {
+    one_more_share(viewers[..viewers.size - 1], figure, region, is_in)
+  }
+}
