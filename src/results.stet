@@ -1,5 +1,5 @@
 // The results that are sent to people. Every figure here passes through withholding.stet.
-part area_results, proofs/results
+part area_results, subtracting, proofs/results, proofs/subtracting
 
 import json { Json }
 import ./areas { Area, Areas }
