@@ -167,7 +167,6 @@ pub proof fn area_is_sum_of_regions(
   prove members == in_regions(viewers, i => i < totals.regions.size and area.has(totals, i))
   estimates.regions_add_up(viewers, figure, totals.regions.size, i => area.has(totals, i))
   estimates.people_are_nearest(members, measured.length, figure)
-  prove sum == estimates.unrounded(members, figure)
   if answer.areas is some(rows) and rows[at].shown(figure) is some(people) {
     prove Column { measured, least, regions: answer.regions, figure }.shows(
       rows.map(it => it.shown(figure)),

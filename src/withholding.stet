@@ -95,19 +95,8 @@ pub fn disclose_subtotals(subtotals: [Estimate], parts: [Part], least: Threshold
 
   if is_safe_to_leave(parts, least, subtotal => not is_shown(subtotal, shown)) { return shown }
   cover = find_cover(subtotals, parts, shown) else return shown
-  spec before = shown
   shown[cover] = none
-  prove not leaves_enough(cover, shown, parts, least) by {
-    sum_same(
-      parts,
-      it => if it.is_hidden and not is_shown(it.subtotal, before) { it.panelists } else { 0 },
-      it => if it.is_hidden and it.subtotal != cover and not is_shown(it.subtotal, shown) {
-        it.panelists
-      } else {
-        0
-      },
-    )
-  }
+  prove not leaves_enough(cover, shown, parts, least)
 
   shown
 }

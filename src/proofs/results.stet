@@ -82,10 +82,6 @@ proof fn parts_stand_for_regions(
     every j, other in asked { (part.subtotal == j) == other.has(totals, i) }
   }
 
-  prove every i, part in parts {
-    withholding.is_shown(part.subtotal, shown) == is_in_shown_area(i, shown, asked, totals)
-  }
-
   area = asked[at]
   same_are_left(column, parts, it => it == at, i => area.has(totals, i))
   same_are_left(

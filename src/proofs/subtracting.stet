@@ -30,24 +30,6 @@ proof fn more_regions_have_enough(reading: Reading, few: fn(Int) -> Bool, more: 
   require reading.has_enough(few), every i: Int { more(i) or not few(i) }
 
   claim reading.has_enough(more)
-
-  more_regions_have_no_fewer(reading.measured.viewers, reading.figure, few, more)
-}
-
-proof fn more_regions_have_no_fewer(
-  viewers: [Viewer],
-  figure: Figure,
-  few: fn(Int) -> Bool,
-  more: fn(Int) -> Bool,
-) {
-  require every i: Int { more(i) or not few(i) }
-
-  claim panelists_behind(in_regions(viewers, few), figure)
-    <= panelists_behind(in_regions(viewers, more), figure)
-
-  if viewers.size > 0 {
-    more_regions_have_no_fewer(viewers[..viewers.size - 1], figure, few, more)
-  }
 }
 
 proof fn inseparable_regions_have_enough(reading: Reading, region: Size) {
@@ -102,13 +84,10 @@ proof fn leftovers_have_enough(reading: Reading, region: Size) {
 
   prove every other in 0..count {
     if reading.is_left_over(other) and reading.has_enough(i => i == other) { have_enough }
-  } by {
-    more_regions_have_enough(reading, i => i == other, i => reading.is_left_over(i))
   }
 
   regions_hide_each_other(reading)
   if not have_enough {
-    prove every i in 0..count { not reading.shows_region(i) }
     more_regions_have_enough(reading, _ => true, i => reading.is_left_over(i))
   }
 }
@@ -146,11 +125,7 @@ proof fn shown_area_leaves_enough(reading: Reading, region: Int, at: Int, area: 
   rows = answer.areas else return
   shown = rows.map(it => it.shown(figure))
   column = Column { measured, least, regions: answer.regions, figure }
-  prove answer.regions.size == totals.regions.size
-  prove column.shows(shown, asked)
-  prove shown[at] is not none
   prove column.gives_nothing_away(area, shown, asked)
-  prove column.is_withheld(region)
   more_regions_have_enough(
     reading,
     i => column.is_withheld(i) and area.has(totals, i),
