@@ -106,6 +106,7 @@
 - So must the withheld regions that are in no shown area, since they're what's left of the total. If
   they don't, one more area is withheld: the one with the fewest panelists among those that could be
   shown and have a withheld region, the first on a tie. Reach and average audience are judged apart.
+- An area may give away a region that was withheld only to hide others, since that rests on enough.
 - The sample's sizes are never withheld, since they say nothing of viewing.
 - Figures are rounded to whole people, so parts may not add up exactly.
 

@@ -57,6 +57,20 @@ call $(key '{"role": "researcher"}') POST /audience \
 **Reach** is the people who saw at least three minutes of one of the programs. **Average audience**
 is the people who saw their average second. A figure that's withheld is `null`.
 
+### Areas
+
+Regions that are too thin alone can be shown together. `POST /audience` takes an optional list such
+as `"areas": [{"id": "far-north", "regions": ["north", "arctic"]}]`, where each area has two or more
+regions, and none is named twice. The reply then also has them, in the order asked:
+
+```json
+"areas": [{"group": "far-north", "population": 500, "reach": 333, "average_audience": 333}]
+```
+
+An area's viewers count together toward the threshold. But even a large area is withheld if it would
+give a thin region away. That can happen if it joins one thin region to regions that are shown, or if
+it leaves a thin region as all that's missing from the total. So put the withheld regions together.
+
 ### Weekly reach
 
 A long period keeps few homes, since each has to report on every day of it. `POST /weekly-reach`
@@ -91,7 +105,7 @@ still be shown.
 | Playout, admin | `PUT /programs/:program` | Adds or amends a program, which may have up to ten `genres` |
 | Playout, admin | `PUT /channels/:channel/logs/:day` | The airings that began on that day. `showing` is `first` or `repeat`, and `position` is the second of the program that an airing starts at, as after a break |
 | Meter | `PUT /reports/:day` | All that it saw on a day that's over, even if that's nothing |
-| Researcher | `POST /audience` | Results for `programs`, from viewing on the days `from` to `to`. `min_seconds` replaces the three minutes |
+| Researcher | `POST /audience` | Results for `programs`, from viewing on the days `from` to `to`. `min_seconds` replaces the three minutes, and `areas` adds rows for several regions together |
 | Researcher | `POST /weekly-reach` | Each week's reach, and its average in all and by age group and region |
 | Researcher | `GET /sample?from=&to=` | How many homes and panelists count in that period |
 | Producer | `GET /programs/:program/summary?from=&to=` | The `total` for one of their own programs |
@@ -121,11 +135,23 @@ and `_`. A list takes `limit` and `cursor`, and gives `items` and the `next` cur
   total reach or has it withheld. Nor does it lower a group's reach, where both answers show that.
 - **Each figure is withheld** if it rests on too few panelists, except that an unused mode is 0. If
   any other part of a total is shown beside some that are withheld, one of those rests on enough.
-  Besides that one, nothing is withheld that needn't be. A withheld figure can often still be worked
-  out, as NOTES.md explains.
+  Besides that one, nothing is withheld that needn't be. Areas have their own rule, below. A
+  withheld figure can often still be worked out, as NOTES.md explains.
 - **A producer's summary,** or its refusal, doesn't depend on any other program or its airings, and
   another's program is refused just as a missing one is. That says nothing of how long a reply
   takes.
+
+**Proved of areas,** in the same way:
+- **Asking for them** changes nothing else in the answer. Once a question's fields are accepted, they
+  get it refused just if an id or a region is repeated, or a region isn't in the population. An
+  unknown region never takes the place of a 409.
+- **An area's figure** is the sum of its regions' before rounding, to the nearest person, and its
+  population is the sum of theirs. Adding programs never lowers a reach that both answers show.
+- **It's withheld** just if it rests on too few panelists, or if subtracting would then leave
+  withheld regions that do.
+- **No sum or difference** of one answer's total, regions and areas leaves regions that rest on too
+  few panelists together. That's for one figure at a time, and says nothing of sums that use the age
+  groups or a second answer.
 
 **Proved of weekly reach,** in the same way:
 - **A question covers** just the programs that it should, in weeks of seven days from its first.
@@ -147,7 +173,8 @@ consent, or two panelists of a home under one id.
 
 The proofs take the store's word for how its tables work, and assume that memory and time don't run
 out. src/measuring.stet says what a measurement means, src/results.stet and src/weekly_results.stet
-what's shown of it, and src/promises.stet how two answers compare.
+what's shown of it, and src/promises.stet how two answers compare. Areas are in
+src/area_results.stet, and what sums can be done with them in src/subtracting.stet.
 
 **Checked by the compiler:** only src/diaries.stet can read a report's intervals, and only the
 modules that answer researchers and producers can have them measured. package.stet has those limits.
@@ -162,10 +189,10 @@ with it.
 
 **Only tested:**
 - That a fair request is accepted, that raking finds weights and which ones, that the extra part
-  that's withheld is the smallest, and the counts of `GET /sample`. Random panels of three age
-  groups and three regions are compared with a second-by-second model, and their weekly reach with
-  a plain one.
-- Which error a refused week or weekly question gets, and that an unknown genre is refused.
+  or area that's withheld is the smallest, and the counts of `GET /sample`. Random panels of three
+  age groups and three regions are compared with a second-by-second model, and their weekly reach
+  with a plain one. Areas are tried on up to seven regions, against a reader who subtracts.
+- Which error a refused area, week or weekly question gets, and that an unknown genre is refused.
 - The way in and out: who may call each route, reading a question and `MIN_PANELISTS`, the age
   groups' order and names, saving a body under the right key, and writing JSON.
 - That a producer's catalog says nothing of others' programs, and that the replies to admins,
