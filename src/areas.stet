@@ -10,6 +10,10 @@ pub type Areas = List<Area> where 1 <= it.size
 
 // `region` is a position in the population's list, as in a panelist's cell.
 pub fn Area.has(self, totals: Population, region: Int) -> Bool {
+  claim result
+    == (0 <= region < totals.regions.size
+      and any id in @regions { id == totals.regions[region].id })
+
   totals.regions.get(region) is some(it) and @regions.has(it.id)
 }
 

@@ -94,6 +94,8 @@ pub fn disclose_subtotals(subtotals: [Estimate], parts: [Part], least: Threshold
   })
 
   if is_safe_to_leave(parts, least, subtotal => not is_shown(subtotal, shown)) { return shown }
+
+  // One more is always enough, since a shown subtotal's hidden parts rest on enough by themselves.
   cover = find_cover(subtotals, parts, shown) else return shown
   shown[cover] = none
   prove not leaves_enough(cover, shown, parts, least)
