@@ -125,51 +125,64 @@ and `_`. A list takes `limit` and `cursor`, and gives `items` and the `next` cur
 - **The sample** has each panelist who counts, once, in their own age group and region, and nobody
   from a home whose meters didn't all report. It uses the population of the period's first day.
 - **A panelist is credited** with just the seconds of each program that aired and were on their
-  screen, on a channel at any delay or on demand. Each second counts once, as live, a repeat or
-  catch-up, on however many channels and devices it was seen.
-- **Reach** is the rounded sum of the weights of those who saw enough of one of the programs.
+  screen during the period, on a channel at any delay or on demand. Each second counts once, as live,
+  a repeat or catch-up, on however many channels and devices it was seen.
+- **Reach** is the rounded sum of the weights of those who saw enough of one of the programs. Enough
+  is `min_seconds`, or all that has aired of it.
 - **Average audience** is the weighted seconds over the programs' length, rounded. It's never more
-  than the people that the panelists stand for, and its three modes add up to within one person of
-  it.
+  than the people that the panelists stand for. Its live, repeat and catch-up parts add up to within
+  one person of it.
 - **Adding programs** to a question never gets it refused for want of a sample, and never lowers the
   total reach or has it withheld. Nor does it lower a group's reach, where both answers show that.
-- **Each figure is withheld** if it rests on too few panelists, except that an unused mode is 0. If
-  any other part of a total is shown beside some that are withheld, one of those rests on enough.
-  Besides that one, nothing is withheld that needn't be. Areas have their own rule, below. A
-  withheld figure can often still be worked out, as NOTES.md explains.
+- **A figure is withheld** if it rests on too few panelists. But if an average audience is shown, and
+  nobody watched live, say, that part of it is 0.
+- **One more is withheld to hide it,** in the same list, if any there rests on enough. The lists are
+  the age groups, the regions, and live, repeat and catch-up. Nothing else in them is withheld.
 - **A producer's summary,** or its refusal, doesn't depend on any other program or its airings, and
   another's program is refused just as a missing one is. That says nothing of how long a reply
   takes.
 
 **Proved of areas,** in the same way:
-- **Asking for them** changes nothing else in the answer. Once a question's fields are accepted, they
-  get it refused just if an id or a region is repeated, or a region isn't in the population. An
-  unknown region never takes the place of a 409.
+- **Asking for them** changes nothing else in the answer.
+- **Well-formed areas are refused** just if an id or a region is repeated, or a region isn't in the
+  population. A question that would get 409 still does with an unknown region.
 - **An area's figure** is the sum of its regions' before rounding, to the nearest person, and its
   population is the sum of theirs. Adding programs never lowers a reach that both answers show.
-- **It's withheld** just if it rests on too few panelists, or if subtracting would then leave
-  withheld regions that do.
-- **No sum or difference** of one answer's total, regions and areas leaves regions that rest on too
-  few panelists together. That's for one figure at a time, and says nothing of sums that use the age
-  groups or a second answer.
+- **An area is withheld** just if it rests on too few panelists, or if showing it would let a reader
+  work out, by subtracting, some withheld regions that rest on too few.
+- **Adding and subtracting** the reach of one answer's total, regions and areas never leaves regions
+  that rest on too few panelists together. The same goes for their average audience.
 
 **Proved of weekly reach,** in the same way:
-- **A question covers** just the programs that it should, in weeks of seven days from its first.
-- **Each week** is measured as `POST /audience` measures those days, and shows that route's reach or
-  none. It has an error, and counts in no average, just if that route would refuse it.
+- **A question covers** just the listed programs and those with a listed genre, or with neither list
+  the whole catalog. Its weeks are seven days each, starting on `from`.
+- **Each week** shows the reach that `POST /audience` gives for those days, unless it's withheld. It
+  has an error, and counts in no average, just if that route would give 409.
 - **The averages** are plain means over the measured weeks, withheld or not, rounded only at the
   end. Once its fields are accepted, a question is refused just if no week can be measured, or the
   measured weeks have different groups.
 - **Covering more programs** never gets it refused for want of a sample, and never lowers a reach
   that both answers show.
 - **An average is withheld** if it rests on too few different panelists, and its percent with it.
-  Weeks, age groups and regions hide each other as the parts above do. If too few panelists were
-  ever reached, no reach is shown at all. A panelist here is one id in one home, so someone who's
-  enrolled twice counts twice.
+  One more week, age group or region is withheld to hide a thin one, as above. If too few panelists
+  were ever reached, no reach is shown at all.
 
-It's also proved that a report or a log that's read from a body has just what was sent, that a
-report has only its own day's viewing, and that no route saves one for a day before a home's
-consent, or two panelists of a home under one id.
+**Proved of what's sent in:**
+- An accepted report or log has just what was sent, in whole seconds, and a report has only its own
+  day's viewing.
+- No report is saved for a day before the home's consent, and no two of a home's panelists share an id.
+
+**Where these proofs stop.** REVIEWS.md has examples of the first three.
+- **A withheld figure can often still be worked out,** even one person's viewing. That can be done by
+  subtracting two answers. Sometimes one answer is enough, by setting its age groups against its
+  regions, or its reach against its average audience.
+- **"Too few" only counts heads.** They may all be of one home, and someone who's enrolled twice counts
+  twice. One second of viewing makes a head count for average audience, so a figure that's shown may
+  be nearly all one panelist's.
+- **"Aired" means that it's in a log,** up to the period's last day. A missing log gives no warning,
+  and a program that resumes after that day counts as a shorter one.
+- **The weights are taken as they come.** That they add up to the population is checked on every
+  call. That they're the ones that raking should find is only tested.
 
 The proofs take the store's word for how its tables work, and assume that memory and time don't run
 out. src/measuring.stet says what a measurement means, src/results.stet and src/weekly_results.stet
