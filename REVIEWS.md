@@ -59,3 +59,74 @@ another is given, the panel is the areas ticket's: `MIN_PANELISTS=2`, with arcti
     viewing. Only the whole home can withdraw.
 11. **A removed admin keeps any keys that they issued themselves.** Their researcher's key still gets
     results after a restart without their token.
+
+## 2027-01-08, second review, at dee6f20
+
+**One bug was found.** This review looked where the first didn't, on the built server:
+- Times with fractions, offsets and odd spellings, repeated or misspelled JSON fields, repeats under
+  an idempotency key, and the pages of each list.
+- Data that 9d49f20 saved before a kill, which opens with the same answer. That build then refuses
+  the newer data, and leaves it whole.
+- 240 thin or lopsided panels, whose totals were made from known weights.
+- slow/year.sh, which passes, and a busier year (item 14). Eight questions about that year at once
+  were all answered, while meters sent 81,000 reports, none of which waited 0.2 seconds. With too
+  little memory, questions got 507 and meters went on. A question stops if its caller hangs up. 101
+  homes with a year each were erased in 3 seconds, and inherited nothing when enrolled again.
+
+### Bug: people who saw all of a short program aren't reached, if its times have fractions
+
+**Input.** Take the first review's panel. On 2026-03-02, a1, a2, n1, n2, w1, w2, s1, s2 and s3 watch
+tv1 from 11:00:00Z to 13:00:00Z. `news` lasts 90.4 seconds, and tv1's log has it twice:
+
+```json
+{"airings": [
+  {"program": "news", "showing": "first",
+   "start": "2026-03-02T12:00:00.000Z", "end": "2026-03-02T12:01:30.400Z"},
+  {"program": "news", "showing": "repeat",
+   "start": "2026-03-02T18:00:00.800Z", "end": "2026-03-02T18:01:31.200Z"}]}
+```
+
+Ask `POST /audience` for `{"programs": ["news"], "from": "2026-03-02", "to": "2026-03-02"}`.
+
+**The right answer** is a reach of 1633. Both airings are equally long, all nine saw the whole of the
+first, and NOTES.md counts "all of a shorter one" toward reach. Its "fractions of a second are
+dropped" can excuse a second of viewing, but not the loss of a whole audience. The program does give
+1633 without the repeat, or with the repeat from 18:00:00.000 to 18:01:30.400.
+
+**The program gave** `"reach": null`, as if too few had watched, with `program_seconds` 91 and an
+average audience of 1615. The producer's summary and weekly reach were null too.
+- **It can show a wrong number.** If s1 and s2 watch from 17:00 to 19:00 instead, reach is 600.
+- **It needs no repeat.** Air it once, from 12:00:00.800 to 12:01:31.200, and let the nine play all
+  of it on demand. From 15:00:00.000 to 15:01:30.400, reach is null. If they start and end 0.7
+  seconds later, it's 1633.
+- **It's common in a log that's exact to the frame.** 100 random bulletins of 60 to 170 seconds each
+  aired three times, starting on random frames, and each panelist saw one whole airing. Reach should
+  always be 2000. It was 1333 for 20 of them, and 667 for 23.
+
+### More for the owner to decide
+
+12. **Should reach need every second of a short program?** Even in whole seconds, logging a
+    90-second program's repeat as 91 takes the reach above from 1633 to null. That follows the rules,
+    so mending the bug may leave it.
+13. **Should a part after a break need its `position`?** A half-hour program airs in two halves, and
+    the nine see only the first. Average audience is 817. If the log leaves `position` out, it's
+    accepted, the program counts as 900 seconds, and average audience doubles to 1633.
+14. **Does a year of weekly reach still have to take under 30 seconds?** Its ticket asked that for
+    1,500 homes and 50,000 programs, but NOTES.md doesn't record it. slow/year.sh took 11 seconds
+    here, with 11 intervals a person a day. With about 35, on 20 channels with breaks and with 30%
+    catch-up, it took 31 to 47 on an idle server, and a release build was no faster. `POST /audience`
+    for all of that year's programs took 66 to 94 seconds.
+15. **May a long question be cut off?** Three questions about that year got 503 "the request was
+    interrupted" while meters were writing, each 73 to 81 seconds after a restart, and one with no
+    memory limit. The log says that the store ended the read, as it may for a compaction. Other
+    restarts didn't show it, and asking again worked. README.md gives a 503 only for lack of memory.
+16. **Should a day with no meter in service be listed?** If s3's meter ends on 3 March and its new one
+    starts on the 5th, the home is left out of that week. `GET /sample` counts it as left out, but
+    `GET /missing-reports` is empty on all seven days, so nothing says which home it is.
+17. **Should raking try harder?** It can give up where weights differ only threefold, and not just by
+    NOTES.md's "thousands of times". Three regions have 1,000 panelists each, all of one age group
+    per region. The second and third also have one of the age group before. The age groups have
+    1,001,000, 2,001,000 and 3,000,000 people, and the regions 1,000,000, 2,001,000 and 3,001,000.
+    Weights of 1,000, 2,000 and 3,000 fit, but it gets 409. Few real panels are so lopsided.
+18. **Should a summary refuse `min_seconds`?** A producer who adds it to the URL gets the usual three
+    minutes' reach, with no warning.
