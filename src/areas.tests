@@ -1,35 +1,9 @@
 import server/scenarios { Reply }
-import ./march_scenes { column, enroll, half_hour_on, put_population, report }
-import ./scenes { admin, holder_of, issue_key, meter_grant, researcher, tuned_to }
+import ./march_scenes { column, put_population, report }
+import ./news_scenes { audience, the_nine, watch, with_news }
+import ./scenes { researcher }
 
 with scenarios
-
-// Three homes in each region, which report for 2 March. Those in `viewers` saw all of the news.
-fn with_news(viewers: Str, scene: fn()) {
-  scenes.with_server(() => {
-    regions: List<(Str, Int)> = [("arctic", 100), ("north", 400), ("west", 600), ("south", 900)]
-    put_population("2026-01-01", regions)
-    scenes.add_program("news")
-    airing = "\{\"program\":\"news\",\"showing\":\"first\",{half_hour_on(2)}}"
-    expect admin().put("/channels/tv1/logs/2026-03-02", scenes.log_of([airing])).status() == 204
-    for (region, _) in regions {
-      for number in 1..=3 {
-        home = "{region.first_bytes(1)}{number}"
-        enroll(home, region)
-        report(home, 2, if viewers.contains(home) { tuned_to("tv1") } else { none })
-      }
-    }
-
-    scene()
-  })
-}
-
-fn watch_two_minutes(home: Str) {
-  interval = `{"panelist":"adult","start":"2026-03-02T12:00:00Z","end":"2026-03-02T12:02:00Z",`
-    + "\"source\":{tuned_to("tv1")}}"
-  meter = holder_of(issue_key(home, meter_grant(home, "tv")))
-  expect meter.put("/reports/2026-03-02", scenes.report_of([interval])).status() == 204
-}
 
 fn area(id: Str, regions: [Str]) -> Text {
   json.object().put("id", id).put("regions", regions).finish()
@@ -38,18 +12,13 @@ fn area(id: Str, regions: [Str]) -> Text {
 const far_north = area("far-north", ["north", "arctic"])
 const lowlands = area("lowlands", ["west", "south"])
 
-fn send(more: Str, day: Str = "2026-03-02") -> Reply {
-  body = "\{\"programs\":[\"news\"],\"from\":\"{day}\",\"to\":\"{day}\"{more}}"
-  researcher().post("/audience", body)
-}
-
 // Also checks that an answer is otherwise the same as the one without areas.
 fn ask(areas: [Text], day: Str = "2026-03-02") -> Reply {
-  reply = send(",\"areas\":[{areas.join(",")}]", day)
+  reply = audience(",\"areas\":[{areas.join(",")}]", day)
   if reply.status() == 200 {
     rest = reply.body.replace(",\"areas\":{reply.json_at("areas")}", "")
     expect not rest.contains("areas")
-    expect send("", day).body == rest and send(`,"areas":null`, day).body == rest
+    expect audience("", day).body == rest and audience(`,"areas":null`, day).body == rest
   }
 
   reply
@@ -62,7 +31,7 @@ fn figures(areas: [Text]) -> (Text, Text) {
 }
 
 test "an area is rounded only at the end, and areas come in the order asked" {
-  with_news("a1 a2 n1 n2 w1 w2 s1 s2 s3", () => {
+  with_news(the_nine, () => {
     reply = ask([far_north])
     expect reply.int_at("total.reach") == 1_633 and column(reply, "regions") == "67 267 400 900"
     row = `{"group":"far-north","population":500,"reach":333,"average_audience":333}`
@@ -86,7 +55,7 @@ test "its regions' viewers count together toward the threshold of each figure" {
     expect column(ask([far_north]), "regions") == "null null null 900"
     expect figures([far_north]) == ("167", "167")
 
-    watch_two_minutes("a1")
+    watch("a1", "12:00:00", "12:02:00")
     expect figures([far_north]) == ("null", "136")
 
     report("a1", 2, none)
@@ -108,7 +77,7 @@ test "an area is withheld if it would give a thin region away" {
 
 test "an area is withheld if it would give a thin area away, in that figure alone" {
   with_news("n1 w1 w2 s1 s2 s3", () => {
-    watch_two_minutes("a1")
+    watch("a1", "12:00:00", "12:02:00")
     expect figures([far_north, lowlands]) == ("null null", "136 1300")
   })
 }

@@ -1,0 +1,54 @@
+// Helpers for the scenes in which four regions watch the news on 2 March 2026.
+import server/scenarios { Reply }
+import ./march_scenes { enroll, put_population, report }
+import ./scenes { admin, holder_of, issue_key, meter_grant, researcher, tuned_to }
+
+// Together they stand for 1,633 of the 2,000 people.
+pub const the_nine = "a1 a2 n1 n2 w1 w2 s1 s2 s3"
+
+// Three homes in each region, which report for 2 March. Those in `viewers` saw all of the news,
+// which aired from noon to half past.
+pub fn with_news(viewers: Str, scene: fn()) {
+  scenes.with_server(() => {
+    regions: List<(Str, Int)> = [("arctic", 100), ("north", 400), ("west", 600), ("south", 900)]
+    put_population("2026-01-01", regions)
+    scenes.add_program("news")
+    expect put_log([news("12:00:00", "12:30:00")]).status() == 204
+    for (region, _) in regions {
+      for number in 1..=3 {
+        home = "{region.first_bytes(1)}{number}"
+        enroll(home, region)
+        report(home, 2, if viewers.contains(home) { tuned_to("tv1") } else { none })
+      }
+    }
+
+    scene()
+  })
+}
+
+fn times(start: Str, end: Str) -> Text {
+  "\"start\":\"2026-03-02T{start}Z\",\"end\":\"2026-03-02T{end}Z\""
+}
+
+// An airing. `more` has any other fields, each after a comma.
+pub fn news(start: Str, end: Str, showing: Str = "first", more: Str = "") -> Text {
+  "\{\"program\":\"news\",\"showing\":\"{showing}\",{times(start, end)}{more}}"
+}
+
+pub fn put_log(airings: [Text]) -> Reply {
+  admin().put("/channels/tv1/logs/2026-03-02", scenes.log_of(airings))
+}
+
+// Makes this interval all that each of the homes saw.
+pub fn watch(homes: Str, start: Str, end: Str, source: Text = tuned_to("tv1")) {
+  interval = "\{\"panelist\":\"adult\",{times(start, end)},\"source\":{source}}"
+  for home in homes.words() {
+    meter = holder_of(issue_key(home, meter_grant(home, "tv")))
+    expect meter.put("/reports/2026-03-02", scenes.report_of([interval])).status() == 204
+  }
+}
+
+pub fn audience(more: Str = "", day: Str = "2026-03-02") -> Reply {
+  body = "\{\"programs\":[\"news\"],\"from\":\"{day}\",\"to\":\"{day}\"{more}}"
+  researcher().post("/audience", body)
+}
