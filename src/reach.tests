@@ -1,0 +1,79 @@
+// How much of a program is enough to be reached, through the real server.
+import server/scenarios { Reply }
+import ./news_scenes { audience, news, put_log, the_nine, watch, with_news }
+import ./scenes { playing, producer, researcher }
+import ./march_scenes
+
+with scenarios
+
+fn totals_of(reply: Reply) -> Text {
+  ["reach", "program_seconds", "average_audience"].map(it => reply.json_at("total.{it}")).join(" ")
+}
+
+test "a whole airing is enough, though a repeat's fractions make the program a second longer" {
+  with_news("", () => {
+    aired = [news("12:00:00.000", "12:01:30.400"), news("18:00:00.800", "18:01:31.200", "repeat")]
+    expect put_log(aired).status() == 204
+    watch(the_nine, "11:00:00", "13:00:00")
+    expect totals_of(audience()) == "1633 91 1615"
+
+    summary = producer("newsroom").get("/programs/news/summary?from=2026-03-02&to=2026-03-02")
+    expect totals_of(summary) == "1633 91 1615"
+
+    for home in "{the_nine} a3 n3 w3".words() {
+      for day in 3..=8 { march_scenes.report(home, day, none) }
+    }
+
+    weekly = researcher().post("/weekly-reach", `{"from":"2026-03-02","weeks":1}`)
+    expect weekly.int_at("weeks.0.reach") == 1_633 and weekly.int_at("total.reach") == 1_633
+
+    watch("s1 s2", "17:00:00", "19:00:00")
+    expect totals_of(audience()) == "1633 91 1622"
+  })
+}
+
+test "playing all of it on demand is enough, whenever the player starts" {
+  with_news("", () => {
+    expect put_log([news("12:00:00.800", "12:01:31.200")]).status() == 204
+    for (start, end) in [("15:00:00.000", "15:01:30.400"), ("15:00:00.700", "15:01:31.100")] {
+      watch(the_nine, start, end, playing("news"))
+      expect audience().json_at("total.reach") == "1633"
+    }
+  })
+}
+
+fn after_noon(seconds: Int) -> Text {
+  "12:{(seconds / 60).zero_pad(2)}:{(seconds % 60).zero_pad(2)}"
+}
+
+test "enough is min_seconds, or else all but two seconds, and never under one" {
+  with_news("", () => {
+    for (length, asked, enough) in [
+      (90, "", 88),
+      (181, "", 179),
+      (1_800, "", 180),
+      (1_800, `,"min_seconds":1800`, 1_798),
+      (2, "", 1),
+    ] {
+      expect put_log([news("12:00:00", after_noon(length))]).status() == 204
+      for (seen, reach) in [(enough, "1633"), (enough - 1, "null")] {
+        watch(the_nine, "12:00:00", after_noon(seen))
+        expect audience(asked).json_at("total.reach") == reach
+      }
+    }
+  })
+}
+
+test "just missing a program isn't enough, however short it is" {
+  with_news("", () => {
+    expect put_log([news("12:00:00.500", "12:00:01.500")]).status() == 204
+    for (start, end, reach) in [
+      ("11:00:00", "12:00:00.500", "null"),
+      ("12:00:00.500", "12:00:01.500", "1633"),
+      ("12:00:01.500", "13:00:00", "null"),
+    ] {
+      watch(the_nine, start, end)
+      expect audience().json_at("total.reach") == reach
+    }
+  })
+}
