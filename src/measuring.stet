@@ -1,6 +1,6 @@
 // Brings together a period's sample, what aired and what was watched. The spec functions here say
 // what a measurement means, in terms of the stored rows alone.
-part proofs/measuring
+part fractions, proofs/measuring
 
 import ./airings { Broadcast }
 import ./broadcasts { logged }
