@@ -22,6 +22,8 @@
 9. Asking for areas changes nothing else in the answer.
 10. An area's figure, where it's shown, is the sum of its regions' figures before rounding, to the
     nearest person.
+11. Someone who saw all of a program, in one unbroken airing or playing of a second or more, is
+    reached, whatever fractions its times have. Someone who saw none of it never is.
 
 ## Other rules
 **Who is trusted**
@@ -30,8 +32,8 @@
   learn what that person watched. The keys that an admin issued outlast their own token.
 
 **Matching**
-- Three minutes of one program count toward reach, or all of a shorter one. They needn't be in a
-  row. Watching twice counts once, even toward average audience.
+- The seconds that count toward reach are of one program, and needn't be in a row. Watching twice
+  counts once, even toward average audience.
 - Catch-up has no fixed window. Viewing counts if it took place in the period that's asked about, so
   a period of eight days gives "live plus seven".
 - Average audience is over the programs' whole length. So one that runs past the last midnight, or

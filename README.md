@@ -54,8 +54,13 @@ call $(key '{"role": "researcher"}') POST /audience \
  "regions": [{"group": "north", "population": 1000, "reach": 1000, "average_audience": 750}]}
 ```
 
-**Reach** is the people who saw at least three minutes of one of the programs. **Average audience**
-is the people who saw their average second. A figure that's withheld is `null`.
+**Reach** is the people who saw enough of one of the programs. **Average audience** is the people
+who saw their average second. A figure that's withheld is `null`.
+
+Enough is `min_seconds`, which is usually 180, or the program's length less two seconds if that's
+smaller, but always at least one second. The two seconds allow for clocks that disagree, and for
+dropped fractions. If one airing of a short program is logged more than two seconds longer than
+another, those who saw only the shorter one aren't reached.
 
 ### Areas
 
@@ -128,7 +133,10 @@ and `_`. A list takes `limit` and `cursor`, and gives `items` and the `next` cur
   screen during the period, on a channel at any delay or on demand. Each second counts once, as live,
   a repeat or catch-up, on however many channels and devices it was seen.
 - **Reach** is the rounded sum of the weights of those who saw enough of one of the programs. Enough
-  is `min_seconds`, or all that has aired of it.
+  is `min_seconds`, or all but two seconds of what has aired of it, and never under a second.
+- **Someone who saw all of a program is reached,** whatever fractions the times had. That's for one
+  airing or playing of a second or more, in one interval, if no airing ran over a second past the
+  program's end. Someone who's credited with no second of the programs is never reached.
 - **Average audience** is the weighted seconds over the programs' length, rounded. It's never more
   than the people that the panelists stand for. Its live, repeat and catch-up parts add up to within
   one person of it.

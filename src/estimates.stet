@@ -7,6 +7,10 @@ import ./weighting { Cell, one_person, Weighted }
 // How much of a program counts toward reach, unless a researcher says otherwise.
 pub const usual_min_seconds = 180
 
+// Clocks never agree exactly, and fractions of a second are dropped. So someone who saw all of a
+// program may be credited with this many seconds less than its length.
+const clock_allowance = 2
+
 // A panelist's own id is only unique within their home.
 pub data Identity { home: Text, id: Text }
 
@@ -39,11 +43,15 @@ pub fn Viewer.new(
   Viewer {
     who,
     weighted,
-    is_reached: watched.any(program => program.seconds() >= min(min_seconds, program.length)),
+    is_reached: watched.any(program => program.seconds() >= enough(program.length, min_seconds)),
     live: watched.sum(program => program.live),
     repeat: watched.sum(program => program.repeat),
     catch_up: watched.sum(program => program.catch_up),
   }
+}
+
+fn enough(length: Int, min_seconds: Int) -> Int {
+  max(min(min_seconds, length - clock_allowance), 1)
 }
 
 pub spec fn stands_for(
@@ -55,7 +63,7 @@ pub spec fn stands_for(
   viewer.weighted == weighted
     and viewer.is_reached == any program in watched {
       spec seconds = program.live + program.repeat + program.catch_up
-      seconds >= min_seconds or seconds >= program.length
+      seconds > 0 and (seconds >= min_seconds or seconds >= program.length - 2)
     }
 }
 

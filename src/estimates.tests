@@ -13,11 +13,13 @@ fn viewer(weight: Int, programs: [Watched], home: Str = "h1") -> Viewer {
   )
 }
 
-test "it takes enough of one program to be reached, or all of a short one" {
+test "it takes enough of one program to be reached, or nearly all of a short one" {
   expect viewer(1, [watched(600, 60, 60, 60)]).is_reached
   expect not viewer(1, [watched(600, 179), watched(600, 179)]).is_reached
   expect viewer(1, [watched(90, 90)]).is_reached
-  expect not viewer(1, [watched(90, 89)]).is_reached
+  expect viewer(1, [watched(90, 88)]).is_reached
+  expect not viewer(1, [watched(90, 87)]).is_reached
+  expect not viewer(1, [watched(2, 0)]).is_reached
   expect not viewer(1, []).is_reached
 }
 

@@ -23,7 +23,8 @@ pub data Measurement {
   sample: ProofOnly<Sample>,
 }
 
-// A program counts toward reach once a panelist has seen `min_seconds` of it, or all of it.
+// A program counts toward reach once a panelist has seen `min_seconds` of it, or all but two
+// seconds.
 pub data Query { programs: Set<Text>, period: Period, min_seconds: Int }
 
 pub fn measure(state: State, query: Query) -> Measurement {
@@ -78,7 +79,7 @@ spec fn is_viewer(viewer: Viewer, state: State, member: Member, query: Query) ->
 spec fn saw_enough(state: State, member: Member, query: Query, program: Text) -> Bool {
   seconds = seconds_seen(state, member, query.period, program, :all_modes)
   length = length_of(logged(state, query.period.to), program)
-  seconds > 0 and (seconds >= query.min_seconds or seconds >= length)
+  seconds > 0 and (seconds >= query.min_seconds or seconds >= length - 2)
 }
 
 // Each second of the program counts once, however many channels, devices and airings it was seen

@@ -198,7 +198,8 @@ fn scale(edit people: List<Person>, total: Int, is_in: fn(Person) -> Bool) {
 fn Model.reached(self, person: Person, min_seconds: Int) -> F64 {
   is_reached = catalog.any(program => {
     seconds = person.seen.count((key, _) => key.0 == program)
-    seconds > 0 and (seconds >= min_seconds or seconds == @aired.count(key => key.0 == program))
+    missed = @aired.count(key => key.0 == program) - seconds
+    seconds > 0 and (seconds >= min_seconds or missed <= 2)
   })
 
   if is_reached { 1.0 } else { 0.0 }

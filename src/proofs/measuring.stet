@@ -131,7 +131,7 @@ proof fn tally_matches(
   require matching.is_tally(watched, seen, schedule)
 
   claim (any it in watched {
-    it.seconds_of(:all_modes) >= min(query.min_seconds, it.length)
+    it.seconds_of(:all_modes) >= min(query.min_seconds, it.length - 2)
   }) == any program in query.programs { saw_enough(state, member, query, program) }
 
   claim every counted: Counted {
