@@ -1,5 +1,6 @@
 import tasks
 import server/scenarios
+import ./news_scenes { audience, news, the_nine, watch, with_news }
 import ./scenes { add_program, airing, log_of, playout, researcher, with_server }
 
 with scenarios
@@ -64,5 +65,51 @@ test "an airing may pass midnight, but not overlap the next day's, whichever is 
     expect system.put("/channels/tv2/logs/2027-02-02", clashing).status() == 204
     expect system.put(monday, log_of([airing("film", "01T23:00:00", "02T01:00:01")])).status()
       == 409
+  })
+}
+
+fn before_break(showing: Str = "first") -> Text { news("12:00:00", "12:15:00", showing) }
+
+fn after_break(more: Str, showing: Str = "first") -> Text {
+  news("12:17:00", "12:32:00", showing, more)
+}
+
+fn length_and_average() -> (Int, Int) {
+  reply = audience()
+  (reply.int_at("total.program_seconds"), reply.int_at("total.average_audience"))
+}
+
+test "the part after a break needs its position, and a log without it changes nothing" {
+  with_news("", () => {
+    watch(the_nine, "12:00:00", "12:15:00")
+    expect news_scenes.put_log([before_break(), after_break(`,"position":900`)]).status() == 204
+    expect length_and_average() == (1_800, 817)
+
+    for unplaced in [after_break(""), after_break(`,"position":null`)] {
+      for (aired, field) in [
+        ([before_break(), unplaced], "airings[1]"),
+        ([unplaced, before_break()], "airings[0]"),
+      ] {
+        reply = news_scenes.put_log(aired)
+        expect reply.status() == 400 and reply.text_at("field") == field
+        expect length_and_average() == (1_800, 817)
+      }
+    }
+  })
+}
+
+test "a position may be 0 after a break, and elsewhere one that's left out or null is 0" {
+  with_news("", () => {
+    watch(the_nine, "12:00:00", "12:15:00")
+    null = `,"position":null`
+    for aired in [
+      [before_break(), after_break(`,"position":0`)],
+      [before_break(), after_break("", "repeat")],
+      [before_break("repeat"), after_break("", "repeat")],
+      [news("12:00:00", "12:15:00", more: null), after_break(null, "repeat")],
+    ] {
+      expect news_scenes.put_log(aired).status() == 204
+      expect length_and_average() == (900, 1_633)
+    }
   })
 }
