@@ -1,3 +1,5 @@
+import error
+import random
 import tasks
 import server/scenarios
 import ./news_scenes { audience, news, the_nine, watch, with_news }
@@ -112,4 +114,47 @@ test "a position may be 0 after a break, and elsewhere one that's left out or nu
       expect length_and_average() == (900, 1_633)
     }
   })
+}
+
+// A minute of a program, which really starts at `position`, whether or not the log says so.
+data Part { program: Text, showing: Showing, minute: Int, position: Int, gives_position: Bool }
+
+// Two programs and their repeats, in parts that interrupt each other, and listed in any order.
+fn random_parts(seed: u32) -> List<Part> {
+  var rng = random.new(seed), parts = List<Part>()
+  for minute in 0..rng.below(9) {
+    (program, showing) = (["film", "news"][rng.below(2)], Showing.all[rng.below(2)])
+    position = 60 * parts.count(it => it.program == program and it.showing == showing)
+    parts.push(Part { program, showing, minute, position, gives_position: rng.below(2) == 0 })
+  }
+
+  rng.shuffle(edit parts)
+  parts
+}
+
+fn Part.sent(self) -> Text {
+  (start, end) = ("01T12:0{@minute}:00", "01T12:0{@minute + 1}:00")
+  whole = airing(@program, start, end, @showing.name, @position)
+  if @gives_position { whole } else { whole.replace(",\"position\":{@position}", "") }
+}
+
+test "a log is refused just if a part of a first showing would be misplaced" (seed: u32) {
+  var catalog = State {}
+  for id in ["film", "news"] {
+    catalog.programs.put(id, state.Program { title: id, producer: id })
+  }
+
+  day = Date { year: 2027, month: 2, day: 1 }
+  now = day.start_of_day() + 24h
+  parts = random_parts(seed)
+  body = json.decode<LogBody>(log_of(parts.map(part => part.sent())))
+
+  at_fault =
+    parts.find_where(it => it.showing is :first and it.position > 0 and not it.gives_position)
+  if at_fault is some(i) {
+    expect read_log(catalog, day, body, now) fails e and error.field_of(e) == "airings[{i}]"
+  } else {
+    expect read_log(catalog, day, body, now).airings.map(it => Int(it.position))
+      == parts.sorted_by(it => it.minute).map(it => if it.gives_position { it.position } else { 0 })
+  }
 }
