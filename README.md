@@ -124,6 +124,11 @@ Days are in UTC, and a meter splits its intervals at midnight. Ids are 1 to 64 o
 and `_`. A list takes `limit` and `cursor`, and gives `items` and the `next` cursor. An error has
 `error`, `message` and often `field`.
 
+If a log has several `first` airings of a program, each but the earliest has to give its `position`,
+even if that's 0. Otherwise the log gets 400, with the first airing at fault as its `field`. A `null`
+counts as left out, and elsewhere that means 0. Breaks in repeats, or between two logs, aren't
+checked. A missing `position` there can shorten the program, and inflate its average audience.
+
 ## How far it's checked
 
 **Proved,** from the stored rows to the figures of any question that gets an answer:

@@ -17,13 +17,7 @@ pub fn add_routes(edit router: http.Router<Client>) {
   })
 }
 
-data AiringBody {
-  program: Name,
-  showing: Showing,
-  start: Moment,
-  end: Moment,
-  position: Position = 0,
-}
+data AiringBody { program: Name, showing: Showing, start: Moment, end: Moment, position: Position? }
 
 data LogBody is Json { airings: List<AiringBody> }
 
@@ -59,6 +53,7 @@ fn read_log(state: State, day: Date, body: LogBody, now: Moment) -> AsRunLog {
     }
   }
 
+  beginnings = beginnings_in(body)
   var aired = List<Airing>()
   for i, sent in body.airings {
     invariant aired.size == i and every j, airing in aired { is_as_sent(airing, body.airings[j]) }
@@ -69,12 +64,18 @@ fn read_log(state: State, day: Date, body: LogBody, now: Moment) -> AsRunLog {
     refusals.check(days.start_of(day) <= start < days.end_of(day), field, "must start on this day")
     refusals.check(0 < end - start <= days.seconds_per_day, field, "must last 1 second to 24 hours")
     refusals.check(sent.end <= now, field, "hasn't ended yet")
+    resumes = sent.showing is :first and beginnings.get(sent.program) != sent.start
+    refusals.check(
+      not resumes or sent.position is not none,
+      field,
+      "follows a break, so it needs a position",
+    )
     aired.push(Airing {
       program: sent.program,
       showing: sent.showing,
       start,
       end,
-      position: sent.position,
+      position: sent.position else 0,
     })
   }
 
@@ -83,10 +84,22 @@ fn read_log(state: State, day: Date, body: LogBody, now: Moment) -> AsRunLog {
   AsRunLog { airings: aired }
 }
 
+// When the earliest `first` airing of each program starts.
+fn beginnings_in(body: LogBody) -> Map<Text, Moment> {
+  var beginnings = Map<Text, Moment>()
+  for sent in body.airings {
+    if sent.showing is not :first { continue }
+    edit earliest = beginnings.get_or_insert(sent.program, sent.start)
+    earliest = min(earliest, sent.start)
+  }
+
+  beginnings
+}
+
 spec fn is_as_sent(airing: Airing, sent: AiringBody) -> Bool {
   airing.program == sent.program
     and airing.showing == sent.showing
     and airing.start == days.second_of(sent.start)
     and airing.end == days.second_of(sent.end)
-    and airing.position == sent.position
+    and airing.position == (sent.position else 0)
 }
