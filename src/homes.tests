@@ -1,4 +1,6 @@
-import server/scenarios
+import server/scenarios { Reply }
+import ./march_scenes { put_population }
+import ./news_scenes { audience, the_nine, with_news }
 import ./scenes { admin, playout, producer, researcher, with_server }
 
 with scenarios
@@ -56,5 +58,47 @@ test "a home may grow, but keeps its consent and everyone who was in it" {
     expect admin().put("/homes/h1", body_of([bo, ann], [tv])).status() == 409
     expect admin().put("/homes/h1", grown.replace("01-02", "01-03")).status() == 409
     expect admin().get("/homes/h1").body == grown
+  })
+}
+
+// Saves a home that's like s1, but in this region, and perhaps with its tenures ended.
+fn save_in(region: Str, home: Str, has_ended: Bool = false) -> Reply {
+  var body = admin().get("/homes/s1").body.replace("south", region)
+  if has_ended {
+    body = body.replace(`"tenure":{`, `"tenure":{"to":"2026-01-31",`)
+  }
+
+  admin().put("/homes/{home}", body)
+}
+
+fn refuses_region(reply: Reply) -> Bool {
+  reply.status() == 400 and reply.text_at("field") == "region"
+}
+
+test "a mistyped region is refused, and changes nothing" {
+  with_news(the_nine, () => {
+    homes = admin().get("/homes").body
+    expect refuses_region(save_in("sout", "s1")) and refuses_region(save_in("sout", "new"))
+    expect admin().get("/homes").body == homes
+    expect audience().int_at("total.reach") == 1_633
+  })
+}
+
+test "a region of any stored population will do, and a home may keep one that's gone" {
+  with_news(the_nine, () => {
+    put_population("2027-01-01", [("isles", 100)])
+    put_population("2099-01-01", [("moon", 100)])
+    for region in ["south", "isles", "moon"] { expect save_in(region, region).status() == 204 }
+
+    expect admin().delete("/populations/2027-01-01").status() == 204
+    expect save_in("isles", "isles", has_ended: true).status() == 204
+    expect refuses_region(save_in("isles", "new")) and refuses_region(save_in("isles", "s2"))
+  })
+}
+
+test "any region will do while no population is stored" {
+  with_server(() => {
+    march_scenes.enroll("s1", "south")
+    expect save_in("sout", "new").status() == 204 and save_in("sout", "s1").status() == 204
   })
 }
