@@ -90,6 +90,17 @@ pub spec fn State.is_population_on(self, day: Date, totals: Population) -> Bool 
   }
 }
 
+// Whether a home may be put in this region. Any will do while there's no population to check it by.
+pub fn State.accepts_region(self, region: Str) -> Bool {
+  claim result
+    == (@populations.entries().is_empty() or any (_, totals) in @populations.entries() {
+      any it in totals.regions { it.id == region }
+    })
+
+  stored = @populations.all().to_list()
+  stored.is_empty() or stored.any(((_, totals)) => totals.find_region(region) is not none)
+}
+
 // Each channel and day whose log has the program.
 pub fn State.logs_with(self, program: Text) -> List<(Text, Date)> {
   claim every key: (Text, Date) {
@@ -158,6 +169,16 @@ pub State is saved_state.Stored {
 
     kept_counts_once = tx.keeps_rule("each of a home's panelists has their own id", counts_once)
     proved require kept_counts_once
+
+    in_known_region = homes.all_changes(before.homes, (_, earlier, later) => {
+      not (later is some(home)
+        and earlier?.region != home.region
+        and not after.accepts_region(home.region))
+    })
+
+    kept_in_known_region =
+      tx.keeps_rule("a home is only put in a population's region", in_known_region)
+    proved require kept_in_known_region
 
     by_own_meter = reports.all_changes(before.reports, ((home, meter, _), _, report) => {
       report is none

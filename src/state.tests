@@ -1,5 +1,6 @@
 // These break the rules that routes seldom or never do, so that a lost rule is noticed.
 import ./panel { Meter, Panelist, Tenure }
+import ./population { AgeGroup, Region }
 
 fn february(day: Int) -> Date { Date.of(2027, 2, day) else panic("that's a day in February") }
 
@@ -86,5 +87,29 @@ test "a home can't list a panelist twice" {
     panelists = ids.map(id => Panelist { id, born: february(1), tenure })
     expect may_edit(_ => {}, state => state.homes.put("h1", Home { ..empty_home(), panelists }))
       == is_allowed
+  }
+}
+
+fn add_population(edit state: State, region: Name) {
+  state.populations.put(february(1), Population {
+    age_groups: [AgeGroup { from_age: 3, people: 1 }],
+    regions: [Region { id: region, people: 1 }],
+  })
+}
+
+test "a home can stay in a region that no population has, but can't be put there" {
+  for (id, region, is_allowed) in [
+    ("h1", "north", true),
+    ("h1", "south", true),
+    ("h1", "sout", false),
+    ("h2", "north", false),
+    ("h2", "south", true),
+  ] {
+    tv = Meter { id: "tv", tenure: Tenure { from: february(1), to: none } }
+    home = Home { ..empty_home(), region, meters: [tv] }
+    expect may_edit(
+      state => add_population(edit state, "south"),
+      state => state.homes.put(id, home),
+    ) == is_allowed
   }
 }
