@@ -129,6 +129,9 @@ even if that's 0. Otherwise the log gets 400, with the first airing at fault as 
 counts as left out, and elsewhere that means 0. Breaks in repeats, or between two logs, aren't
 checked. A missing `position` there can shorten the program, and inflate its average audience.
 
+A home gets 400 if no stored population, of any date, has its `region`. It's accepted anyway while no
+population is stored, or if it already has that region.
+
 ## How far it's checked
 
 **Proved,** from the stored rows to the figures of any question that gets an answer:
@@ -184,6 +187,7 @@ checked. A missing `position` there can shorten the program, and inflate its ave
 - An accepted report or log has just what was sent, in whole seconds, and a report has only its own
   day's viewing.
 - No report is saved for a day before the home's consent, and no two of a home's panelists share an id.
+- While any population is stored, no home is enrolled in, or moved to, a region that none of them has.
 
 **Where these proofs stop.** REVIEWS.md has examples of the first three.
 - **A withheld figure can often still be worked out,** even one person's viewing. That can be done by

@@ -40,7 +40,10 @@ fn show(_: Admin, home: Name) -> HomeBody {
 
 fn put_home(admin: Admin, request: Request, home: Name, body: HomeBody) -> Response {
   database.write(request, admin.caller, (state, _) => {
-    state.homes.put(home, read_home(body))
+    sent = read_home(body)
+    is_known = state.homes.get(home)?.region == sent.region or state.accepts_region(sent.region)
+    refusals.check(is_known, "region", "isn't a region of any stored population")
+    state.homes.put(home, sent)
     http.empty(204)
   })
 }

@@ -100,7 +100,8 @@ test "a period that can't be weighted is refused, with the reason" {
     expect sample_of(5, 5).text_at("field") == "regions.south"
     report(enroll("h5", "south", [("ed", 1950)])[0], [6])
     expect sample_of(6, 6).contains("can't be fitted")
-    report(enroll("h6", "nroth", [("fy", 1950)])[0], [1])
-    expect sample_of(1, 1).text_at("field") == "regions.nroth"
+    expect admin().put("/populations/2028-01-01", totals.replace("north", "isles")).status() == 204
+    report(enroll("h6", "isles", [("fy", 1950)])[0], [1])
+    expect sample_of(1, 1).text_at("field") == "regions.isles"
   })
 }
