@@ -15,6 +15,11 @@ limits src/main.stet
   only src/promises, src/research may use src/weeks.measure
   only src/promises may use src/producers.summary_for
 
+  // The store may cut off a long read, and src/questions then starts it again. The others here only
+  // read a page of a list.
+  only src/api_keys, src/homes, src/meters, src/programs, src/questions may use saved_state.Database.read
+  nobody may use store.read_state
+
   // So every figure is made where it's withheld.
   only src/results, src/weekly_results may use src/estimates.reach, src/estimates.average
   only src/weekly_results may use src/estimates.mean_reach
