@@ -25,6 +25,7 @@
 11. Someone who saw all of a program, in one unbroken airing or playing of a second or more, is
     reached, whatever fractions its times have. Someone who saw none of it never is.
 12. A refused log or home changes nothing that's stored.
+13. An answer never mixes the data of two moments.
 
 ## Other rules
 **Who is trusted**

@@ -98,6 +98,16 @@ A week that can't be measured has an `error`, and is left out of the averages. A
 the different panelists who were reached in any week, so a group that's too thin in each week may
 still be shown.
 
+### Long questions
+
+A question about a busy year can take a minute or more. Its answer comes from the data as it stood
+at one moment, and meters don't wait for it. If the store cuts it off to tidy its files, as it may
+a minute or so after a restart, it starts over by itself on the newest data, and so takes longer.
+
+It can still be interrupted, with a 503 or a 504 or no reply, if the server stops, if other requests
+leave it too little memory, or if it isn't answered in ten minutes, as when many long ones are asked
+at once. Then ask again.
+
 ## Routes
 
 | Who | Route | What it does |

@@ -17,8 +17,8 @@ limits src/main.stet
 
   // The store may cut off a long read, and src/questions then starts it again. The others here only
   // read a page of a list.
-  only src/api_keys, src/homes, src/meters, src/programs, src/questions may use saved_state.Database.read
-  nobody may use store.read_state
+  only src/questions may use store.read_state
+  only src/api_keys, src/homes, src/meters, src/programs may use saved_state.Database.read
 
   // So every figure is made where it's withheld.
   only src/results, src/weekly_results may use src/estimates.reach, src/estimates.average

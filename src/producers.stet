@@ -1,15 +1,16 @@
 // What producers ask: how one of their own programs did, without the breakdown by group.
 import json { Json }
 import settings
-import server/http { Request }
+import server/http
 import server/verbs { Verbs }
 import ./access { Client, Producer }
 import ./days { Dates, Period }
 import ./estimates { usual_min_seconds }
 import ./measuring { Query }
 import ./names { Name }
+import ./questions
 import ./results { Summary }
-import ./state { database, State }
+import ./state { State }
 import ./withholding { Threshold }
 
 pub fn add_routes(edit router: http.Router<Client>) {
@@ -18,15 +19,10 @@ pub fn add_routes(edit router: http.Router<Client>) {
 
 pub data ProgramSummary is Json { program: Text, title: Text, total: Summary }
 
-fn show_summary(
-  producer: Producer,
-  request: Request,
-  program: Name,
-  dates: Dates,
-) -> ProgramSummary {
+fn show_summary(producer: Producer, program: Name, dates: Dates) -> ProgramSummary {
   period = days.read_period(dates.from, dates.to)
   least = settings.Given<Threshold>.get()
-  database.read(request, state => summary_for(producer, state, program, period, least))
+  questions.answer(state => summary_for(producer, state, program, period, least))
 }
 
 pub fn summary_for(

@@ -2,7 +2,7 @@
 import json { Json }
 import settings
 import time { Date }
-import server/http { Request }
+import server/http
 import server/verbs { Verbs }
 import ./access { Client, Researcher }
 import ./areas { Areas }
@@ -10,9 +10,10 @@ import ./coverage { Names }
 import ./days { Dates }
 import ./estimates
 import ./measuring { Query }
+import ./questions
 import ./results { Breakdown }
 import ./sampling { Sample }
-import ./state { database, State }
+import ./state { State }
 import ./weekly_results { WeeklyReach }
 import ./weeks { WeeklyQuery }
 import ./withholding { Threshold }
@@ -35,10 +36,10 @@ data Question is Json {
   areas: Areas?,
 }
 
-fn show_audience(_: Researcher, request: Request, question: Question) -> Breakdown {
+fn show_audience(_: Researcher, question: Question) -> Breakdown {
   period = days.read_period(question.from, question.to)
   least = settings.Given<Threshold>.get()
-  database.read(request, state => {
+  questions.answer(state => {
     query = Query {
       programs: coverage.listed(state, question.programs),
       period,
@@ -83,9 +84,9 @@ data WeeklyQuestion is Json {
   min_seconds: MinSeconds = estimates.usual_min_seconds,
 }
 
-fn show_weekly_reach(_: Researcher, request: Request, question: WeeklyQuestion) -> WeeklyReach {
+fn show_weekly_reach(_: Researcher, question: WeeklyQuestion) -> WeeklyReach {
   least = settings.Given<Threshold>.get()
-  database.read(request, state => weekly_reach_of(state, question, least))
+  questions.answer(state => weekly_reach_of(state, question, least))
 }
 
 fn weekly_reach_of(state: State, question: WeeklyQuestion, least: Threshold) -> WeeklyReach {
@@ -126,9 +127,9 @@ data SampleView is Json {
   regions: List<GroupSize>,
 }
 
-fn show_sample(_: Researcher, request: Request, dates: Dates) -> SampleView {
+fn show_sample(_: Researcher, dates: Dates) -> SampleView {
   period = days.read_period(dates.from, dates.to)
-  database.read(request, state => describe(sampling.draw(state, period)))
+  questions.answer(state => describe(sampling.draw(state, period)))
 }
 
 fn describe(sample: Sample) -> SampleView {
