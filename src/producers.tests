@@ -1,5 +1,6 @@
 import server/scenarios { TestClient }
 import server/two_worlds
+import ./news_scenes { the_nine, watch, with_news }
 import ./scenes { add_program, admin, airing, log_of, producer, researcher, with_evening }
 
 with scenarios
@@ -62,6 +63,24 @@ test "a producer can't tell when another's programs aired, or who watched them" 
     for aired in [[film][..], [before, film][..], [before, film, after][..]] {
       expect admin().put("/channels/tv1/logs/2027-02-01", log_of(aired)).status() == 204
       expect seen_by(fjord) == own and seen_by(newsroom) != theirs
+    }
+  })
+}
+
+test "a summary refuses a parameter that it doesn't take, whoever's program it is" {
+  with_news("", () => {
+    watch(the_nine, "12:00:00", "12:05:00")
+    add_program("film", "fjord")
+    (newsroom, dates) = (producer("newsroom"), "from=2026-03-02&to=2026-03-02")
+    expect newsroom.get("/programs/news/summary?{dates}").int_at("total.reach") == 1_633
+
+    for (name, value) in [("min_seconds", "900"), ("region", "north")] {
+      own = newsroom.get("/programs/news/summary?{dates}&{name}={value}")
+      expect own.status() == 400 and own.text_at("field") == name
+      for other in ["film", "missing", "Not-An-Id"] {
+        reply = newsroom.get("/programs/{other}/summary?{dates}&{name}={value}")
+        expect reply.status() == 400 and reply.body == own.body
+      }
     }
   })
 }
