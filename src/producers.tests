@@ -84,3 +84,16 @@ test "a summary refuses a parameter that it doesn't take, whoever's program it i
     }
   })
 }
+
+test "a summary ignores no parameter, wherever it comes" (name: Text, value: Text?, place: u8) {
+  if name == "from" or name == "to" { return }
+  var parameters: List<Text> = ["from=2027-02-01", "to=2027-02-02"]
+  extra = name.percent_encode() + (value.map(it => "={it.percent_encode()}") else "")
+  if extra.is_empty() { return }
+  parameters.insert(place % 3, extra)
+  scenes.with_server(() => {
+    reply = producer("fjord").get("/programs/film/summary?{parameters.join("&")}")
+    expect reply.status() == 400
+    if not name.is_empty() { expect reply.text_at("field") == name }
+  })
+}
