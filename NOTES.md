@@ -126,6 +126,7 @@
   their earlier viewing.
 - A withdrawn home's id gets 409 until its viewing is erased, which takes moments. The store's files
   may hold the old bytes for a day, and backups keep them.
+- Only a summary refuses a URL parameter that it doesn't know. Other routes ignore one.
 - An admin sees no results without a researcher's or a producer's key.
 - The sizes are 366 days in a period, 53 weeks in a weekly question, 50 panelists and 50 meters in a
   home, 30 age groups and 100 regions of 100 million people each, 1 MiB for a log or a report, and

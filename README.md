@@ -123,7 +123,7 @@ at once. Then ask again.
 | Researcher | `POST /audience` | Results for `programs`, from viewing on the days `from` to `to`. `min_seconds` replaces the three minutes, and `areas` adds rows for several regions together |
 | Researcher | `POST /weekly-reach` | Each week's reach, and its average in all and by age group and region |
 | Researcher | `GET /sample?from=&to=` | How many homes and panelists count in that period |
-| Producer | `GET /programs/:program/summary?from=&to=` | The `total` for one of their own programs |
+| Producer | `GET /programs/:program/summary?from=&to=` | The `total` for one of their own programs, with the usual three minutes for reach. Any other parameter gets 400 |
 | All but meters | `GET /programs` | The catalog, with each program's genres. A producer sees only their own |
 | Anyone | `GET /healthz` | Whether it's ready |
 

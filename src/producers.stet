@@ -1,7 +1,8 @@
 // What producers ask: how one of their own programs did, without the breakdown by group.
 import json { Json }
 import settings
-import server/http
+import url
+import server/http { Request }
 import server/verbs { Verbs }
 import ./access { Client, Producer }
 import ./days { Dates, Period }
@@ -9,6 +10,7 @@ import ./estimates { usual_min_seconds }
 import ./measuring { Query }
 import ./names { Name }
 import ./questions
+import ./refusals
 import ./results { Summary }
 import ./state { State }
 import ./withholding { Threshold }
@@ -19,10 +21,25 @@ pub fn add_routes(edit router: http.Router<Client>) {
 
 pub data ProgramSummary is Json { program: Text, title: Text, total: Summary }
 
-fn show_summary(producer: Producer, program: Name, dates: Dates) -> ProgramSummary {
-  period = days.read_period(dates.from, dates.to)
+fn show_summary(
+  producer: Producer,
+  request: Request,
+  program: http.Later<Name>,
+  dates: http.Later<Dates>,
+) -> ProgramSummary {
+  check_only_dates(request)
+  (id, Dates { from, to }) = (program.read(), dates.read())
+  period = days.read_period(from, to)
   least = settings.Given<Threshold>.get()
-  questions.answer(state => summary_for(producer, state, program, period, least))
+  questions.answer(state => summary_for(producer, state, id, period, least))
+}
+
+// The library skips a parameter that it doesn't know, so the figures would answer another question.
+fn check_only_dates(request: Request) {
+  query = request.target().cut('?').1 else return
+  for url.Param { name, .. } in url.parse_query(query) {
+    refusals.check(name == "from" or name == "to", name, "isn't a parameter of a summary")
+  }
 }
 
 pub fn summary_for(

@@ -82,6 +82,12 @@ test "a summary refuses a parameter that it doesn't take, whoever's program it i
         expect reply.status() == 400 and reply.body == own.body
       }
     }
+
+    misspelled = dates.replace("from", "form")
+    expect newsroom.get("/programs/news/summary?{misspelled}").text_at("field") == "form"
+    escaped = dates.replace("from", "%66rom")
+    expect newsroom.get("/programs/news/summary?{escaped}&").status() == 200
+    expect newsroom.get("/programs/Not-An-Id/summary?{dates}").status() == 404
   })
 }
 
