@@ -1,11 +1,5 @@
 # Notes
 
-## Open questions
-- **Should researchers be free to choose any areas?** Withholding guards one answer at a time, and
-  areas make two answers easier to subtract. If three regions are thin, asking for two of them as an
-  area and then for all three can give the third's figure. Today that's allowed. Stopping it takes a
-  fixed set of areas.
-
 ## Rules that must always hold
 1. A panelist counts once toward reach, however many channels, devices and airings they watched on.
 2. Adding a program never lowers reach. Nor does covering more programs lower a weekly reach, or an
@@ -15,7 +9,8 @@
    up to the population of every age group and region.
 5. No result that rests on too few panelists is shown, or is all that's left when an answer's other
    parts are taken from their total. Each panelist counts once, however many weeks they watched.
-6. A producer sees only their own programs, and no reply shows what one home watched.
+6. A producer sees only their own programs. No reply gives a home's reports, or names a home or a
+   panelist beside their viewing.
 7. Viewing is kept only for homes that consent, and only a home's own meters can report it.
 8. A week's reach is what `POST /audience` gives for it, wherever both show it. A week that couldn't
    be measured never counts as nobody watching.
@@ -32,6 +27,8 @@
 - Admins and key holders are trusted staff. One admin manages both the homes and the keys, so they
   could issue themselves a researcher's key, ask before and after changing a panelist's tenure, and
   learn what that person watched. The keys that an admin issued outlast their own token.
+- Researchers may choose any areas, though subtracting two answers can then give a thin region away.
+  They're trusted staff, and withholding guards one answer at a time.
 
 **Matching**
 - The seconds that count toward reach are of one program, and needn't be in a row. Watching twice
@@ -80,6 +77,8 @@
   mean reach over the mean population. They're rounded only at the end, with halves going up.
 - Groups are in the first measured week's order. The population's numbers and its regions' order may
   change, but measured weeks with different age groups or regions get 409 `groups_changed`.
+- A year of it for 1,500 homes and 50,000 programs is due within 30 seconds, at about eleven
+  intervals a person a day.
 
 **Areas**
 - Only `POST /audience` takes `areas`, and they aren't stored. Each has its own id and two or more
@@ -93,6 +92,7 @@
 **Withholding**
 - Too few is fewer than 30, unless the operator sets another number. It counts viewers, whatever
   their weights, so a large group that hardly watched is withheld.
+- The threshold counts panelists, even if they share a home.
 - It guards one answer at a time, and not against someone who does the sums. Two answers can be
   subtracted, as for a popular program with and without one that had a single viewer. Where
   `GET /sample` gives the weights away, one reach can tell how many of each kind it holds. And a

@@ -3,7 +3,7 @@
 An HTTP service that matches a volunteer panel's viewing to what really aired. It weights the panel
 to the population by age group and region, and gives reach and average audience for any set of
 programs, across live, repeat and catch-up viewing. It also gives average weekly reach over as much
-as a year, by genre. NOTES.md has an open question and the finer rules.
+as a year, by genre. NOTES.md has the finer rules.
 
 ## Running it
 
@@ -218,7 +218,8 @@ src/area_results.stet, and what sums can be done with them in src/subtracting.st
 
 **Checked by the compiler:** only src/diaries.stet can read a report's intervals, and only the
 modules that answer researchers and producers can have them measured. package.stet has those limits.
-They don't stop a module from comparing whole reports, as to see whether one is empty.
+They don't stop a module from comparing whole reports, as to see whether one is empty. A question's work is
+given one state, and can't ask the store for another.
 
 **Checked on every call:** the weights of each age group and region add up to within half a person
 of its total, or the question is refused. A question also ends with a 500, and no wrong figure, if
@@ -233,6 +234,9 @@ with it.
   age groups and three regions are compared with a second-by-second model, and their weekly reach
   with a plain one. Areas are tried on up to seven regions, against a reader who subtracts.
 - Which error a refused area, week or weekly question gets, and that an unknown genre is refused.
+- That a break without its `position` is refused, and so is a summary's unknown parameter. That a
+  refused log or home changes nothing, and that just missing a program never credits a second of it.
+- That a question starts over when the store cuts it off, and that meters don't wait for it.
 - The way in and out: who may call each route, reading a question and `MIN_PANELISTS`, the age
   groups' order and names, saving a body under the right key, and writing JSON.
 - That a producer's catalog says nothing of others' programs, and that the replies to admins,
@@ -244,3 +248,5 @@ with it.
 test/full_size.py runs the built server with the largest bodies, a million airings and a stuck
 meter. slow/year.sh gives it a year of 1,500 homes, which took 0.5 GB of disk, and 4 seconds to
 answer for all 52,704 programs. Their weekly reach took 6 seconds, with each on 20 channels.
+slow/busy_year.py has 35 intervals a person a day, and asks about the year just after a restart,
+while meters write. Each question took about a minute.

@@ -1,5 +1,8 @@
 # Reviews
 
+Each describes the program as it was then. The second's bug, and items 9, 12, 13, 15 and 18, have
+since been mended. The owner has settled the others as the program answers them.
+
 ## 2027-01-08, at c5d687f
 
 **No bug was found.** These were tried on the built server:
