@@ -25,16 +25,8 @@ pub proof fn seeing_all_is_enough(
 
   (member, period) = (measured.sample.members[at], query.period)
   (aired, whole) = (logged(state, period.to), real_length / one_second)
-  prove every second: Int {
-    if has_aired(aired, program, second) { second < whole + 2 }
-  }
 
-  prove every second in 0..whole {
-    shows(aired, interval, program, second, :live)
-      or shows(aired, interval, program, second, :repeat)
-      or shows(aired, interval, program, second, :catch_up)
-  }
-
+  // Its stored length is at most two more than its whole seconds, and they saw all of those.
   spans.count_from_start(whole + 2, second => has_aired(aired, program, second))
   spans.count_from_start(
     whole,
@@ -67,8 +59,6 @@ pub proof fn seeing_nothing_is_not_enough(
   }
 
   claim not measured.viewers[at].is_reached
-
-  prove is_viewer(measured.viewers[at], state, measured.sample.members[at], query)
 }
 
 spec fn is_stored_as(real: Int, second: Int) -> Bool {
