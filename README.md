@@ -135,12 +135,12 @@ and `_`. A list takes `limit` and `cursor`, and gives `items` and the `next` cur
 `error`, `message` and often `field`.
 
 If a log has several `first` airings of a program, each but the earliest has to give its `position`,
-even if that's 0. Otherwise the log gets 400, with the first airing at fault as its `field`. A `null`
-counts as left out, and elsewhere that means 0. Breaks in repeats, or between two logs, aren't
-checked. A missing `position` there can shorten the program, and inflate its average audience.
+even if that's 0. Otherwise the log gets 400, with the first airing at fault as its `field`.
+A `null` counts as left out, and elsewhere that means 0. Breaks in repeats, or between two logs,
+aren't checked. A missing `position` there can shorten the program, and inflate its average audience.
 
-A home gets 400 if no stored population, of any date, has its `region`. It's accepted anyway while no
-population is stored, or if it already has that region.
+A home gets 400 if no stored population, of any date, has its `region`. It's accepted anyway while
+no population is stored, or if it already has that region.
 
 ## How far it's checked
 
@@ -153,8 +153,8 @@ population is stored, or if it already has that region.
 - **Reach** is the rounded sum of the weights of those who saw enough of one of the programs. Enough
   is `min_seconds`, or all but two seconds of what has aired of it, and never under a second.
 - **Someone who saw all of a program is reached,** whatever fractions the times had. That's for one
-  airing or playing of a second or more, in one interval, if no airing ran over a second past the
-  program's end. Someone who's credited with no second of the programs is never reached.
+  airing or playing of a second or more, in one interval, if all of the program is in the logs and
+  no airing ran over a second past its end. Someone who's credited with no second is never reached.
 - **Average audience** is the weighted seconds over the programs' length, rounded. It's never more
   than the people that the panelists stand for. Its live, repeat and catch-up parts add up to within
   one person of it.
@@ -197,7 +197,7 @@ population is stored, or if it already has that region.
 - An accepted report or log has just what was sent, in whole seconds, and a report has only its own
   day's viewing.
 - No report is saved for a day before the home's consent, and no two of a home's panelists share an id.
-- While any population is stored, no home is enrolled in, or moved to, a region that none of them has.
+- While any population is stored, no home is enrolled in or moved to a region that none of them has.
 
 **Where these proofs stop.** REVIEWS.md has examples of the first three.
 - **A withheld figure can often still be worked out,** even one person's viewing. That can be done by
@@ -218,8 +218,8 @@ src/area_results.stet, and what sums can be done with them in src/subtracting.st
 
 **Checked by the compiler:** only src/diaries.stet can read a report's intervals, and only the
 modules that answer researchers and producers can have them measured. package.stet has those limits.
-They don't stop a module from comparing whole reports, as to see whether one is empty. A question's work is
-given one state, and can't ask the store for another.
+They don't stop a module from comparing whole reports, as to see whether one is empty. A question's
+work is given one state, and can't ask the store for another.
 
 **Checked on every call:** the weights of each age group and region add up to within half a person
 of its total, or the question is refused. A question also ends with a 500, and no wrong figure, if
