@@ -199,7 +199,7 @@ no population is stored, or if it already has that region.
 - No report is saved for a day before the home's consent, and no two of a home's panelists share an id.
 - While any population is stored, no home is enrolled in or moved to a region that none of them has.
 
-**Where these proofs stop.** REVIEWS.md has examples of the first three.
+**Where these proofs stop:**
 - **A withheld figure can often still be worked out,** even one person's viewing. That can be done by
   subtracting two answers. Sometimes one answer is enough, by setting its age groups against its
   regions, or its reach against its average audience.
