@@ -4,8 +4,8 @@ import server/access_test { Customer }
 import server/request_search
 import server/scenarios { anonymous, kill, start }
 import ./scenes {
-  add_program, admin, airing, enroll, interval, log_of, playout, producer, report_of, researcher,
-  send_report, totals, tuned_to, with_evening, with_server,
+  admin, airing, enroll, february, interval, log_of, playout, producer, report_of, researcher,
+  send_log, send_program, send_report, totals, tuned_to, with_evening, with_server,
 }
 
 with scenarios
@@ -25,9 +25,8 @@ test "whatever fails, an acknowledged report is kept and a retry doesn't count t
   set_time_limit(5m)
   with_server(() => {
     expect admin().put("/populations/2027-01-01", totals).status() == 204
-    add_program("film")
-    log = log_of([airing("film", "01T20:00:00", "01T21:00:00")])
-    expect admin().put("/channels/tv1/logs/2027-02-01", log).status() == 204
+    send_program("film")
+    send_log("tv1", february(1), [airing("film", february(1), "20:00:00", "21:00:00")])
     homes = ["north", "south"]
     meters = homes.map(region => enroll(region, region, [("ann", 2000), ("bo", 1950)])[0])
     viewing = [interval("ann", "01T20:00:00", "01T20:30:00", tuned_to("tv1"))]
@@ -71,9 +70,8 @@ test "whatever fails, a withdrawal that was acknowledged is carried through" {
 test "unless it's set, the threshold is 30 panelists" {
   scenarios.run(main, settings: ["ADMIN_TOKENS=ada:{scenes.admin_token}"], () => {
     expect admin().put("/populations/2027-01-01", totals).status() == 204
-    add_program("film")
-    log = log_of([airing("film", "01T20:00:00", "01T21:00:00")])
-    expect admin().put("/channels/tv1/logs/2027-02-01", log).status() == 204
+    send_program("film")
+    send_log("tv1", february(1), [airing("film", february(1), "20:00:00", "21:00:00")])
     ids = List.filled_by(30, i => "p{i}")
     people = List.filled_by(30, i => (ids[i][..], 1950 + 50 * (i % 2)))
     send_report(enroll("south", "south", people)[0], 1, [])
@@ -89,10 +87,10 @@ test "unless it's set, the threshold is 30 panelists" {
 // A customer is a producer. Everyone who works for the broadcaster as a whole is staff.
 fn set_up_customer(name: Str) -> Customer {
   (program, system, analyst) = ("{name}-show", playout(), researcher())
-  add_program(program, name)
+  send_program(program, name)
   _ = admin().put("/populations/2027-01-01", totals)
   _ = system.put("/channels/{name}/logs/2027-02-01", log_of([
-    airing(program, "01T20:00:00", "01T21:00:00"),
+    airing(program, february(1), "20:00:00", "21:00:00"),
   ]))
 
   // There's one panel for all producers, so each set-up sends the same one.

@@ -1,11 +1,9 @@
 // Helpers for the scenes of March 2026, where each home has one adult and programs air at noon.
 import json
 import server/scenarios { Reply }
-import ./scenes { admin, holder_of, issue_key, meter_grant }
+import ./scenes { admin, holder_of, issue_key, march, meter_grant }
 
-pub fn march(day: Int) -> Text { "2026-03-{day.zero_pad(2)}" }
-
-pub fn half_hour_on(day: Int) -> Text {
+fn half_hour_on(day: Int) -> Text {
   "\"start\":\"{march(day)}T12:00:00Z\",\"end\":\"{march(day)}T12:30:00Z\""
 }
 

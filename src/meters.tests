@@ -1,7 +1,7 @@
 import server/scenarios { Reply, TestClient }
 import ./scenes {
-  admin, enroll, interval, issue_key, meter_grant, playing, report_of, researcher, tuned_to,
-  with_server,
+  admin, airing, enroll, february, interval, issue_key, log_of, meter_grant, playing, report_of,
+  researcher, tuned_to, with_server,
 }
 
 with scenarios
@@ -87,13 +87,13 @@ fn pry(client: TestClient, home: Str) -> List<Reply> {
     "/sample?from=2027-02-01&to=2027-02-01",
   ]
 
-  log = scenes.log_of([scenes.airing("film", "01T20:00:00", "01T21:00:00")])
+  log = log_of([airing("film", february(1), "20:00:00", "21:00:00")])
   reads.map(path => client.get(path)) + [
     client.post("/audience", `{"programs":["film"],"from":"2027-02-01","to":"2027-02-01"}`),
     client.post("/weekly-reach", `{"from":"2027-02-01","weeks":1}`),
     client.put("/homes/h1", home.replace(`"tenure":{`, `"tenure":{"to":"2027-01-31",`)),
     client.put("/homes/h1", home),
-    client.put("/channels/tv1/logs/2027-02-01", scenes.log_of([])),
+    client.put("/channels/tv1/logs/2027-02-01", log_of([])),
     client.put("/channels/tv1/logs/2027-02-01", log),
     client.put("/reports/2027-02-01", report_of([all_day, all_day])),
   ]

@@ -1,7 +1,9 @@
 // Helpers for the scenes in which four regions watch the news on 2 March 2026.
 import server/scenarios { Reply }
 import ./march_scenes { enroll, put_population, report }
-import ./scenes { admin, holder_of, issue_key, meter_grant, researcher, tuned_to }
+import ./scenes {
+  airing, holder_of, issue_key, march, meter_grant, researcher, send_log, send_program, tuned_to,
+}
 
 // Together they stand for 1,633 of the 2,000 people.
 pub const the_nine = "a1 a2 n1 n2 w1 w2 s1 s2 s3"
@@ -12,8 +14,8 @@ pub fn with_news(viewers: Str, scene: fn()) {
   scenes.with_server(() => {
     regions: List<(Str, Int)> = [("arctic", 100), ("north", 400), ("west", 600), ("south", 900)]
     put_population("2026-01-01", regions)
-    scenes.add_program("news")
-    expect put_log([news("12:00:00", "12:30:00")]).status() == 204
+    send_program("news")
+    send_log("tv1", march(2), [airing("news", march(2), "12:00:00", "12:30:00")])
     for (region, _) in regions {
       for number in 1..=3 {
         home = "{region.first_bytes(1)}{number}"
@@ -28,15 +30,6 @@ pub fn with_news(viewers: Str, scene: fn()) {
 
 fn times(start: Str, end: Str) -> Text {
   "\"start\":\"2026-03-02T{start}Z\",\"end\":\"2026-03-02T{end}Z\""
-}
-
-// An airing. `more` has any other fields, each after a comma.
-pub fn news(start: Str, end: Str, showing: Str = "first", more: Str = "") -> Text {
-  "\{\"program\":\"news\",\"showing\":\"{showing}\",{times(start, end)}{more}}"
-}
-
-pub fn put_log(airings: [Text]) -> Reply {
-  admin().put("/channels/tv1/logs/2026-03-02", scenes.log_of(airings))
 }
 
 // Makes this interval all that each of the homes saw.

@@ -2,8 +2,10 @@ import error
 import random
 import tasks
 import server/scenarios
-import ./news_scenes { audience, news, the_nine, watch, with_news }
-import ./scenes { add_program, airing, log_of, playout, researcher, with_server }
+import ./news_scenes { audience, the_nine, watch, with_news }
+import ./scenes {
+  airing, february, log_of, march, playout, researcher, send_log, send_program, with_server,
+}
 
 with scenarios
 
@@ -12,20 +14,23 @@ const tuesday = "/channels/tv1/logs/2027-02-02"
 
 test "a log is taken in any order, if its airings could have happened" {
   with_server(() => {
-    add_program("news")
+    send_program("news")
     system = playout()
-    (early, late) =
-      (airing("news", "01T18:00:00", "01T18:30:00"), airing("news", "01T18:30:00", "01T19:00:00"))
+    early = airing("news", february(1), "18:00:00", "18:30:00")
+    late = airing("news", february(1), "18:30:00", "19:00:00", position: "0")
     expect system.put(monday, log_of([late, early])).status() == 204
     expect system.put(monday, log_of([])).status() == 204
     expect researcher().put(monday, log_of([])).status() == 403
 
     for (bad, why) in [
-      (airing("film", "01T20:00:00", "01T21:00:00"), "catalog"),
-      (airing("news", "02T00:00:00", "02T01:00:00"), "start on this day"),
-      (airing("news", "01T20:00:00", "01T20:00:00"), "1 second to 24 hours"),
-      (airing("news", "01T20:00:00", "02T20:00:01"), "1 second to 24 hours"),
-      (airing("news", "01T18:29:59", "01T18:40:00"), "overlap"),
+      (airing("film", february(1), "20:00:00", "21:00:00"), "catalog"),
+      (airing("news", february(2), "00:00:00", "01:00:00"), "start on this day"),
+      (airing("news", february(1), "20:00:00", "20:00:00"), "1 second to 24 hours"),
+      (
+        airing("news", february(1), "20:00:00", "20:00:01", end_day: february(2)),
+        "1 second to 24 hours",
+      ),
+      (airing("news", february(1), "18:29:59", "18:40:00", position: "0"), "overlap"),
     ] {
       reply = system.put(monday, log_of([early, bad]))
       expect reply.status() == 400 and reply.contains(why)
@@ -35,8 +40,8 @@ test "a log is taken in any order, if its airings could have happened" {
 
 test "what's only planned is refused" {
   with_server(() => {
-    add_program("news")
-    tonight = log_of([airing("news", "01T18:00:00", "01T18:30:00").replace("-02-", "-03-")])
+    send_program("news")
+    tonight = log_of([airing("news", "2027-03-01", "18:00:00", "18:30:00")])
     system = playout()
     expect system.put("/channels/tv1/logs/2027-03-01", tonight).contains("hasn't ended")
     scenarios.wait(10h)
@@ -46,10 +51,10 @@ test "what's only planned is refused" {
 
 test "an airing may pass midnight, but not overlap the next day's, whichever is sent first" {
   with_server(() => {
-    add_program("film")
+    send_program("film")
     system = playout()
-    overrun = log_of([airing("film", "01T23:00:00", "02T01:00:00")])
-    clashing = log_of([airing("film", "02T00:59:59", "02T02:00:00")])
+    overrun = log_of([airing("film", february(1), "23:00:00", "01:00:00", end_day: february(2))])
+    clashing = log_of([airing("film", february(2), "00:59:59", "02:00:00")])
     statuses = simulate(only: [], () => tasks.map_index(2, i => {
       if i == 0 {
         system.put(monday, overrun).status()
@@ -60,20 +65,24 @@ test "an airing may pass midnight, but not overlap the next day's, whichever is 
 
     expect statuses.sorted() == [204, 409]
 
-    expect system.put(tuesday, log_of([airing("film", "02T01:00:00", "02T02:00:00")])).status()
+    expect system.put(tuesday, log_of([airing("film", february(2), "01:00:00", "02:00:00")]))
+        .status()
       == 204
     expect system.put(monday, overrun).status() == 204
     expect system.put(tuesday, clashing).status() == 409
     expect system.put("/channels/tv2/logs/2027-02-02", clashing).status() == 204
-    expect system.put(monday, log_of([airing("film", "01T23:00:00", "02T01:00:01")])).status()
-      == 409
+    expect system.put(monday, log_of([
+      airing("film", february(1), "23:00:00", "01:00:01", end_day: february(2)),
+    ])).status() == 409
   })
 }
 
-fn before_break(showing: Str = "first") -> Text { news("12:00:00", "12:15:00", showing) }
+fn before_break(showing: Str = "first") -> Text {
+  airing("news", march(2), "12:00:00", "12:15:00", showing)
+}
 
-fn after_break(more: Str, showing: Str = "first") -> Text {
-  news("12:17:00", "12:32:00", showing, more)
+fn after_break(position: Str?, showing: Str = "first") -> Text {
+  airing("news", march(2), "12:17:00", "12:32:00", showing, position)
 }
 
 fn length_and_average() -> (Int, Int) {
@@ -84,15 +93,15 @@ fn length_and_average() -> (Int, Int) {
 test "the part after a break needs its position, and a log without it changes nothing" {
   with_news("", () => {
     watch(the_nine, "12:00:00", "12:15:00")
-    expect news_scenes.put_log([before_break(), after_break(`,"position":900`)]).status() == 204
+    send_log("tv1", march(2), [before_break(), after_break("900")])
     expect length_and_average() == (1_800, 817)
 
-    for unplaced in [after_break(""), after_break(`,"position":null`)] {
+    for unplaced in [after_break(none), after_break("null")] {
       for (aired, field) in [
         ([before_break(), unplaced], "airings[1]"),
         ([unplaced, before_break()], "airings[0]"),
       ] {
-        reply = news_scenes.put_log(aired)
+        reply = playout().put("/channels/tv1/logs/{march(2)}", log_of(aired))
         expect reply.status() == 400 and reply.text_at("field") == field
         expect length_and_average() == (1_800, 817)
       }
@@ -103,14 +112,16 @@ test "the part after a break needs its position, and a log without it changes no
 test "a position may be 0 after a break, and elsewhere one that's left out or null is 0" {
   with_news("", () => {
     watch(the_nine, "12:00:00", "12:15:00")
-    null = `,"position":null`
     for aired in [
-      [before_break(), after_break(`,"position":0`)],
-      [before_break(), after_break("", "repeat")],
-      [before_break("repeat"), after_break("", "repeat")],
-      [news("12:00:00", "12:15:00", more: null), after_break(null, "repeat")],
+      [before_break(), after_break("0")],
+      [before_break(), after_break(none, "repeat")],
+      [before_break("repeat"), after_break(none, "repeat")],
+      [
+        airing("news", march(2), "12:00:00", "12:15:00", position: "null"),
+        after_break("null", "repeat"),
+      ],
     ] {
-      expect news_scenes.put_log(aired).status() == 204
+      send_log("tv1", march(2), aired)
       expect length_and_average() == (900, 1_633)
     }
   })
@@ -133,9 +144,9 @@ fn random_parts(seed: u32) -> List<Part> {
 }
 
 fn Part.sent(self) -> Text {
-  (start, end) = ("01T12:0{@minute}:00", "01T12:0{@minute + 1}:00")
-  whole = airing(@program, start, end, @showing.name, @position)
-  if @gives_position { whole } else { whole.replace(",\"position\":{@position}", "") }
+  (start, end) = ("12:0{@minute}:00", "12:0{@minute + 1}:00")
+  position: Text? = if @gives_position { "{@position}" } else { none }
+  airing(@program, february(1), start, end, @showing.name, position)
 }
 
 test "a log is refused just if a part of a first showing would be misplaced" (seed: u32) {

@@ -1,7 +1,9 @@
 import server/scenarios { TestClient }
 import server/two_worlds
 import ./news_scenes { the_nine, watch, with_news }
-import ./scenes { add_program, admin, airing, log_of, producer, researcher, with_evening }
+import ./scenes {
+  admin, airing, february, producer, researcher, send_log, send_program, with_evening,
+}
 
 with scenarios
 
@@ -25,7 +27,7 @@ test "another producer's program looks as if it didn't exist" {
     theirs = fjord.get(summary_of("news"))
     expect theirs.status() == 404 and theirs.body == fjord.get(summary_of("nothing")).body
 
-    add_program("film", "newsroom")
+    send_program("film", "newsroom")
     expect fjord.get(summary_of("film")).status() == 404
     expect scenes.playout().get(summary_of("film")).status() == 403
   })
@@ -36,7 +38,7 @@ test "a producer can't tell that another has a program" {
   set_time_limit(5m)
   secret = each("drama", "game", "weather")
   two_worlds.run(scenes.with_server, worlds => {
-    for id in ["film", "quiz"] { add_program(id, "fjord") }
+    for id in ["film", "quiz"] { send_program(id, "fjord") }
     _ = worlds.secretly(owner: producer("newsroom"), outsiders: [producer("fjord")], () => {
       admin().put("/programs/{secret}", `{"title":"The Secret","producer":"newsroom"}`)
     })
@@ -57,11 +59,11 @@ test "a producer can't tell when another's programs aired, or who watched them" 
     (own, theirs) = (seen_by(fjord), seen_by(newsroom))
     expect own[0].0 == 200
 
-    film = airing("film", "01T20:00:00", "01T21:00:00")
-    before = airing("unaired", "01T19:00:00", "01T20:00:00")
-    after = airing("news", "01T21:00:00", "01T22:00:00", "repeat")
+    film = airing("film", february(1), "20:00:00", "21:00:00")
+    before = airing("unaired", february(1), "19:00:00", "20:00:00")
+    after = airing("news", february(1), "21:00:00", "22:00:00", "repeat")
     for aired in [[film][..], [before, film][..], [before, film, after][..]] {
-      expect admin().put("/channels/tv1/logs/2027-02-01", log_of(aired)).status() == 204
+      send_log("tv1", february(1), aired)
       expect seen_by(fjord) == own and seen_by(newsroom) != theirs
     }
   })
@@ -70,7 +72,7 @@ test "a producer can't tell when another's programs aired, or who watched them" 
 test "a summary refuses a parameter that it doesn't take, whoever's program it is" {
   with_news("", () => {
     watch(the_nine, "12:00:00", "12:05:00")
-    add_program("film", "fjord")
+    send_program("film", "fjord")
     (newsroom, dates) = (producer("newsroom"), "from=2026-03-02&to=2026-03-02")
     expect newsroom.get("/programs/news/summary?{dates}").int_at("total.reach") == 1_633
 

@@ -1,6 +1,5 @@
-import json
-import server/scenarios { Reply, anonymous, kill, start }
-import ./scenes { add_program, admin, playout, producer, researcher, with_server }
+import server/scenarios { anonymous, kill, start }
+import ./scenes { admin, playout, producer, program_of, researcher, send_program, with_server }
 
 with scenarios
 
@@ -19,8 +18,8 @@ test "playout and admins add programs, and nobody else can" {
 
 test "a producer's list has only their own programs, on every page" {
   with_server(() => {
-    for id in ["a", "c"] { add_program(id, "fjord") }
-    for id in ["b", "d"] { add_program(id, "newsroom") }
+    for id in ["a", "c"] { send_program(id, "fjord") }
+    for id in ["b", "d"] { send_program(id, "newsroom") }
     expect researcher().get("/programs").int_at("items.size") == 4
 
     fjord = producer("fjord")
@@ -34,7 +33,7 @@ test "a producer's list has only their own programs, on every page" {
 
 test "all but meters may list programs" {
   with_server(() => {
-    add_program("news")
+    send_program("news")
     for client in [admin(), playout(), researcher(), producer("newsroom")] {
       expect client.get("/programs").int_at("items.size") == 1
     }
@@ -44,19 +43,14 @@ test "all but meters may list programs" {
   })
 }
 
-fn save_with(genres: [Text]) -> Reply {
-  body = json.object().put("title", "The Film").put("producer", "fjord").put("genres", genres)
-  admin().put("/programs/film", body.finish())
-}
-
 test "the catalog shows a program's genres, until it's saved without them" {
   with_server(() => {
-    expect save_with(["nordic", "drama"]).status() == 204
+    send_program("film", "fjord", ["nordic", "drama"])
     kill()
     start([])
     expect producer("fjord").get("/programs").json_at("items.0.genres") == `["nordic","drama"]`
 
-    add_program("film")
+    send_program("film")
     expect researcher().get("/programs").json_at("items.0.genres") == "[]"
   })
 }
@@ -64,12 +58,15 @@ test "the catalog shows a program's genres, until it's saved without them" {
 test "a program has up to ten genres, which are distinct ids" {
   with_server(() => {
     eleven = List.filled_by(11, i => "genre-{i}")
-    expect save_with([]).status() == 204 and save_with(eleven[..10]).status() == 204
-    for (reply, field) in [
-      (save_with(eleven), "genres"),
-      (save_with(["news", "drama", "news"]), "genres"),
-      (save_with(["news", "Drama"]), "genres[1]"),
-    ] {
+    send_program("film", genres: [])
+    send_program("film", genres: copy eleven[..10])
+    refused: List<(List<Text>, Str)> = [
+      (eleven, "genres"),
+      (["news", "drama", "news"], "genres"),
+      (["news", "Drama"], "genres[1]"),
+    ]
+    for (genres, field) in refused {
+      reply = admin().put("/programs/film", program_of("film", genres: genres))
       expect reply.status() == 400 and reply.text_at("field") == field
     }
 

@@ -1,8 +1,8 @@
 // How much of a program is enough to be reached, through the real server.
 import server/scenarios { Reply }
-import ./news_scenes { audience, news, put_log, the_nine, watch, with_news }
-import ./scenes { playing, producer, researcher }
 import ./march_scenes
+import ./news_scenes { audience, the_nine, watch, with_news }
+import ./scenes { airing, march, playing, producer, researcher, send_log }
 
 with scenarios
 
@@ -12,8 +12,11 @@ fn totals_of(reply: Reply) -> Text {
 
 test "a whole airing is enough, though a repeat's fractions make the program a second longer" {
   with_news("", () => {
-    aired = [news("12:00:00.000", "12:01:30.400"), news("18:00:00.800", "18:01:31.200", "repeat")]
-    expect put_log(aired).status() == 204
+    aired = [
+      airing("news", march(2), "12:00:00.000", "12:01:30.400"),
+      airing("news", march(2), "18:00:00.800", "18:01:31.200", "repeat"),
+    ]
+    send_log("tv1", march(2), aired)
     watch(the_nine, "11:00:00", "13:00:00")
     expect totals_of(audience()) == "1633 91 1615"
 
@@ -34,7 +37,7 @@ test "a whole airing is enough, though a repeat's fractions make the program a s
 
 test "playing all of it on demand is enough, whenever the player starts" {
   with_news("", () => {
-    expect put_log([news("12:00:00.800", "12:01:31.200")]).status() == 204
+    send_log("tv1", march(2), [airing("news", march(2), "12:00:00.800", "12:01:31.200")])
     for (start, end) in [("15:00:00.000", "15:01:30.400"), ("15:00:00.700", "15:01:31.100")] {
       watch(the_nine, start, end, playing("news"))
       expect audience().json_at("total.reach") == "1633"
@@ -55,7 +58,7 @@ test "enough is min_seconds, or else all but two seconds, and never under one" {
       (1_800, `,"min_seconds":1800`, 1_798),
       (2, "", 1),
     ] {
-      expect put_log([news("12:00:00", after_noon(length))]).status() == 204
+      send_log("tv1", march(2), [airing("news", march(2), "12:00:00", after_noon(length))])
       for (seen, reach) in [(enough, "1633"), (enough - 1, "null")] {
         watch(the_nine, "12:00:00", after_noon(seen))
         expect audience(asked).json_at("total.reach") == reach
@@ -66,7 +69,7 @@ test "enough is min_seconds, or else all but two seconds, and never under one" {
 
 test "just missing a program isn't enough, however short it is" {
   with_news("", () => {
-    expect put_log([news("12:00:00.500", "12:00:01.500")]).status() == 204
+    send_log("tv1", march(2), [airing("news", march(2), "12:00:00.500", "12:00:01.500")])
     for (start, end, reach) in [
       ("11:00:00", "12:00:00.500", "null"),
       ("12:00:00.500", "12:00:01.500", "1633"),

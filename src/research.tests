@@ -1,5 +1,5 @@
 import server/scenarios { Reply }
-import ./scenes { admin, airing, log_of, playout, producer, researcher, with_evening }
+import ./scenes { admin, airing, february, log_of, playout, producer, researcher, with_evening }
 
 with scenarios
 
@@ -63,7 +63,7 @@ test "a group with too few viewers is withheld, and can't be had from the total"
 
 test "a corrected log changes what earlier reports are credited to" {
   with_evening(() => {
-    log = log_of([airing("unaired", "01T19:00:00", "01T19:15:00")])
+    log = log_of([airing("unaired", february(1), "19:00:00", "19:15:00")])
     expect playout().put("/channels/tv1/logs/2027-02-01", log).status() == 204
     expect ask(`["unaired"]`).int_at("total.reach") == 4_600
     expect ask(`["news"]`).json_at("total.reach") == "null"

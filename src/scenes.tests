@@ -10,6 +10,9 @@ pub fn with_server(scene: fn()) {
   scenarios.run(main.main, settings: ["ADMIN_TOKENS=ada:{admin_token}", "MIN_PANELISTS=2"], scene)
 }
 
+pub fn february(day: Int) -> Text { "2027-02-{day.zero_pad(2)}" }
+pub fn march(day: Int) -> Text { "2026-03-{day.zero_pad(2)}" }
+
 pub fn admin() -> TestClient {
   as_user("ada").with_header("authorization", "Bearer {admin_token}")
 }
@@ -29,29 +32,40 @@ pub fn producer(name: Str) -> TestClient {
   holder_of(issue_key(name, json.object().put("role", "producer").put("producer", name).finish()))
 }
 
-pub fn add_program(id: Str, made_by: Str = "newsroom") {
-  body = json.object().put("title", "The {id}").put("producer", made_by).finish()
-  expect admin().put("/programs/{id}", body).status() == 204
+pub fn program_of(id: Str, made_by: Str = "newsroom", genres: List<Text>? = none) -> Text {
+  var body = json.object().put("title", "The {id}").put("producer", made_by)
+  if genres is some(listed) { body = body.put("genres", listed) }
+  body.finish()
 }
 
-// Times are in February 2027, and begin with the day, as in "01T18:00:00".
+pub fn send_program(id: Str, made_by: Str = "newsroom", genres: List<Text>? = none) {
+  expect admin().put("/programs/{id}", program_of(id, made_by, genres)).status() == 204
+}
+
+// Times are in UTC, as in "18:00:00". `position` is JSON, so that it can be null.
 pub fn airing(
   program: Str,
+  day: Str,
   start: Str,
   end: Str,
   showing: Str = "first",
-  position: Int = 0,
+  position: Str? = none,
+  end_day: Str? = none,
 ) -> Text {
-  json.object()
-    .put("program", program)
-    .put("showing", showing)
-    .put("start", "2027-02-{start}Z")
-    .put("end", "2027-02-{end}Z")
-    .put("position", position)
-    .finish()
+  var fields = stretch(day, start, end, end_day).put("program", program).put("showing", showing)
+  if position is some(given) { fields = fields.raw("position", given) }
+  fields.finish()
 }
 
-pub fn log_of(airings: [Text]) -> Text { "\{\"airings\":[{airings.join(",")}]}" }
+fn stretch(day: Str, start: Str, end: Str, end_day: Str?) -> json.Writer {
+  json.object().put("start", "{day}T{start}Z").put("end", "{end_day else day}T{end}Z")
+}
+
+pub fn log_of(airings: [Text]) -> Text { json.object().raw_list("airings", airings).finish() }
+
+pub fn send_log(channel: Str, day: Str, airings: [Text]) {
+  expect admin().put("/channels/{channel}/logs/{day}", log_of(airings)).status() == 204
+}
 
 pub fn meter_grant(home: Str, meter: Str) -> Text {
   json.object().put("role", "meter").put("home", home).put("meter", meter).finish()
@@ -99,15 +113,15 @@ pub const totals: Text =
 pub fn with_evening(scene: fn()) {
   with_server(() => {
     expect admin().put("/populations/2027-01-01", totals).status() == 204
-    add_program("film", "fjord")
-    for id in ["news", "unaired"] { add_program(id) }
+    send_program("film", "fjord")
+    for id in ["news", "unaired"] { send_program(id) }
     first = [
-      airing("news", "01T19:00:00", "01T19:15:00"),
-      airing("film", "01T20:00:00", "01T21:00:00"),
+      airing("news", february(1), "19:00:00", "19:15:00"),
+      airing("film", february(1), "20:00:00", "21:00:00"),
     ]
-    again = [airing("film", "02T10:00:00", "02T11:00:00", "repeat")]
-    expect admin().put("/channels/tv1/logs/2027-02-01", log_of(first)).status() == 204
-    expect admin().put("/channels/tv2/logs/2027-02-02", log_of(again)).status() == 204
+    again = [airing("film", february(2), "10:00:00", "11:00:00", "repeat")]
+    send_log("tv1", february(1), first)
+    send_log("tv2", february(2), again)
 
     people = [("ann", 2000), ("bo", 1950)]
     for home in ["n1", "n2"] {

@@ -1,21 +1,19 @@
 import json
 import server/scenarios { Reply }
-import ./march_scenes { column, enroll, half_hour_on, march, put_population, report }
-import ./scenes { admin, holder_of, issue_key, meter_grant, playout, producer, researcher }
+import ./march_scenes { column, enroll, put_population, report }
+import ./scenes {
+  admin, airing, holder_of, issue_key, march, meter_grant, playout, producer, researcher, send_log,
+  send_program,
+}
 
 with scenarios
-
-fn save_program(id: Str, genres: [Str]) {
-  body = json.object().put("title", id).put("producer", "newsroom").put("genres", genres).finish()
-  expect admin().put("/programs/{id}", body).status() == 204
-}
 
 // Five homes of one adult, whose meters report from 2 to 22 March, except as `unsent` says. While
 // all report, a northerner stands for 200 people and a southerner for 300.
 fn with_march(unsent: [(Str, Int)], scene: fn()) {
   scenes.with_server(() => {
     put_population("2026-01-01", [("north", 400), ("south", 900)])
-    aired: List<(Text, List<Str>, Int, List<Str>)> = [
+    aired: List<(Text, List<Text>, Int, List<Str>)> = [
       ("news-1", ["news"], 2, ["n1", "n2", "s1", "s2"]),
       ("film", ["drama", "nordic"], 3, ["s1", "s3"]),
       ("news-2", ["news"], 9, ["n1", "s1", "s2"]),
@@ -23,9 +21,8 @@ fn with_march(unsent: [(Str, Int)], scene: fn()) {
     ]
 
     for (id, genres, day, _) in aired {
-      save_program(id, genres)
-      airing = "\{\"program\":\"{id}\",\"showing\":\"first\",{half_hour_on(day)}}"
-      expect admin().put("/channels/tv1/logs/{march(day)}", scenes.log_of([airing])).status() == 204
+      send_program(id, genres: genres)
+      send_log("tv1", march(day), [airing(id, march(day), "12:00:00", "12:30:00")])
     }
 
     for home in ["n1", "n2", "s1", "s2", "s3"] {
@@ -78,7 +75,7 @@ test "with neither list a question covers the catalog, and with both it covers b
     expect ask(`,"genres":["news","drama","nordic"]`).body == all.body
 
     // The present genres apply to past weeks.
-    save_program("film", ["news"])
+    send_program("film", genres: ["news"])
     expect ask().body == all.body
   })
 }
