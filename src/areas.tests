@@ -1,7 +1,7 @@
 import server/scenarios { Reply }
-import ./march_scenes { column, put_population, report }
-import ./news_scenes { audience, the_nine, watch, with_news }
-import ./scenes { researcher }
+import ./march_scenes { column, put_population }
+import ./news_scenes { audience, the_nine, with_news }
+import ./scenes { interval, march, researcher, send_report }
 
 with scenarios
 
@@ -55,10 +55,10 @@ test "its regions' viewers count together toward the threshold of each figure" {
     expect column(ask([far_north]), "regions") == "null null null 900"
     expect figures([far_north]) == ("167", "167")
 
-    watch("a1", "12:00:00", "12:02:00")
+    send_report("a1", march(2), [interval("adult", march(2), "12:00:00", "12:02:00")])
     expect figures([far_north]) == ("null", "136")
 
-    report("a1", 2, none)
+    send_report("a1", march(2), [])
     expect ask([far_north]).json_at("areas")
       == `[{"group":"far-north","population":500,"reach":null,"average_audience":null}]`
   })
@@ -77,7 +77,7 @@ test "an area is withheld if it would give a thin region away" {
 
 test "an area is withheld if it would give a thin area away, in that figure alone" {
   with_news("n1 w1 w2 s1 s2 s3", () => {
-    watch("a1", "12:00:00", "12:02:00")
+    send_report("a1", march(2), [interval("adult", march(2), "12:00:00", "12:02:00")])
     expect figures([far_north, lowlands]) == ("null null", "136 1300")
   })
 }

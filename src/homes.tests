@@ -1,7 +1,7 @@
 import server/scenarios { Reply }
 import ./march_scenes { put_population }
 import ./news_scenes { audience, the_nine, with_news }
-import ./scenes { admin, playout, producer, researcher, with_server }
+import ./scenes { admin, enroll, playout, producer, researcher, with_server }
 
 with scenarios
 
@@ -98,7 +98,7 @@ test "a region of any stored population will do, and a home may keep one that's 
 
 test "any region will do while no population is stored" {
   with_server(() => {
-    march_scenes.enroll("s1", "south")
+    enroll("s1", "south")
     expect save_in("sout", "new").status() == 204 and save_in("sout", "s1").status() == 204
   })
 }

@@ -4,8 +4,9 @@ import server/access_test { Customer }
 import server/request_search
 import server/scenarios { anonymous, kill, start }
 import ./scenes {
-  admin, airing, enroll, february, interval, log_of, playout, producer, report_of, researcher,
-  send_log, send_program, send_report, totals, tuned_to, with_evening, with_server,
+  admin, airing, ann_and_bo, enroll, february, interval, log_of, meter_of, playout, producer,
+  report_of, researcher, send_log, send_program, send_report, totals, tuned_to, with_evening,
+  with_server,
 }
 
 with scenarios
@@ -28,8 +29,9 @@ test "whatever fails, an acknowledged report is kept and a retry doesn't count t
     send_program("film")
     send_log("tv1", february(1), [airing("film", february(1), "20:00:00", "21:00:00")])
     homes = ["north", "south"]
-    meters = homes.map(region => enroll(region, region, [("ann", 2000), ("bo", 1950)])[0])
-    viewing = [interval("ann", "01T20:00:00", "01T20:30:00", tuned_to("tv1"))]
+    for home in homes { enroll(home, home, ann_and_bo) }
+    meters = homes.map(home => meter_of(home))
+    viewing = [interval("ann", february(1), "20:00:00", "20:30:00")]
 
     replies = simulate(
       () => tasks.map_index(2, i => meters[i].put("/reports/2027-02-01", report_of(viewing)))
@@ -41,7 +43,10 @@ test "whatever fails, an acknowledged report is kept and a retry doesn't count t
       if reply.end is :status(204) { expect not missing.contains(homes[i]) }
     }
 
-    for meter in meters { send_report(meter, 1, viewing) }
+    for meter in meters {
+      expect meter.put("/reports/2027-02-01", report_of(viewing)).status() == 204
+    }
+
     result = researcher().post("/audience", question)
     expect result.int_at("total.reach") == 6_000
       and result.int_at("total.average_audience") == 3_000
@@ -51,8 +56,8 @@ test "whatever fails, an acknowledged report is kept and a retry doesn't count t
 test "whatever fails, a withdrawal that was acknowledged is carried through" {
   set_time_limit(5m)
   with_server(() => {
-    tv = enroll("h1", "north", [("ann", 2000)])[0]
-    send_report(tv, 1, [])
+    enroll("h1", "north", [("ann", "2000-06-01")])
+    send_report("h1", february(1), [])
     home = admin().get("/homes/h1").body
     reply = simulate(() => {
       withdrawn = admin().delete("/homes/h1")
@@ -73,12 +78,13 @@ test "unless it's set, the threshold is 30 panelists" {
     send_program("film")
     send_log("tv1", february(1), [airing("film", february(1), "20:00:00", "21:00:00")])
     ids = List.filled_by(30, i => "p{i}")
-    people = List.filled_by(30, i => (ids[i][..], 1950 + 50 * (i % 2)))
-    send_report(enroll("south", "south", people)[0], 1, [])
-    tv = enroll("north", "north", people)[0]
-    viewing = ids.map(id => interval(id, "01T20:00:00", "01T21:00:00", tuned_to("tv1")))
+    people = List.filled_by(30, i => (ids[i][..], ann_and_bo[i % 2].1))
+    enroll("south", "south", people)
+    send_report("south", february(1), [])
+    enroll("north", "north", people)
+    viewing = ids.map(id => interval(id, february(1), "20:00:00", "21:00:00"))
     for (count, reach) in [(29, "null"), (30, "3000")] {
-      send_report(tv, 1, viewing[..count])
+      send_report("north", february(1), viewing[..count])
       expect researcher().post("/audience", question).json_at("total.reach") == reach
     }
   })
@@ -94,13 +100,13 @@ fn set_up_customer(name: Str) -> Customer {
   ]))
 
   // There's one panel for all producers, so each set-up sends the same one.
-  meters =
-    ["north", "south"].map(region => enroll(region, region, [("ann", 2000), ("bo", 1950)])[0])
-  viewing = access_test.names.map(it => interval("ann", "01T20:00:00", "01T20:30:00", tuned_to(it)))
-  for meter in meters {
-    send_report(meter, 1, viewing)
-    for day in 2..=7 { send_report(meter, day, []) }
-  }
+  for home in ["north", "south"] { enroll(home, home, ann_and_bo) }
+  viewing =
+    access_test.names.map(it => interval("ann", february(1), "20:00:00", "20:30:00", tuned_to(it)))
+  send_report("north south", february(1), viewing)
+  for day in 2..=7 { send_report("north south", february(day), []) }
+  meter = meter_of("north")
+  expect meter.put("/reports/2027-02-01", report_of(viewing)).status() == 204
 
   gone = admin().get("/homes/north").body.replace(`"tenure":{`, `"tenure":{"to":"2027-01-31",`)
   expect admin().put("/homes/{name}-gone", gone).status() == 204
@@ -117,7 +123,7 @@ fn set_up_customer(name: Str) -> Customer {
   spare = scenes.issue_key(name, "\{\"role\":\"producer\",\"producer\":\"{name}\"}")
   Customer {
     people: [maker],
-    staff: [admin(), system, analyst, meters[0]],
+    staff: [admin(), system, analyst, meter],
     staff_only: [
       "/audience",
       "/channels/*",
@@ -133,7 +139,7 @@ fn set_up_customer(name: Str) -> Customer {
     refused: [
       (system, "/* except /programs /programs/:program /channels/* /healthz"),
       (analyst, "/* except /programs /audience /sample /weekly-reach /healthz"),
-      (meters[0], "/* except /reports/* /healthz"),
+      (meter, "/* except /reports/* /healthz"),
     ],
     leavers: [
       (scenes.holder_of(spare), admin().new_request("DELETE", "/keys/{spare.text_at("id")}", "")),

@@ -1,27 +1,34 @@
 import server/scenarios { Reply, TestClient }
 import ./scenes {
-  admin, airing, enroll, february, interval, issue_key, log_of, meter_grant, playing, report_of,
-  researcher, tuned_to, with_server,
+  admin, airing, enroll, february, interval, issue_key, log_of, meter_grant, meter_of, playing,
+  report_of, researcher, send_report, tuned_to, with_server,
 }
 
 with scenarios
 
 test "a meter reports what its own home's panelists watched within the day" {
   with_server(() => {
-    tv = enroll("h1", "north", [("ann", 1980)])[0]
-    _ = enroll("h2", "north", [("bo", 1980)])
-    all_day = interval("ann", "01T00:00:00", "02T00:00:00", tuned_to("tv1"))
-    on_demand = interval("ann", "01T10:00:00.2", "01T10:00:00.7", playing("news", 60))
+    enroll("h1", "north", [("ann", "1980-06-01")])
+    tv = meter_of("h1")
+    enroll("h2", "north", [("bo", "1980-06-01")])
+    all_day = interval("ann", february(1), "00:00:00", "00:00:00", end_day: february(2))
+    on_demand = interval("ann", february(1), "10:00:00.2", "10:00:00.7", playing("news", 60))
     expect tv.put("/reports/2027-02-01", report_of([all_day, on_demand])).status() == 204
     expect tv.put("/reports/2027-02-02", report_of([])).status() == 204
 
     for (bad, why) in [
-      (interval("bo", "01T18:00:00", "01T19:00:00", tuned_to("tv1")), "panelists"),
-      (interval("ann", "01T19:00:00", "01T18:00:00", tuned_to("tv1")), "ends before"),
-      (interval("ann", "01T23:00:00", "02T00:00:01", tuned_to("tv1")), "within the day"),
-      (all_day.replace("02-01T00:00:00", "01-31T23:59:59"), "within the day"),
-      (interval("ann", "01T18:00:00", "01T19:00:00", tuned_to("tv1", -1)), "delay_seconds"),
-      (interval("ann", "01T18:00:00", "01T19:00:00", playing("news", -1)), "position"),
+      (interval("bo", february(1), "18:00:00", "19:00:00"), "panelists"),
+      (interval("ann", february(1), "19:00:00", "18:00:00"), "ends before"),
+      (
+        interval("ann", february(1), "23:00:00", "00:00:01", end_day: february(2)),
+        "within the day",
+      ),
+      (
+        interval("ann", "2027-01-31", "23:59:59", "00:00:00", end_day: february(2)),
+        "within the day",
+      ),
+      (interval("ann", february(1), "18:00:00", "19:00:00", tuned_to("tv1", -1)), "delay_seconds"),
+      (interval("ann", february(1), "18:00:00", "19:00:00", playing("news", -1)), "position"),
     ] {
       reply = tv.put("/reports/2027-02-01", report_of([all_day, bad]))
       expect reply.status() == 400 and reply.contains(why)
@@ -31,10 +38,11 @@ test "a meter reports what its own home's panelists watched within the day" {
 
 test "intervals may overlap, but not without end" {
   with_server(() => {
-    tv = enroll("h1", "north", [("ann", 1980), ("bo", 1980)])[0]
-    all_day = interval("ann", "01T00:00:00", "02T00:00:00", tuned_to("tv1"))
+    enroll("h1", "north", [("ann", "1980-06-01"), ("bo", "1980-06-01")])
+    tv = meter_of("h1")
+    all_day = interval("ann", february(1), "00:00:00", "00:00:00", end_day: february(2))
     for (panelist, status) in [("bo", 204), ("ann", 400)] {
-      one_more = interval(panelist, "01T10:00:00", "01T10:00:01", tuned_to("tv1"))
+      one_more = interval(panelist, february(1), "10:00:00", "10:00:01")
       expect tv.put("/reports/2027-02-01", report_of([all_day, all_day, one_more])).status()
         == status
     }
@@ -43,7 +51,8 @@ test "intervals may overlap, but not without end" {
 
 test "a report is refused before the meter's tenure, and until its day is over" {
   with_server(() => {
-    tv = enroll("h1", "north", [("ann", 1980)])[0]
+    enroll("h1", "north", [("ann", "1980-06-01")], from: "2027-01-01")
+    tv = meter_of("h1")
     expect tv.put("/reports/2026-12-31", report_of([])).text_at("error") == "not_in_service"
     expect tv.put("/reports/2027-01-01", report_of([])).status() == 204
     expect tv.put("/reports/9999-12-31", report_of([])).text_at("error") == "day_not_over"
@@ -56,7 +65,8 @@ test "a report is refused before the meter's tenure, and until its day is over" 
 
 test "only an enrolled meter gets a key, and it can only report" {
   with_server(() => {
-    tv = enroll("h1", "north", [("ann", 1980)])[0]
+    enroll("h1", "north", [("ann", "1980-06-01")])
+    tv = meter_of("h1")
     expect issue_key("x", meter_grant("h1", "tablet")).status() == 400
     expect issue_key("x", meter_grant("h2", "tv")).status() == 400
     expect tv.get("/homes/h1").status() == 403
@@ -68,8 +78,9 @@ test "only an enrolled meter gets a key, and it can only report" {
 
 test "an admin sees which meters in service haven't reported" {
   with_server(() => {
-    scenes.send_report(enroll("h1", "north", [("ann", 1980)])[0], 1, [])
-    scenes.send_report(enroll("h2", "north", [("bo", 1980)], ["tv", "tablet"])[0], 1, [])
+    enroll("h1", "north", from: "2027-01-01")
+    enroll("h2", "north", meters: ["tv", "tablet"], from: "2027-01-01")
+    send_report("h1 h2", february(1), [])
     expect admin().get("/missing-reports/2027-02-01").json_at("items")
       == `[{"home":"h2","meters":["tablet"]}]`
     expect admin().get("/missing-reports/2027-02-02").int_at("items.size") == 2
@@ -80,7 +91,8 @@ test "an admin sees which meters in service haven't reported" {
 
 // Reads and writes that are about the home h1 and 1 February. The writes can all be repeated.
 fn pry(client: TestClient, home: Str) -> List<Reply> {
-  all_day = interval("cy", "01T00:00:00", "02T00:00:00", tuned_to("tv3"))
+  all_day =
+    interval("cy", february(1), "00:00:00", "00:00:00", tuned_to("tv3"), end_day: february(2))
   reads = [
     "/homes", "/homes/h1", "/keys", "/missing-reports/2027-02-01", "/populations/2027-02-01",
     "/programs", "/programs/film/summary?from=2027-02-01&to=2027-02-01",
@@ -102,16 +114,17 @@ fn pry(client: TestClient, home: Str) -> List<Reply> {
 // One outsider is the home's own tablet, which uses up the 48 hours that a report may have.
 test "admins, playout and meters can't tell what a home watched, or whether it watched at all" {
   scenes.with_evening(() => {
-    meters = enroll("h1", "south", [("cy", 1990)], ["tv", "tablet"])
-    outsiders = [meters[1], admin(), scenes.playout()]
+    enroll("h1", "south", [("cy", "1990-06-01")], ["tv", "tablet"])
+    tv = meter_of("h1")
+    outsiders = [meter_of("h1", "tablet"), admin(), scenes.playout()]
     (home, fjord) = (admin().get("/homes/h1").body, scenes.producer("fjord"))
     var replies = Set<List<(Int, Text)>>(), summaries = Set<Text>()
     for viewing in [
       report_of([]),
-      report_of([interval("cy", "01T20:00:00", "01T21:00:00", tuned_to("tv1"))]),
-      report_of([interval("cy", "01T22:00:00", "01T22:10:00", playing("film"))]),
+      report_of([interval("cy", february(1), "20:00:00", "21:00:00")]),
+      report_of([interval("cy", february(1), "22:00:00", "22:10:00", playing("film"))]),
     ] {
-      expect meters[0].put("/reports/2027-02-01", viewing).status() == 204
+      expect tv.put("/reports/2027-02-01", viewing).status() == 204
       replies.add(scenes.contents_of(outsiders.flat_map(client => pry(client, home))))
       summaries.add(fjord.get("/programs/film/summary?from=2027-02-01&to=2027-02-01").body)
     }

@@ -1,9 +1,7 @@
 // Helpers for the scenes in which four regions watch the news on 2 March 2026.
 import server/scenarios { Reply }
-import ./march_scenes { enroll, put_population, report }
-import ./scenes {
-  airing, holder_of, issue_key, march, meter_grant, researcher, send_log, send_program, tuned_to,
-}
+import ./march_scenes { put_population }
+import ./scenes { airing, enroll, interval, march, researcher, send_log, send_program, send_report }
 
 // Together they stand for 1,633 of the 2,000 people.
 pub const the_nine = "a1 a2 n1 n2 w1 w2 s1 s2 s3"
@@ -20,25 +18,13 @@ pub fn with_news(viewers: Str, scene: fn()) {
       for number in 1..=3 {
         home = "{region.first_bytes(1)}{number}"
         enroll(home, region)
-        report(home, 2, if viewers.contains(home) { tuned_to("tv1") } else { none })
+        send_report(home, march(2), [])
       }
     }
 
+    send_report(viewers, march(2), [interval("adult", march(2), "12:00:00", "12:30:00")])
     scene()
   })
-}
-
-fn times(start: Str, end: Str) -> Text {
-  "\"start\":\"2026-03-02T{start}Z\",\"end\":\"2026-03-02T{end}Z\""
-}
-
-// Makes this interval all that each of the homes saw.
-pub fn watch(homes: Str, start: Str, end: Str, source: Text = tuned_to("tv1")) {
-  interval = "\{\"panelist\":\"adult\",{times(start, end)},\"source\":{source}}"
-  for home in homes.words() {
-    meter = holder_of(issue_key(home, meter_grant(home, "tv")))
-    expect meter.put("/reports/2026-03-02", scenes.report_of([interval])).status() == 204
-  }
 }
 
 pub fn audience(more: Str = "", day: Str = "2026-03-02") -> Reply {

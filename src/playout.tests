@@ -2,9 +2,10 @@ import error
 import random
 import tasks
 import server/scenarios
-import ./news_scenes { audience, the_nine, watch, with_news }
+import ./news_scenes { audience, the_nine, with_news }
 import ./scenes {
-  airing, february, log_of, march, playout, researcher, send_log, send_program, with_server,
+  airing, february, interval, log_of, march, playout, researcher, send_log, send_program,
+  send_report, with_server,
 }
 
 with scenarios
@@ -92,7 +93,7 @@ fn length_and_average() -> (Int, Int) {
 
 test "the part after a break needs its position, and a log without it changes nothing" {
   with_news("", () => {
-    watch(the_nine, "12:00:00", "12:15:00")
+    send_report(the_nine, march(2), [interval("adult", march(2), "12:00:00", "12:15:00")])
     send_log("tv1", march(2), [before_break(), after_break("900")])
     expect length_and_average() == (1_800, 817)
 
@@ -111,7 +112,7 @@ test "the part after a break needs its position, and a log without it changes no
 
 test "a position may be 0 after a break, and elsewhere one that's left out or null is 0" {
   with_news("", () => {
-    watch(the_nine, "12:00:00", "12:15:00")
+    send_report(the_nine, march(2), [interval("adult", march(2), "12:00:00", "12:15:00")])
     for aired in [
       [before_break(), after_break("0")],
       [before_break(), after_break(none, "repeat")],

@@ -1,8 +1,9 @@
 import server/scenarios { TestClient }
 import server/two_worlds
-import ./news_scenes { the_nine, watch, with_news }
+import ./news_scenes { the_nine, with_news }
 import ./scenes {
-  admin, airing, february, producer, researcher, send_log, send_program, with_evening,
+  admin, airing, february, interval, march, producer, researcher, send_log, send_program,
+  send_report, with_evening,
 }
 
 with scenarios
@@ -71,7 +72,7 @@ test "a producer can't tell when another's programs aired, or who watched them" 
 
 test "a summary refuses a parameter that it doesn't take, whoever's program it is" {
   with_news("", () => {
-    watch(the_nine, "12:00:00", "12:05:00")
+    send_report(the_nine, march(2), [interval("adult", march(2), "12:00:00", "12:05:00")])
     send_program("film", "fjord")
     (newsroom, dates) = (producer("newsroom"), "from=2026-03-02&to=2026-03-02")
     expect newsroom.get("/programs/news/summary?{dates}").int_at("total.reach") == 1_633

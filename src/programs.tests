@@ -1,5 +1,7 @@
 import server/scenarios { anonymous, kill, start }
-import ./scenes { admin, playout, producer, program_of, researcher, send_program, with_server }
+import ./scenes {
+  admin, enroll, meter_of, playout, producer, program_of, researcher, send_program, with_server,
+}
 
 with scenarios
 
@@ -38,7 +40,8 @@ test "all but meters may list programs" {
       expect client.get("/programs").int_at("items.size") == 1
     }
 
-    tv = scenes.enroll("h1", "north", [("ann", 1980)])[0]
+    enroll("h1", "north", [("ann", "1980-06-01")])
+    tv = meter_of("h1")
     expect tv.get("/programs").status() == 403
   })
 }

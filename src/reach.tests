@@ -1,8 +1,7 @@
 // How much of a program is enough to be reached, through the real server.
 import server/scenarios { Reply }
-import ./march_scenes
-import ./news_scenes { audience, the_nine, watch, with_news }
-import ./scenes { airing, march, playing, producer, researcher, send_log }
+import ./news_scenes { audience, the_nine, with_news }
+import ./scenes { airing, interval, march, playing, producer, researcher, send_log, send_report }
 
 with scenarios
 
@@ -17,20 +16,18 @@ test "a whole airing is enough, though a repeat's fractions make the program a s
       airing("news", march(2), "18:00:00.800", "18:01:31.200", "repeat"),
     ]
     send_log("tv1", march(2), aired)
-    watch(the_nine, "11:00:00", "13:00:00")
+    send_report(the_nine, march(2), [interval("adult", march(2), "11:00:00", "13:00:00")])
     expect totals_of(audience()) == "1633 91 1615"
 
     summary = producer("newsroom").get("/programs/news/summary?from=2026-03-02&to=2026-03-02")
     expect totals_of(summary) == "1633 91 1615"
 
-    for home in "{the_nine} a3 n3 w3".words() {
-      for day in 3..=8 { march_scenes.report(home, day, none) }
-    }
+    for day in 3..=8 { send_report("{the_nine} a3 n3 w3", march(day), []) }
 
     weekly = researcher().post("/weekly-reach", `{"from":"2026-03-02","weeks":1}`)
     expect weekly.int_at("weeks.0.reach") == 1_633 and weekly.int_at("total.reach") == 1_633
 
-    watch("s1 s2", "17:00:00", "19:00:00")
+    send_report("s1 s2", march(2), [interval("adult", march(2), "17:00:00", "19:00:00")])
     expect totals_of(audience()) == "1633 91 1622"
   })
 }
@@ -39,7 +36,7 @@ test "playing all of it on demand is enough, whenever the player starts" {
   with_news("", () => {
     send_log("tv1", march(2), [airing("news", march(2), "12:00:00.800", "12:01:31.200")])
     for (start, end) in [("15:00:00.000", "15:01:30.400"), ("15:00:00.700", "15:01:31.100")] {
-      watch(the_nine, start, end, playing("news"))
+      send_report(the_nine, march(2), [interval("adult", march(2), start, end, playing("news"))])
       expect audience().json_at("total.reach") == "1633"
     }
   })
@@ -60,7 +57,7 @@ test "enough is min_seconds, or else all but two seconds, and never under one" {
     ] {
       send_log("tv1", march(2), [airing("news", march(2), "12:00:00", after_noon(length))])
       for (seen, reach) in [(enough, "1633"), (enough - 1, "null")] {
-        watch(the_nine, "12:00:00", after_noon(seen))
+        send_report(the_nine, march(2), [interval("adult", march(2), "12:00:00", after_noon(seen))])
         expect audience(asked).json_at("total.reach") == reach
       }
     }
@@ -75,7 +72,7 @@ test "just missing a program isn't enough, however short it is" {
       ("12:00:00.500", "12:00:01.500", "1633"),
       ("12:00:01.500", "13:00:00", "null"),
     ] {
-      watch(the_nine, start, end)
+      send_report(the_nine, march(2), [interval("adult", march(2), start, end)])
       expect audience().json_at("total.reach") == reach
     }
   })

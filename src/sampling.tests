@@ -1,11 +1,10 @@
-import server/scenarios { Reply, TestClient }
-import ./scenes { admin, enroll, producer, report_of, researcher, totals, with_server }
+import server/scenarios { Reply }
+import ./scenes {
+  admin, ann_and_bo, enroll, february, interval, meter_of, producer, report_of, researcher,
+  send_report, totals, with_server,
+}
 
 with scenarios
-
-fn report(meter: TestClient, day_numbers: [Int]) {
-  for day in day_numbers { scenes.send_report(meter, day, []) }
-}
 
 fn sample_of(first: Int, last: Int) -> Reply {
   researcher().get("/sample?from=2027-02-{first.zero_pad(2)}&to=2027-02-{last.zero_pad(2)}")
@@ -21,7 +20,8 @@ fn with_panel(scene: fn()) {
   with_server(() => {
     expect admin().put("/populations/2027-01-01", totals).status() == 204
     for region in ["north", "south"] {
-      report(enroll(region, region, [("ann", 2000), ("bo", 1950)])[0], [1, 2, 3])
+      enroll(region, region, ann_and_bo)
+      for day in [1, 2, 3] { send_report(region, february(day), []) }
     }
 
     scene()
@@ -36,7 +36,8 @@ fn amend(home: Str, was: Str, becomes: Str) {
 
 test "a sample shows each group's size, and leaves out those who are too young" {
   with_panel(() => {
-    report(enroll("h3", "south", [("baby", 2025)])[0], [1])
+    enroll("h3", "south", [("baby", "2025-06-01")])
+    send_report("h3", february(1), [])
     reply = sample_of(1, 1)
     expect sizes(1, 1) == [2, 0, 4] and reply.int_at("effective_panelists") == 3
     expect reply.json_at("age_groups.0") == `{"group":"3-44","population":6000,"panelists":2}`
@@ -48,22 +49,22 @@ test "a sample shows each group's size, and leaves out those who are too young" 
 
 test "a home is left out until all of its meters have reported for every day" {
   with_panel(() => {
-    meters = enroll("h3", "south", [("cy", 1990)], ["tv", "tablet"])
-    report(meters[0], [1, 2, 3])
-    report(meters[1], [1, 3])
+    enroll("h3", "south", [("cy", "1990-06-01")], ["tv", "tablet"])
+    for day in [1, 2, 3] { send_report("h3", february(day), []) }
+    for day in [1, 3] { send_report("h3", february(day), [], "tablet") }
     expect sizes(1, 1) == [3, 0, 5] and sizes(3, 3) == [3, 0, 5]
     expect sizes(2, 2) == [2, 1, 4] and sizes(1, 3) == [2, 1, 4]
 
-    report(meters[1], [2])
+    send_report("h3", february(2), [], "tablet")
     expect sizes(1, 3) == [3, 0, 5]
   })
 }
 
 test "a meter that's out of service isn't waited for, but a home needs one that's in service" {
   with_panel(() => {
-    meters = enroll("h3", "south", [("cy", 1990)], ["tv", "tablet"])
-    report(meters[0], [1, 2])
-    report(meters[1], [1])
+    enroll("h3", "south", [("cy", "1990-06-01")], ["tv", "tablet"])
+    for day in [1, 2] { send_report("h3", february(day), []) }
+    send_report("h3", february(1), [], "tablet")
     amend("h3", `"tablet","tenure":{`, `"tablet","tenure":{"to":"2027-02-01",`)
     amend("h3", `"tv","tenure":{`, `"tv","tenure":{"to":"2027-02-02",`)
     expect sizes(1, 2) == [3, 0, 5] and sizes(1, 3) == [2, 1, 4]
@@ -72,17 +73,17 @@ test "a meter that's out of service isn't waited for, but a home needs one that'
 
 test "someone who joins or leaves during a period isn't in its sample" {
   with_panel(() => {
-    meter = enroll("h3", "south", [("cy", 1990)])[0]
-    report(meter, [1, 2, 3])
+    enroll("h3", "south", [("cy", "1990-06-01")])
+    for day in [1, 2, 3] { send_report("h3", february(day), []) }
     amend(
       "h3",
-      `06-01","tenure":{"from":"2027-01-01"`,
+      `06-01","tenure":{"from":"2026-01-01"`,
       `06-01","tenure":{"from":"2027-02-02","to":"2027-02-02"`,
     )
     expect sizes(2, 2) == [3, 0, 5] and sizes(1, 2) == [2, 0, 4] and sizes(2, 3) == [2, 0, 4]
 
-    viewing = scenes.interval("cy", "03T18:00:00", "03T19:00:00", scenes.tuned_to("tv1"))
-    expect meter.put("/reports/2027-02-03", report_of([viewing])).status() == 400
+    viewing = interval("cy", february(3), "18:00:00", "19:00:00")
+    expect meter_of("h3").put("/reports/2027-02-03", report_of([viewing])).status() == 400
   })
 }
 
@@ -94,14 +95,18 @@ test "a period that can't be weighted is refused, with the reason" {
     expect researcher().get("/sample?from=2026-12-31&to=2027-01-01").text_at("error")
       == "no_population"
 
-    report(enroll("h3", "north", [("cy", 1990)])[0], [4, 5, 6])
+    enroll("h3", "north", [("cy", "1990-06-01")])
+    for day in [4, 5, 6] { send_report("h3", february(day), []) }
     expect sample_of(4, 4).text_at("field") == "age_groups.45+"
-    report(enroll("h4", "north", [("di", 1950)])[0], [5])
+    enroll("h4", "north", [("di", "1950-06-01")])
+    send_report("h4", february(5), [])
     expect sample_of(5, 5).text_at("field") == "regions.south"
-    report(enroll("h5", "south", [("ed", 1950)])[0], [6])
+    enroll("h5", "south", [("ed", "1950-06-01")])
+    send_report("h5", february(6), [])
     expect sample_of(6, 6).contains("can't be fitted")
     expect admin().put("/populations/2028-01-01", totals.replace("north", "isles")).status() == 204
-    report(enroll("h6", "isles", [("fy", 1950)])[0], [1])
+    enroll("h6", "isles", [("fy", "1950-06-01")])
+    send_report("h6", february(1), [])
     expect sample_of(1, 1).text_at("field") == "regions.isles"
   })
 }

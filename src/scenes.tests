@@ -71,21 +71,31 @@ pub fn meter_grant(home: Str, meter: Str) -> Text {
   json.object().put("role", "meter").put("home", home).put("meter", meter).finish()
 }
 
-// Enrolls a home from 2027-01-01, and returns a client for each of its meters. `people` has each
-// panelist's id and year of birth.
+pub fn meter_of(home: Str, meter: Str = "tv") -> TestClient {
+  holder_of(issue_key("{home} {meter}", meter_grant(home, meter)))
+}
+
+// `people` has each panelist's id and day of birth. The consent and every tenure begin on `from`.
 pub fn enroll(
   home: Str,
   region: Str,
-  people: [(Str, Int)],
+  people: [(Str, Str)] = [("adult", "1980-06-01")],
   meters: [Str] = ["tv"],
-) -> List<TestClient> {
-  tenure = `"tenure":{"from":"2027-01-01"}`
-  panelists = people.map(((id, year)) => "\{\"id\":\"{id}\",\"born\":\"{year}-06-01\",{tenure}}")
-  devices = meters.map(id => "\{\"id\":\"{id}\",{tenure}}")
-  body = "\{\"region\":\"{region}\",\"consented_on\":\"2027-01-01\","
-    + "\"panelists\":[{panelists.join(",")}],\"meters\":[{devices.join(",")}]}"
-  expect admin().put("/homes/{home}", body).status() == 204
-  meters.map(id => holder_of(issue_key("{home} {id}", meter_grant(home, id))))
+  from: Str = "2026-01-01",
+) {
+  tenure = json.object().put("from", from).finish_raw()
+  panelists = people.map(
+    ((id, born)) => json.object().put("id", id).put("born", born).json("tenure", tenure).finish()
+  )
+  body = json.object()
+    .put("region", region)
+    .put("consented_on", from)
+    .raw_list("panelists", panelists)
+    .raw_list(
+      "meters",
+      meters.map(id => json.object().put("id", id).json("tenure", tenure).finish()),
+    )
+  expect admin().put("/homes/{home}", body.finish()).status() == 204
 }
 
 pub fn tuned_to(channel: Str, delay: Int = 0) -> Text {
@@ -96,17 +106,35 @@ pub fn playing(program: Str, position: Int = 0) -> Text {
   json.object().put("kind", "on_demand").put("program", program).put("position", position).finish()
 }
 
-pub fn interval(panelist: Str, start: Str, end: Str, source: Str) -> Text {
-  "\{\"panelist\":\"{panelist}\",\"start\":\"2027-02-{start}Z\",\"end\":\"2027-02-{end}Z\","
-    + "\"source\":{source}}"
+pub fn interval(
+  panelist: Str,
+  day: Str,
+  start: Str,
+  end: Str,
+  source: Text = tuned_to("tv1"),
+  end_day: Str? = none,
+) -> Text {
+  stretch(day, start, end, end_day).put("panelist", panelist).raw("source", source).finish()
 }
 
-pub fn report_of(intervals: [Text]) -> Text { "\{\"intervals\":[{intervals.join(",")}]}" }
+pub fn report_of(intervals: [Text]) -> Text {
+  json.object().raw_list("intervals", intervals).finish()
+}
+
+// Replaces that day's report from the meter of each of the `homes`, which have spaces between them.
+pub fn send_report(homes: Str, day: Str, intervals: [Text], meter: Str = "tv") {
+  for home in homes.words() {
+    expect meter_of(home, meter).put("/reports/{day}", report_of(intervals)).status() == 204
+  }
+}
 
 // A population of 10,000.
 pub const totals: Text =
   `{"age_groups":[{"from_age":3,"people":6000},{"from_age":45,"people":4000}],`
     + `"regions":[{"id":"north","people":3000},{"id":"south","people":7000}]}`
+
+// One for each of its age groups.
+pub const ann_and_bo: [(Str, Str)] = [("ann", "2000-06-01"), ("bo", "1950-06-01")]
 
 // Four homes that report for 1 and 2 February, and a fifth whose tablet never does. In a northern
 // home Ann stands for 900 people and Bo for 600, and in a southern one for 2,100 and 1,400.
@@ -123,39 +151,31 @@ pub fn with_evening(scene: fn()) {
     send_log("tv1", february(1), first)
     send_log("tv2", february(2), again)
 
-    people = [("ann", 2000), ("bo", 1950)]
-    for home in ["n1", "n2"] {
-      meters = enroll(home, "north", people, ["tv", "tablet"])
-      send_report(meters[0], 1, [interval("ann", "01T19:00:00", "01T22:00:00", tuned_to("tv1"))])
-      send_report(meters[1], 1, [
-        interval("ann", "01T20:00:00", "01T20:30:00", tuned_to("tv1", 30)),
-      ])
-      send_report(meters[0], 2, [interval("bo", "02T10:00:00", "02T11:00:00", tuned_to("tv2"))])
-      send_report(meters[1], 2, [])
-    }
+    for home in ["n1", "n2"] { enroll(home, "north", ann_and_bo, ["tv", "tablet"]) }
+    send_report("n1 n2", february(1), [interval("ann", february(1), "19:00:00", "22:00:00")])
+    behind = interval("ann", february(1), "20:00:00", "20:30:00", tuned_to("tv1", 30))
+    send_report("n1 n2", february(1), [behind], "tablet")
+    send_report("n1 n2", february(2), [
+      interval("bo", february(2), "10:00:00", "11:00:00", tuned_to("tv2")),
+    ])
+    send_report("n1 n2", february(2), [], "tablet")
 
-    for home in ["s1", "s2"] {
-      tv = enroll(home, "south", people)[0]
-      send_report(tv, 1, [
-        interval("bo", "01T19:00:00", "01T19:05:00", tuned_to("tv1")),
-        interval("ann", "01T20:00:00", "01T20:30:00", tuned_to("tv1")),
-      ])
-      send_report(tv, 2, [interval("ann", "02T08:00:00", "02T09:00:00", playing("film"))])
-    }
+    for home in ["s1", "s2"] { enroll(home, "south", ann_and_bo) }
+    send_report("s1 s2", february(1), [
+      interval("bo", february(1), "19:00:00", "19:05:00"),
+      interval("ann", february(1), "20:00:00", "20:30:00"),
+    ])
+    send_report("s1 s2", february(2), [
+      interval("ann", february(2), "08:00:00", "09:00:00", playing("film")),
+    ])
 
-    silent = enroll("silent", "south", people, ["tv", "tablet"])
-    for day in [1, 2] {
-      send_report(silent[0], day, [
-        interval("bo", "0{day}T00:00:00", "0{day}T23:00:00", playing("film")),
-      ])
+    enroll("silent", "south", ann_and_bo, ["tv", "tablet"])
+    for day in [february(1), february(2)] {
+      send_report("silent", day, [interval("bo", day, "00:00:00", "23:00:00", playing("film"))])
     }
 
     scene()
   })
-}
-
-pub fn send_report(meter: TestClient, day: Int, intervals: [Text]) {
-  expect meter.put("/reports/2027-02-{day.zero_pad(2)}", report_of(intervals)).status() == 204
 }
 
 // All that a caller learns from some replies, for comparing them before and after a secret changes.

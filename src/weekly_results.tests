@@ -1,9 +1,9 @@
 import json
 import server/scenarios { Reply }
-import ./march_scenes { column, enroll, put_population, report }
+import ./march_scenes { column, put_population }
 import ./scenes {
-  admin, airing, holder_of, issue_key, march, meter_grant, playout, producer, researcher, send_log,
-  send_program,
+  admin, airing, enroll, interval, march, meter_of, playing, playout, producer, researcher,
+  send_log, send_program, send_report,
 }
 
 with scenarios
@@ -30,7 +30,8 @@ fn with_march(unsent: [(Str, Int)], scene: fn()) {
       for day in 2..=22 {
         if unsent.has((home, day)) { continue }
         has_watched = aired.any(it => it.2 == day and it.3.has(home))
-        report(home, day, if has_watched { scenes.tuned_to("tv1") } else { none })
+        seen = [interval("adult", march(day), "12:00:00", "12:30:00")]
+        send_report(home, march(day), if has_watched { seen[..] } else { [] })
       }
     }
 
@@ -114,7 +115,7 @@ test "if no week can be measured, the question is refused as the first is" {
 
 test "a week with too few viewers is withheld, along with the smallest other" {
   with_march([], () => {
-    report("s1", 16, none)
+    send_report("s1", march(16), [])
     reply = ask()
     expect weekly(reply) == "1000 null null"
 
@@ -126,12 +127,12 @@ test "a week with too few viewers is withheld, along with the smallest other" {
 
 test "one panelist is too few however many weeks they watch, and two in different weeks are enough" {
   with_march([], () => {
-    for (home, day) in [("s1", 9), ("s2", 9), ("s1", 16)] { report(home, day, none) }
+    for (home, day) in [("s1", 9), ("s2", 9), ("s1", 16)] { send_report(home, march(day), []) }
     alone = ask(from: "2026-03-09", weeks: 2)
     expect alone.json_at("total") == `{"weeks":2,"population":1300,"reach":null,"percent":null}`
 
-    report("n1", 16, none)
-    report("n2", 16, scenes.tuned_to("tv1"))
+    send_report("n1", march(16), [])
+    send_report("n2", march(16), [interval("adult", march(16), "12:00:00", "12:30:00")])
     in_turn = ask(from: "2026-03-09", weeks: 2)
     expect weekly(in_turn) == "null null" and in_turn.int_at("total.reach") == 200
   })
@@ -146,8 +147,8 @@ test "a region that rests on one panelist is withheld, along with the other" {
     expect column(reply, "regions", "percent") == "null null"
 
     // The north is still too thin in each week, but now has two panelists in all.
-    report("n1", 16, none)
-    report("n2", 16, scenes.tuned_to("tv1"))
+    send_report("n1", march(16), [])
+    send_report("n2", march(16), [interval("adult", march(16), "12:00:00", "12:30:00")])
     expect column(ask(from: "2026-03-09", weeks: 2), "regions") == "200 450"
   })
 }
@@ -178,7 +179,7 @@ test "measured weeks must have the same age groups and regions" {
 
     // Now the first week has a region that the last lacks.
     enroll("w1", "west")
-    for day in 2..=8 { report("w1", day, none) }
+    for day in 2..=8 { send_report("w1", march(day), []) }
     expect ask(weeks: 2).status() == 200 and ask().text_at("error") == "groups_changed"
   })
 }
@@ -186,14 +187,14 @@ test "measured weeks must have the same age groups and regions" {
 test "someone who moves up an age group counts in each for the weeks that they were in it" {
   with_march([], () => {
     put_population("2026-01-01", [("north", 400), ("south", 900)], [3, 40])
-    for home in ["n2", "s3"] { enroll(home, region_of(home), born: "2000-01-01") }
-    enroll("s2", "south", born: "1986-03-05")
+    for home in ["n2", "s3"] { enroll(home, region_of(home), [("adult", "2000-01-01")]) }
+    enroll("s2", "south", [("adult", "1986-03-05")])
 
     // The young are reached only in the first week, when s2 is still one of them beside n2.
     reply = ask()
     expect column(reply, "age_groups", "group") == `"3-39" "40+"`
     expect not column(reply, "age_groups").contains("null")
-    report("s2", 2, none)
+    send_report("s2", march(2), [])
     expect column(ask(), "age_groups") == "null null"
   })
 }
@@ -201,15 +202,21 @@ test "someone who moves up an age group counts in each for the weeks that they w
 test "weeks begin on any day, and catch-up counts when it's watched" {
   with_march([], () => {
     expect weekly(ask("", "2026-03-03", weeks: 2)) == "1100 500"
-    report("s3", 22, scenes.playing("news-1"))
+    send_report("s3", march(22), [
+      interval("adult", march(22), "12:00:00", "12:30:00", playing("news-1")),
+    ])
     expect weekly(ask()) == "1000 800 800"
   })
 }
 
 test "it takes three minutes to be reached, unless the researcher says otherwise" {
   with_march([], () => {
-    report("s2", 22, scenes.playing("news-1", 1_620))
-    report("s3", 22, scenes.playing("news-1", 1_621))
+    send_report("s2", march(22), [
+      interval("adult", march(22), "12:00:00", "12:30:00", playing("news-1", 1_620)),
+    ])
+    send_report("s3", march(22), [
+      interval("adult", march(22), "12:00:00", "12:30:00", playing("news-1", 1_621)),
+    ])
     expect weekly(ask()) == "1000 800 800"
     expect weekly(ask(news + `,"min_seconds":179`)) == "1000 800 1100"
   })
@@ -237,8 +244,7 @@ test "a bad question is refused with the field that's wrong" {
 
 test "only a researcher may ask for weekly reach" {
   with_march([], () => {
-    meter = holder_of(issue_key("meter", meter_grant("n1", "tv")))
-    for client in [admin(), producer("newsroom"), playout(), meter] {
+    for client in [admin(), producer("newsroom"), playout(), meter_of("n1")] {
       expect client.post("/weekly-reach", "\{\"from\":\"2026-03-02\",\"weeks\":3{news}}").status()
         == 403
     }

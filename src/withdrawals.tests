@@ -1,7 +1,10 @@
 import tasks
 import time { Date }
 import server/scenarios { Reply, becomes_true }
-import ./scenes { admin, enroll, report_of, researcher, send_report, with_evening }
+import ./scenes {
+  admin, enroll, february, interval, meter_of, report_of, researcher, send_report, tuned_to,
+  with_evening,
+}
 import ./viewing { Report }
 
 fn sample() -> Reply { researcher().get("/sample?from=2027-02-01&to=2027-02-01") }
@@ -9,8 +12,12 @@ fn sample() -> Reply { researcher().get("/sample?from=2027-02-01&to=2027-02-01")
 test "a home that withdraws is gone at once, and its viewing doesn't come back with its id"
     with scenarios {
   with_evening(() => {
-    tv = enroll("h9", "south", [("cy", 1990)])[0]
-    for day in 1..=28 { send_report(tv, day, []) }
+    enroll("h9", "south", [("cy", "1990-06-01")])
+    tv = meter_of("h9")
+    for day in 1..=28 {
+      expect tv.put("/reports/{february(day)}", report_of([])).status() == 204
+    }
+
     home = admin().get("/homes/h9").body
     expect sample().int_at("homes") == 5
     expect researcher().delete("/homes/h9").status() == 403
@@ -29,7 +36,8 @@ test "a home that withdraws is gone at once, and its viewing doesn't come back w
 test "a report that races with a withdrawal isn't kept" with scenarios {
   scenes.with_server(() => {
     expect admin().put("/populations/2027-01-01", scenes.totals).status() == 204
-    tv = enroll("h1", "south", [("cy", 1990)])[0]
+    enroll("h1", "south", [("cy", "1990-06-01")])
+    tv = meter_of("h1")
     home = admin().get("/homes/h1").body
     statuses = simulate(only: [], () => tasks.map_index(2, i => {
       if i == 0 { return admin().delete("/homes/h1").status() }
@@ -63,9 +71,9 @@ test "all of a home's reports are erased, in batches, and no other home's" {
 test "a day after a withdrawal, no file has the home's viewing" with scenarios {
   restarts = each(false, true)
   scenes.with_server(() => {
-    tv = enroll("h1", "south", [("cy", 1990)])[0]
-    source = scenes.tuned_to("telltale")
-    send_report(tv, 1, [scenes.interval("cy", "01T20:00:00", "01T21:00:00", source)])
+    enroll("h1", "south", [("cy", "1990-06-01")])
+    source = tuned_to("telltale")
+    send_report("h1", february(1), [interval("cy", february(1), "20:00:00", "21:00:00", source)])
     scenarios.wait(24h)
     expect scenarios.count_files_containing("telltale") > 0
 
