@@ -1,7 +1,7 @@
 import server/scenarios { Reply }
 import ./march_scenes { column, put_population }
-import ./news_scenes { audience, the_nine, with_news }
-import ./scenes { interval, march, researcher, send_report }
+import ./news_scenes { the_nine, with_news }
+import ./scenes { ask_audience, interval, march, researcher, send_report }
 
 with scenarios
 
@@ -13,12 +13,13 @@ const far_north = area("far-north", ["north", "arctic"])
 const lowlands = area("lowlands", ["west", "south"])
 
 // Also checks that an answer is otherwise the same as the one without areas.
-fn ask(areas: [Text], day: Str = "2026-03-02") -> Reply {
-  reply = audience(",\"areas\":[{areas.join(",")}]", day)
+fn ask(areas: [Text], day: Text = march(2)) -> Reply {
+  reply = ask_audience(["news"], day, areas: json.raw_list(areas))
   if reply.status() == 200 {
     rest = reply.body.replace(",\"areas\":{reply.json_at("areas")}", "")
     expect not rest.contains("areas")
-    expect audience("", day).body == rest and audience(`,"areas":null`, day).body == rest
+    expect ask_audience(["news"], day).body == rest
+    expect ask_audience(["news"], day, areas: "null").body == rest
   }
 
   reply

@@ -1,7 +1,7 @@
 import server/scenarios { Reply }
 import ./march_scenes { put_population }
-import ./news_scenes { audience, the_nine, with_news }
-import ./scenes { admin, enroll, playout, producer, researcher, with_server }
+import ./news_scenes { the_nine, with_news }
+import ./scenes { admin, ask_audience, enroll, march, playout, producer, researcher, with_server }
 
 with scenarios
 
@@ -80,7 +80,7 @@ test "a mistyped region is refused, and changes nothing" {
     homes = admin().get("/homes").body
     expect refuses_region(save_in("sout", "s1")) and refuses_region(save_in("sout", "new"))
     expect admin().get("/homes").body == homes
-    expect audience().int_at("total.reach") == 1_633
+    expect ask_audience(["news"], march(2)).int_at("total.reach") == 1_633
   })
 }
 

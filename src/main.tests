@@ -4,21 +4,19 @@ import server/access_test { Customer }
 import server/request_search
 import server/scenarios { anonymous, kill, start }
 import ./scenes {
-  admin, airing, ann_and_bo, enroll, february, interval, log_of, meter_of, playout, producer,
-  report_of, researcher, send_log, send_program, send_report, totals, tuned_to, with_evening,
-  with_server,
+  admin, airing, ann_and_bo, ask_audience, enroll, february, interval, log_of, meter_of, playout,
+  producer, question_of, report_of, researcher, send_log, send_program, send_report, totals,
+  tuned_to, with_evening, with_server,
 }
 
 with scenarios
 
-const question = `{"programs":["film"],"from":"2027-02-01","to":"2027-02-01"}`
-
 test "results are the same after a crash" {
   with_evening(() => {
-    before = researcher().post("/audience", question)
+    before = ask_audience(["film"], february(1))
     kill()
     start([])
-    expect before.status() == 200 and researcher().post("/audience", question).body == before.body
+    expect before.status() == 200 and ask_audience(["film"], february(1)).body == before.body
   })
 }
 
@@ -47,7 +45,7 @@ test "whatever fails, an acknowledged report is kept and a retry doesn't count t
       expect meter.put("/reports/2027-02-01", report_of(viewing)).status() == 204
     }
 
-    result = researcher().post("/audience", question)
+    result = ask_audience(["film"], february(1))
     expect result.int_at("total.reach") == 6_000
       and result.int_at("total.average_audience") == 3_000
   })
@@ -85,7 +83,7 @@ test "unless it's set, the threshold is 30 panelists" {
     viewing = ids.map(id => interval(id, february(1), "20:00:00", "21:00:00"))
     for (count, reach) in [(29, "null"), (30, "3000")] {
       send_report("north", february(1), viewing[..count])
-      expect researcher().post("/audience", question).json_at("total.reach") == reach
+      expect ask_audience(["film"], february(1)).json_at("total.reach") == reach
     }
   })
 }
@@ -115,9 +113,9 @@ fn set_up_customer(name: Str) -> Customer {
   dates = "from=2027-02-01&to=2027-02-01"
   expect maker.get("/programs/{program}/summary?{dates}").status() == 200
   expect analyst.get("/sample?{dates}").status() == 200
-  expect analyst.post("/audience", question.replace("film", program)).status() == 200
-  by_area = question.replace("}", `,"areas":[{"id":"all","regions":["north","south"]}]}`)
-  expect analyst.post("/audience", by_area.replace("film", program)).status() == 200
+  expect analyst.post("/audience", question_of([program], february(1))).status() == 200
+  by_area = question_of([program], february(1), areas: `[{"id":"all","regions":["north","south"]}]`)
+  expect analyst.post("/audience", by_area).status() == 200
   expect analyst.post("/weekly-reach", `{"from":"2027-02-01","weeks":1}`).status() == 200
 
   spare = scenes.issue_key(name, "\{\"role\":\"producer\",\"producer\":\"{name}\"}")

@@ -1,7 +1,7 @@
 import server/scenarios { Reply, TestClient }
 import ./scenes {
   admin, airing, enroll, february, interval, issue_key, log_of, meter_grant, meter_of, playing,
-  report_of, researcher, send_report, tuned_to, with_server,
+  question_of, report_of, researcher, send_report, tuned_to, with_server,
 }
 
 with scenarios
@@ -101,7 +101,7 @@ fn pry(client: TestClient, home: Str) -> List<Reply> {
 
   log = log_of([airing("film", february(1), "20:00:00", "21:00:00")])
   reads.map(path => client.get(path)) + [
-    client.post("/audience", `{"programs":["film"],"from":"2027-02-01","to":"2027-02-01"}`),
+    client.post("/audience", question_of(["film"], february(1))),
     client.post("/weekly-reach", `{"from":"2027-02-01","weeks":1}`),
     client.put("/homes/h1", home.replace(`"tenure":{`, `"tenure":{"to":"2027-01-31",`)),
     client.put("/homes/h1", home),

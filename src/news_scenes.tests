@@ -1,7 +1,7 @@
 // Helpers for the scenes in which four regions watch the news on 2 March 2026.
 import server/scenarios { Reply }
 import ./march_scenes { put_population }
-import ./scenes { airing, enroll, interval, march, researcher, send_log, send_program, send_report }
+import ./scenes { airing, enroll, interval, march, send_log, send_program, send_report }
 
 // Together they stand for 1,633 of the 2,000 people.
 pub const the_nine = "a1 a2 n1 n2 w1 w2 s1 s2 s3"
@@ -25,9 +25,4 @@ pub fn with_news(viewers: Str, scene: fn()) {
     send_report(viewers, march(2), [interval("adult", march(2), "12:00:00", "12:30:00")])
     scene()
   })
-}
-
-pub fn audience(more: Str = "", day: Str = "2026-03-02") -> Reply {
-  body = "\{\"programs\":[\"news\"],\"from\":\"{day}\",\"to\":\"{day}\"{more}}"
-  researcher().post("/audience", body)
 }

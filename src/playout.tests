@@ -2,10 +2,10 @@ import error
 import random
 import tasks
 import server/scenarios
-import ./news_scenes { audience, the_nine, with_news }
+import ./news_scenes { the_nine, with_news }
 import ./scenes {
-  airing, february, interval, log_of, march, playout, researcher, send_log, send_program,
-  send_report, with_server,
+  airing, ask_audience, february, interval, log_of, march, playout, researcher, send_log,
+  send_program, send_report, with_server,
 }
 
 with scenarios
@@ -87,7 +87,7 @@ fn after_break(position: Str?, showing: Str = "first") -> Text {
 }
 
 fn length_and_average() -> (Int, Int) {
-  reply = audience()
+  reply = ask_audience(["news"], march(2))
   (reply.int_at("total.program_seconds"), reply.int_at("total.average_audience"))
 }
 

@@ -2,7 +2,7 @@ import server/scenarios { TestClient }
 import server/two_worlds
 import ./news_scenes { the_nine, with_news }
 import ./scenes {
-  admin, airing, february, interval, march, producer, researcher, send_log, send_program,
+  admin, airing, ask_audience, february, interval, march, producer, send_log, send_program,
   send_report, with_evening,
 }
 
@@ -14,10 +14,10 @@ fn summary_of(program: Str, to: Str = "02") -> Text {
 
 test "a producer gets the same totals for their program as a researcher does" {
   with_evening(() => {
-    question = `{"programs":["film"],"from":"2027-02-01","to":"2027-02-02"}`
     summary = producer("fjord").get(summary_of("film"))
     expect summary.text_at("title") == "The film" and summary.int_at("total.reach") == 7_200
-    expect summary.json_at("total") == researcher().post("/audience", question).json_at("total")
+    expect summary.json_at("total")
+      == ask_audience(["film"], february(1), february(2)).json_at("total")
     expect producer("newsroom").get(summary_of("unaired")).json_at("total.reach") == "null"
   })
 }

@@ -1,7 +1,9 @@
 // How much of a program is enough to be reached, through the real server.
 import server/scenarios { Reply }
-import ./news_scenes { audience, the_nine, with_news }
-import ./scenes { airing, interval, march, playing, producer, researcher, send_log, send_report }
+import ./news_scenes { the_nine, with_news }
+import ./scenes {
+  airing, ask_audience, interval, march, playing, producer, researcher, send_log, send_report,
+}
 
 with scenarios
 
@@ -17,7 +19,7 @@ test "a whole airing is enough, though a repeat's fractions make the program a s
     ]
     send_log("tv1", march(2), aired)
     send_report(the_nine, march(2), [interval("adult", march(2), "11:00:00", "13:00:00")])
-    expect totals_of(audience()) == "1633 91 1615"
+    expect totals_of(ask_audience(["news"], march(2))) == "1633 91 1615"
 
     summary = producer("newsroom").get("/programs/news/summary?from=2026-03-02&to=2026-03-02")
     expect totals_of(summary) == "1633 91 1615"
@@ -28,7 +30,7 @@ test "a whole airing is enough, though a repeat's fractions make the program a s
     expect weekly.int_at("weeks.0.reach") == 1_633 and weekly.int_at("total.reach") == 1_633
 
     send_report("s1 s2", march(2), [interval("adult", march(2), "17:00:00", "19:00:00")])
-    expect totals_of(audience()) == "1633 91 1622"
+    expect totals_of(ask_audience(["news"], march(2))) == "1633 91 1622"
   })
 }
 
@@ -37,7 +39,7 @@ test "playing all of it on demand is enough, whenever the player starts" {
     send_log("tv1", march(2), [airing("news", march(2), "12:00:00.800", "12:01:31.200")])
     for (start, end) in [("15:00:00.000", "15:01:30.400"), ("15:00:00.700", "15:01:31.100")] {
       send_report(the_nine, march(2), [interval("adult", march(2), start, end, playing("news"))])
-      expect audience().json_at("total.reach") == "1633"
+      expect ask_audience(["news"], march(2)).json_at("total.reach") == "1633"
     }
   })
 }
@@ -49,16 +51,16 @@ fn after_noon(seconds: Int) -> Text {
 test "enough is min_seconds, or else all but two seconds, and never under one" {
   with_news("", () => {
     for (length, asked, enough) in [
-      (90, "", 88),
-      (181, "", 179),
-      (1_800, "", 180),
-      (1_800, `,"min_seconds":1800`, 1_798),
-      (2, "", 1),
+      (90, none, 88),
+      (181, none, 179),
+      (1_800, none, 180),
+      (1_800, some(1_800), 1_798),
+      (2, none, 1),
     ] {
       send_log("tv1", march(2), [airing("news", march(2), "12:00:00", after_noon(length))])
       for (seen, reach) in [(enough, "1633"), (enough - 1, "null")] {
         send_report(the_nine, march(2), [interval("adult", march(2), "12:00:00", after_noon(seen))])
-        expect audience(asked).json_at("total.reach") == reach
+        expect ask_audience(["news"], march(2), min_seconds: asked).json_at("total.reach") == reach
       }
     }
   })
@@ -73,7 +75,7 @@ test "just missing a program isn't enough, however short it is" {
       ("12:00:01.500", "13:00:00", "null"),
     ] {
       send_report(the_nine, march(2), [interval("adult", march(2), start, end)])
-      expect audience().json_at("total.reach") == reach
+      expect ask_audience(["news"], march(2)).json_at("total.reach") == reach
     }
   })
 }

@@ -128,6 +128,30 @@ pub fn send_report(homes: Str, day: Str, intervals: [Text], meter: Str = "tv") {
   }
 }
 
+// A body for `POST /audience`. Without `to` it's about one day. `areas` is JSON.
+pub fn question_of(
+  programs: [Text],
+  from: Str,
+  to: Str? = none,
+  min_seconds: Int? = none,
+  areas: Str? = none,
+) -> Text {
+  var body = json.object().texts("programs", programs).put("from", from).put("to", to else from)
+  if min_seconds is some(seconds) { body = body.put("min_seconds", seconds) }
+  if areas is some(listed) { body = body.raw("areas", listed) }
+  body.finish()
+}
+
+pub fn ask_audience(
+  programs: [Text],
+  from: Str,
+  to: Str? = none,
+  min_seconds: Int? = none,
+  areas: Str? = none,
+) -> Reply {
+  researcher().post("/audience", question_of(programs, from, to, min_seconds, areas))
+}
+
 // A population of 10,000.
 pub const totals: Text =
   `{"age_groups":[{"from_age":3,"people":6000},{"from_age":45,"people":4000}],`

@@ -1,9 +1,8 @@
-import json
 import server/scenarios { Reply }
 import ./march_scenes { column, put_population }
 import ./scenes {
-  admin, airing, enroll, interval, march, meter_of, playing, playout, producer, researcher,
-  send_log, send_program, send_report,
+  admin, airing, ask_audience, enroll, interval, march, meter_of, playing, playout, producer,
+  researcher, send_log, send_program, send_report,
 }
 
 with scenarios
@@ -107,8 +106,7 @@ test "if no week can be measured, the question is refused as the first is" {
     ] {
       reply = ask(from: from, weeks: 2)
       expect reply.status() == 409 and reply.text_at("error") == code
-      first = json.object().put("programs", ["film"]).put("from", from).put("to", to).finish()
-      expect reply.body == researcher().post("/audience", first).body
+      expect reply.body == ask_audience(["film"], from, to).body
     }
   })
 }
