@@ -1,7 +1,8 @@
 import server/scenarios { Reply }
-import ./march_scenes { column, put_population }
-import ./news_scenes { the_nine, with_news }
-import ./scenes { ask_audience, interval, march, researcher, send_report }
+import ./panels { the_nine, with_news }
+import ./scenes {
+  ask_audience, column, interval, march, population_of, researcher, send_population, send_report,
+}
 
 with scenarios
 
@@ -111,7 +112,7 @@ test "bad areas are refused with the field that's wrong, even if nobody reported
 
 test "a region must be in the period's population, unless the question gets 409 anyway" {
   with_news("", () => {
-    put_population("2026-04-01", [("north", 400), ("atlantis", 100)])
+    send_population("2026-04-01", population_of([("north", 400), ("atlantis", 100)]))
     sunken = area("far-north", ["north", "atlantis"])
     unknown = ask([sunken])
     expect unknown.status() == 400 and unknown.text_at("field") == "areas[0].regions[1]"

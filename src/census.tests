@@ -1,13 +1,14 @@
 import server/scenarios
-import ./scenes { admin, researcher, totals, with_server }
+import ./panels { totals }
+import ./scenes { admin, researcher, send_population, with_server }
 
 with scenarios
 
 test "totals apply from their day until the next ones" {
   with_server(() => {
     later = totals.replace("south", "coast")
-    expect admin().put("/populations/2027-01-01", totals).status() == 204
-    expect admin().put("/populations/2027-02-01", later).status() == 204
+    send_population("2027-01-01", totals)
+    send_population("2027-02-01", later)
     expect admin().get("/populations/2026-12-31").status() == 404
     expect admin().get("/populations/2027-01-31").body == totals
     expect admin().get("/populations/2027-02-01").body == later

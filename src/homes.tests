@@ -1,7 +1,9 @@
 import server/scenarios { Reply }
-import ./march_scenes { put_population }
-import ./news_scenes { the_nine, with_news }
-import ./scenes { admin, ask_audience, enroll, march, playout, producer, researcher, with_server }
+import ./panels { the_nine, with_news }
+import ./scenes {
+  admin, ask_audience, enroll, march, playout, population_of, producer, researcher, send_population,
+  with_server,
+}
 
 with scenarios
 
@@ -86,8 +88,8 @@ test "a mistyped region is refused, and changes nothing" {
 
 test "a region of any stored population will do, and a home may keep one that's gone" {
   with_news(the_nine, () => {
-    put_population("2027-01-01", [("isles", 100)])
-    put_population("2099-01-01", [("moon", 100)])
+    send_population("2027-01-01", population_of([("isles", 100)]))
+    send_population("2099-01-01", population_of([("moon", 100)]))
     for region in ["south", "isles", "moon"] { expect save_in(region, region).status() == 204 }
 
     expect admin().delete("/populations/2027-01-01").status() == 204

@@ -3,10 +3,11 @@ import tasks
 import server/access_test { Customer }
 import server/request_search
 import server/scenarios { anonymous, kill, start }
+import ./panels { ann_and_bo, totals, with_evening }
 import ./scenes {
-  admin, airing, ann_and_bo, ask_audience, enroll, february, interval, log_of, meter_of, playout,
-  producer, question_of, report_of, researcher, send_log, send_program, send_report, totals,
-  tuned_to, with_evening, with_server,
+  admin, airing, ask_audience, enroll, february, interval, log_of, meter_of, playout, producer,
+  question_of, report_of, researcher, send_log, send_population, send_program, send_report,
+  tuned_to, with_server,
 }
 
 with scenarios
@@ -23,7 +24,7 @@ test "results are the same after a crash" {
 test "whatever fails, an acknowledged report is kept and a retry doesn't count twice" {
   set_time_limit(5m)
   with_server(() => {
-    expect admin().put("/populations/2027-01-01", totals).status() == 204
+    send_population("2027-01-01", totals)
     send_program("film")
     send_log("tv1", february(1), [airing("film", february(1), "20:00:00", "21:00:00")])
     homes = ["north", "south"]
@@ -72,7 +73,7 @@ test "whatever fails, a withdrawal that was acknowledged is carried through" {
 
 test "unless it's set, the threshold is 30 panelists" {
   scenarios.run(main, settings: ["ADMIN_TOKENS=ada:{scenes.admin_token}"], () => {
-    expect admin().put("/populations/2027-01-01", totals).status() == 204
+    send_population("2027-01-01", totals)
     send_program("film")
     send_log("tv1", february(1), [airing("film", february(1), "20:00:00", "21:00:00")])
     ids = List.filled_by(30, i => "p{i}")

@@ -1,4 +1,5 @@
 import server/scenarios { Reply, TestClient }
+import ./panels { with_evening }
 import ./scenes {
   admin, airing, enroll, february, interval, issue_key, log_of, meter_grant, meter_of, playing,
   question_of, report_of, researcher, send_report, tuned_to, with_server,
@@ -113,7 +114,7 @@ fn pry(client: TestClient, home: Str) -> List<Reply> {
 
 // One outsider is the home's own tablet, which uses up the 48 hours that a report may have.
 test "admins, playout and meters can't tell what a home watched, or whether it watched at all" {
-  scenes.with_evening(() => {
+  with_evening(() => {
     enroll("h1", "south", [("cy", "1990-06-01")], ["tv", "tablet"])
     tv = meter_of("h1")
     outsiders = [meter_of("h1", "tablet"), admin(), scenes.playout()]

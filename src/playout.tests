@@ -2,7 +2,7 @@ import error
 import random
 import tasks
 import server/scenarios
-import ./news_scenes { the_nine, with_news }
+import ./panels { the_nine, with_news }
 import ./scenes {
   airing, ask_audience, february, interval, log_of, march, playout, researcher, send_log,
   send_program, send_report, with_server,
@@ -66,15 +66,13 @@ test "an airing may pass midnight, but not overlap the next day's, whichever is 
 
     expect statuses.sorted() == [204, 409]
 
-    expect system.put(tuesday, log_of([airing("film", february(2), "01:00:00", "02:00:00")]))
-        .status()
-      == 204
+    following = log_of([airing("film", february(2), "01:00:00", "02:00:00")])
+    expect system.put(tuesday, following).status() == 204
     expect system.put(monday, overrun).status() == 204
     expect system.put(tuesday, clashing).status() == 409
     expect system.put("/channels/tv2/logs/2027-02-02", clashing).status() == 204
-    expect system.put(monday, log_of([
-      airing("film", february(1), "23:00:00", "01:00:01", end_day: february(2)),
-    ])).status() == 409
+    longer = log_of([airing("film", february(1), "23:00:00", "01:00:01", end_day: february(2))])
+    expect system.put(monday, longer).status() == 409
   })
 }
 

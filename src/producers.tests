@@ -1,9 +1,9 @@
 import server/scenarios { TestClient }
 import server/two_worlds
-import ./news_scenes { the_nine, with_news }
+import ./panels { the_nine, with_evening, with_news }
 import ./scenes {
   admin, airing, ask_audience, february, interval, march, producer, send_log, send_program,
-  send_report, with_evening,
+  send_report,
 }
 
 with scenarios

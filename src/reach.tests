@@ -1,6 +1,6 @@
 // How much of a program is enough to be reached, through the real server.
 import server/scenarios { Reply }
-import ./news_scenes { the_nine, with_news }
+import ./panels { the_nine, with_news }
 import ./scenes {
   airing, ask_audience, interval, march, playing, producer, researcher, send_log, send_report,
 }

@@ -1,7 +1,6 @@
 import server/scenarios
-import ./scenes {
-  admin, airing, ask_audience, february, log_of, playout, producer, question_of, with_evening,
-}
+import ./panels { with_evening }
+import ./scenes { admin, airing, ask_audience, february, log_of, playout, producer, question_of }
 
 with scenarios
 

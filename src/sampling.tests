@@ -1,7 +1,8 @@
 import server/scenarios { Reply }
+import ./panels { ann_and_bo, totals }
 import ./scenes {
-  admin, ann_and_bo, enroll, february, interval, meter_of, producer, report_of, researcher,
-  send_report, totals, with_server,
+  admin, enroll, february, interval, meter_of, producer, report_of, researcher, send_population,
+  send_report, with_server,
 }
 
 with scenarios
@@ -18,7 +19,7 @@ fn sizes(first: Int, last: Int) -> List<Int> {
 // Two homes that fill every cell, and report for the first three days.
 fn with_panel(scene: fn()) {
   with_server(() => {
-    expect admin().put("/populations/2027-01-01", totals).status() == 204
+    send_population("2027-01-01", totals)
     for region in ["north", "south"] {
       enroll(region, region, ann_and_bo)
       for day in [1, 2, 3] { send_report(region, february(day), []) }
@@ -104,7 +105,7 @@ test "a period that can't be weighted is refused, with the reason" {
     enroll("h5", "south", [("ed", "1950-06-01")])
     send_report("h5", february(6), [])
     expect sample_of(6, 6).contains("can't be fitted")
-    expect admin().put("/populations/2028-01-01", totals.replace("north", "isles")).status() == 204
+    send_population("2028-01-01", totals.replace("north", "isles"))
     enroll("h6", "isles", [("fy", "1950-06-01")])
     send_report("h6", february(1), [])
     expect sample_of(1, 1).text_at("field") == "regions.isles"

@@ -1,5 +1,8 @@
 // Helpers for the tests that run the real server on a simulated network, disk and clock. Each scene
-// begins on the morning of 2027-03-01.
+// begins on the morning of 2027-03-01, with no data. panels.tests has some that are filled in.
+//
+// A helper such as `log_of` builds a body. One such as `send_log` also sends it, and expects it to
+// be accepted, so a test of a refusal sends the body itself. A day is written as "2027-02-01".
 import json
 import server/scenarios { Reply, TestClient, as_user }
 import ./main
@@ -65,6 +68,18 @@ pub fn log_of(airings: [Text]) -> Text { json.object().raw_list("airings", airin
 
 pub fn send_log(channel: Str, day: Str, airings: [Text]) {
   expect admin().put("/channels/{channel}/logs/{day}", log_of(airings)).status() == 204
+}
+
+// The people are split evenly among the age groups.
+pub fn population_of(regions: [(Str, Int)], from_ages: [Int] = [3]) -> Text {
+  people = regions.sum(region => region.1) / from_ages.size
+  ages = from_ages.map(age => json.object().put("from_age", age).put("people", people).finish())
+  places = regions.map(it => json.object().put("id", it.0).put("people", it.1).finish())
+  json.object().raw_list("age_groups", ages).raw_list("regions", places).finish()
+}
+
+pub fn send_population(day: Str, body: Str) {
+  expect admin().put("/populations/{day}", body).status() == 204
 }
 
 pub fn meter_grant(home: Str, meter: Str) -> Text {
@@ -152,57 +167,12 @@ pub fn ask_audience(
   researcher().post("/audience", question_of(programs, from, to, min_seconds, areas))
 }
 
-// A population of 10,000.
-pub const totals: Text =
-  `{"age_groups":[{"from_age":3,"people":6000},{"from_age":45,"people":4000}],`
-    + `"regions":[{"id":"north","people":3000},{"id":"south","people":7000}]}`
-
-// One for each of its age groups.
-pub const ann_and_bo: [(Str, Str)] = [("ann", "2000-06-01"), ("bo", "1950-06-01")]
-
-// Four homes that report for 1 and 2 February, and a fifth whose tablet never does. In a northern
-// home Ann stands for 900 people and Bo for 600, and in a southern one for 2,100 and 1,400.
-pub fn with_evening(scene: fn()) {
-  with_server(() => {
-    expect admin().put("/populations/2027-01-01", totals).status() == 204
-    send_program("film", "fjord")
-    for id in ["news", "unaired"] { send_program(id) }
-    first = [
-      airing("news", february(1), "19:00:00", "19:15:00"),
-      airing("film", february(1), "20:00:00", "21:00:00"),
-    ]
-    again = [airing("film", february(2), "10:00:00", "11:00:00", "repeat")]
-    send_log("tv1", february(1), first)
-    send_log("tv2", february(2), again)
-
-    for home in ["n1", "n2"] { enroll(home, "north", ann_and_bo, ["tv", "tablet"]) }
-    send_report("n1 n2", february(1), [interval("ann", february(1), "19:00:00", "22:00:00")])
-    behind = interval("ann", february(1), "20:00:00", "20:30:00", tuned_to("tv1", 30))
-    send_report("n1 n2", february(1), [behind], "tablet")
-    send_report("n1 n2", february(2), [
-      interval("bo", february(2), "10:00:00", "11:00:00", tuned_to("tv2")),
-    ])
-    send_report("n1 n2", february(2), [], "tablet")
-
-    for home in ["s1", "s2"] { enroll(home, "south", ann_and_bo) }
-    send_report("s1 s2", february(1), [
-      interval("bo", february(1), "19:00:00", "19:05:00"),
-      interval("ann", february(1), "20:00:00", "20:30:00"),
-    ])
-    send_report("s1 s2", february(2), [
-      interval("ann", february(2), "08:00:00", "09:00:00", playing("film")),
-    ])
-
-    enroll("silent", "south", ann_and_bo, ["tv", "tablet"])
-    for day in [february(1), february(2)] {
-      send_report("silent", day, [interval("bo", day, "00:00:00", "23:00:00", playing("film"))])
-    }
-
-    scene()
-  })
-}
-
 // All that a caller learns from some replies, for comparing them before and after a secret changes.
 pub fn contents_of(replies: [Reply]) -> List<(Int, Text)> {
   replies.map(reply => (Int(reply.status()), reply.body))
+}
+
+// One field of all that's in a list, as in "1000 null 500".
+pub fn column(reply: Reply, list: Str, field: Str = "reach") -> Text {
+  List.filled_by(reply.int_at("{list}.size"), i => reply.json_at("{list}.{i}.{field}")).join(" ")
 }

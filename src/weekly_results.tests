@@ -1,8 +1,7 @@
 import server/scenarios { Reply }
-import ./march_scenes { column, put_population }
 import ./scenes {
-  admin, airing, ask_audience, enroll, interval, march, meter_of, playing, playout, producer,
-  researcher, send_log, send_program, send_report,
+  admin, airing, ask_audience, column, enroll, interval, march, meter_of, playing, playout,
+  population_of, producer, researcher, send_log, send_population, send_program, send_report,
 }
 
 with scenarios
@@ -11,7 +10,7 @@ with scenarios
 // all report, a northerner stands for 200 people and a southerner for 300.
 fn with_march(unsent: [(Str, Int)], scene: fn()) {
   scenes.with_server(() => {
-    put_population("2026-01-01", [("north", 400), ("south", 900)])
+    send_population("2026-01-01", population_of([("north", 400), ("south", 900)]))
     aired: List<(Text, List<Text>, Int, List<Str>)> = [
       ("news-1", ["news"], 2, ["n1", "n2", "s1", "s2"]),
       ("film", ["drama", "nordic"], 3, ["s1", "s3"]),
@@ -153,7 +152,7 @@ test "a region that rests on one panelist is withheld, along with the other" {
 
 test "the population's numbers and its regions' order may change" {
   with_march([], () => {
-    put_population("2026-03-09", [("south", 1_200), ("north", 400)])
+    send_population("2026-03-09", population_of([("south", 1_200), ("north", 400)]))
     reply = ask()
     expect weekly(reply) == "1000 1000 600"
     expect reply.json_at("total") == `{"weeks":3,"population":1500,"reach":867,"percent":57.8}`
@@ -165,13 +164,16 @@ test "the population's numbers and its regions' order may change" {
 
 test "measured weeks must have the same age groups and regions" {
   with_march([], () => {
-    put_population("2026-03-09", [("south", 1_200), ("north", 400)], [4])
+    send_population("2026-03-09", population_of([("south", 1_200), ("north", 400)], [4]))
     expect ask().status() == 409 and ask().text_at("error") == "groups_changed"
 
     // Nobody lives in the west, so only the last week is measured, and it sets the groups.
-    put_population("2026-01-01", [("north", 400), ("south", 900), ("west", 100)], [4])
+    send_population(
+      "2026-01-01",
+      population_of([("north", 400), ("south", 900), ("west", 100)], [4]),
+    )
     expect admin().delete("/populations/2026-03-09").status() == 204
-    put_population("2026-03-16", [("south", 900), ("north", 400)], [4])
+    send_population("2026-03-16", population_of([("south", 900), ("north", 400)], [4]))
     expect weekly(ask(), "error") == `"cannot_weight" "cannot_weight" null`
     expect column(ask(), "regions", "group") == `"south" "north"`
 
@@ -184,7 +186,7 @@ test "measured weeks must have the same age groups and regions" {
 
 test "someone who moves up an age group counts in each for the weeks that they were in it" {
   with_march([], () => {
-    put_population("2026-01-01", [("north", 400), ("south", 900)], [3, 40])
+    send_population("2026-01-01", population_of([("north", 400), ("south", 900)], [3, 40]))
     for home in ["n2", "s3"] { enroll(home, region_of(home), [("adult", "2000-01-01")]) }
     enroll("s2", "south", [("adult", "1986-03-05")])
 

@@ -1,9 +1,10 @@
 import tasks
 import time { Date }
 import server/scenarios { Reply, becomes_true }
+import ./panels { totals, with_evening }
 import ./scenes {
-  admin, enroll, february, interval, meter_of, report_of, researcher, send_report, tuned_to,
-  with_evening,
+  admin, enroll, february, interval, meter_of, report_of, researcher, send_population, send_report,
+  tuned_to,
 }
 import ./viewing { Report }
 
@@ -35,7 +36,7 @@ test "a home that withdraws is gone at once, and its viewing doesn't come back w
 
 test "a report that races with a withdrawal isn't kept" with scenarios {
   scenes.with_server(() => {
-    expect admin().put("/populations/2027-01-01", scenes.totals).status() == 204
+    send_population("2027-01-01", totals)
     enroll("h1", "south", [("cy", "1990-06-01")])
     tv = meter_of("h1")
     home = admin().get("/homes/h1").body
