@@ -3,6 +3,7 @@
 import random { Rng }
 import time { Date }
 import ./airings { Airing, AsRunLog }
+import ./figures { is_partly_shown }
 import ./panel { Home, Meter, Panelist, Tenure }
 import ./population { AgeGroup, Region }
 import ./results
@@ -297,10 +298,6 @@ fn checked_answer(seed: u32) -> results.Breakdown {
 test "every figure matches the model" (seed: u32) {
   set_time_limit(120s)
   _ = checked_answer(seed)
-}
-
-fn is_partly_shown(figures: [Int?]) -> Bool {
-  figures.any(figure => figure is none) and figures.any(figure => (figure else 0) > 0)
 }
 
 test "the model also meets each kind of figure shown beside one that's withheld" {

@@ -4,6 +4,7 @@ import random { Rng }
 import ./airings { Airing, AsRunLog }
 import ./days
 import ./estimates { Percent }
+import ./figures { is_partly_shown }
 import ./panel { Home, Meter, Panelist, Tenure }
 import ./population { AgeGroup, Population, Region }
 import ./results
@@ -202,10 +203,6 @@ fn named(parts: Map<Text, Part>, names: [Text]) -> List<Part> {
 test "every weekly figure matches the model" (seed: u32) {
   set_time_limit(120s)
   _ = checked_answer(seed)
-}
-
-fn is_partly_shown(figures: [Int?]) -> Bool {
-  figures.any(figure => figure is none) and figures.any(figure => figure is not none)
 }
 
 test "the model also meets refused weeks, and each list with only some of it withheld" {
