@@ -54,7 +54,8 @@ pub fn with_evening(scene: fn()) {
   })
 }
 
-// In `with_news`, these homes stand for 1,633 of the 2,000 people.
+// The homes of `with_news`, and nine of them that stand for 1,633 of its 2,000 people.
+pub const the_twelve = "a1 a2 a3 n1 n2 n3 w1 w2 w3 s1 s2 s3"
 pub const the_nine = "a1 a2 n1 n2 w1 w2 s1 s2 s3"
 
 // Four regions, each with three homes of one adult, which report for 2 March. Those in `viewers`

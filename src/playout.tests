@@ -108,6 +108,20 @@ test "the part after a break needs its position, and a log without it changes no
   })
 }
 
+test "a log with faults of several kinds is refused for the first faulty airing that was sent" {
+  with_news("", () => {
+    unknown = airing("missing", march(2), "12:34:00", "12:49:00")
+    for (aired, why) in [
+      ([before_break(), after_break(none), unknown], "position"),
+      ([before_break(), unknown, after_break(none)], "catalog"),
+    ] {
+      reply = playout().put("/channels/tv1/logs/{march(2)}", log_of(aired))
+      expect reply.status() == 400 and reply.text_at("field") == "airings[1]"
+      expect reply.contains(why)
+    }
+  })
+}
+
 test "a position may be 0 after a break, and elsewhere one that's left out or null is 0" {
   with_news("", () => {
     send_report(the_nine, march(2), [interval("adult", march(2), "12:00:00", "12:15:00")])

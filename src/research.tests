@@ -1,6 +1,9 @@
 import server/scenarios
-import ./panels { with_evening }
-import ./scenes { admin, airing, ask_audience, february, log_of, playout, producer, question_of }
+import ./panels { with_evening, with_news }
+import ./scenes {
+  admin, airing, ask_audience, column, february, interval, log_of, march, playing, playout,
+  producer, question_of, send_log, send_report,
+}
 
 with scenarios
 
@@ -55,6 +58,32 @@ test "a group with too few viewers is withheld, and can't be had from the total"
     expect ask_audience(["unaired"], february(1), february(2)).json_at("total")
       == `{"program_seconds":0,"population":10000,"reach":null,`
         + `"average_audience":null,"average_by_mode":{"live":null,"repeat":null,"catch_up":null}}`
+  })
+}
+
+test "reach and average audience may each withhold another region to hide a thin one" {
+  with_news("a1 n1 n2 w1 w2 s1 s2 s3", () => {
+    send_report("n3", march(2), [interval("adult", march(2), "12:00:00", "12:00:01")])
+    reply = ask_audience(["news"], march(2))
+    expect column(reply, "regions") == "null null 400 900"
+    expect column(reply, "regions", "average_audience") == "null 267 null 900"
+  })
+}
+
+test "an unused mode is 0, and hides no other" {
+  with_news("s1 s2", () => {
+    send_log("tv1", march(2), [airing("news", march(2), "12:00:00", "12:30:00", "repeat")])
+    for (homes, average, by_mode) in [
+      ("w1", 800, `{"live":0,"repeat":null,"catch_up":null}`),
+      ("w1 w2", 1_000, `{"live":0,"repeat":600,"catch_up":400}`),
+    ] {
+      send_report(homes, march(2), [
+        interval("adult", march(2), "15:00:00", "15:30:00", playing("news")),
+      ])
+      reply = ask_audience(["news"], march(2))
+      expect reply.int_at("total.average_audience") == average
+      expect reply.json_at("total.average_by_mode") == by_mode
+    }
   })
 }
 

@@ -1,8 +1,8 @@
 import server/scenarios { Reply }
-import ./panels { ann_and_bo, totals }
+import ./panels { ann_and_bo, the_twelve, totals, with_news }
 import ./scenes {
-  admin, enroll, february, interval, meter_of, producer, report_of, researcher, send_population,
-  send_report, with_server,
+  admin, enroll, february, interval, march, meter_of, producer, report_of, researcher,
+  send_population, send_report, with_server,
 }
 
 with scenarios
@@ -69,6 +69,25 @@ test "a meter that's out of service isn't waited for, but a home needs one that'
     amend("h3", `"tablet","tenure":{`, `"tablet","tenure":{"to":"2027-02-01",`)
     amend("h3", `"tv","tenure":{`, `"tv","tenure":{"to":"2027-02-02",`)
     expect sizes(1, 2) == [3, 0, 5] and sizes(1, 3) == [2, 1, 4]
+  })
+}
+
+test "a day between two meters leaves a home out, though no report is listed as missing" {
+  with_news("", () => {
+    new_meter = `{"id":"new","tenure":{"from":"2026-03-05"}}`
+    amend("s3", `{"id":"tv","tenure":{`, new_meter + `,{"id":"tv","tenure":{"to":"2026-03-03",`)
+    send_report("s3", march(3), [])
+    for day in 5..=8 { send_report("s3", march(day), [], "new") }
+    for day in 3..=8 { send_report(the_twelve.replace("s3", ""), march(day), []) }
+
+    for unknown_parameter in ["", "&region=north"] {
+      reply = researcher().get("/sample?from={march(2)}&to={march(8)}{unknown_parameter}")
+      expect reply.int_at("homes") == 11 and reply.int_at("homes_left_out") == 1
+    }
+
+    for day in 2..=8 {
+      expect admin().get("/missing-reports/{march(day)}").json_at("items") == "[]"
+    }
   })
 }
 

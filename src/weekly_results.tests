@@ -1,4 +1,5 @@
 import server/scenarios { Reply }
+import ./panels { the_twelve, with_news }
 import ./scenes {
   admin, airing, ask_audience, column, enroll, interval, march, meter_of, playing, playout,
   population_of, producer, researcher, send_log, send_population, send_program, send_report,
@@ -119,6 +120,23 @@ test "a week with too few viewers is withheld, along with the smallest other" {
     // Withheld weeks still count toward the average.
     expect reply.json_at("total") == `{"weeks":3,"population":1300,"reach":667,"percent":51.3}`
     expect column(reply, "regions") == "267 400"
+  })
+}
+
+test "a week that can't be measured hides no other, and the weeks after it keep their own reach" {
+  with_news("s1 s2", () => {
+    for day in 3..=29 {
+      if day != 9 { send_report(the_twelve, march(day), []) }
+    }
+
+    for (homes, day) in [("w1 w2", march(16)), ("n1", march(23))] {
+      send_report(homes, day, [interval("adult", day, "15:00:00", "15:30:00", playing("news"))])
+    }
+
+    reply = ask("", weeks: 4)
+    expect weekly(reply, "error") == `null "no_sample" null null`
+    expect weekly(reply) == "null null 400 null"
+    expect reply.json_at("total") == `{"weeks":3,"population":2000,"reach":378,"percent":18.9}`
   })
 }
 
