@@ -9,6 +9,7 @@ import ./areas { Areas }
 import ./coverage { Names }
 import ./days { Dates }
 import ./estimates
+import ./groups { Grouping }
 import ./measuring { Query }
 import ./questions
 import ./results { Breakdown }
@@ -133,22 +134,20 @@ fn show_sample(_: Researcher, dates: Dates) -> SampleView {
 }
 
 fn describe(sample: Sample) -> SampleView {
-  totals = sample.population
-  cells = sample.members.map(member => member.weighted.cell)
   SampleView {
     homes: sample.home_count(),
     homes_left_out: sample.homes_left_out,
-    panelists: cells.size,
+    panelists: sample.members.size,
     effective_panelists: sample.effective_size(),
-    age_groups: List.filled_by(totals.age_groups.size, i => GroupSize {
-      group: totals.age_group_name(i),
-      population: totals.age_groups[i].people,
-      panelists: cells.count(cell => cell.age_group == i),
-    }),
-    regions: List.filled_by(totals.regions.size, i => GroupSize {
-      group: totals.regions[i].id,
-      population: totals.regions[i].people,
-      panelists: cells.count(cell => cell.region == i),
-    }),
+    age_groups: sizes_of(sample, :by_age),
+    regions: sizes_of(sample, :by_region),
   }
+}
+
+fn sizes_of(sample: Sample, grouping: Grouping) -> List<GroupSize> {
+  grouping.groups_in(sample.population).map(group => GroupSize {
+    group: group.name,
+    population: group.people,
+    panelists: sample.members.count(member => group.has(member.weighted.cell)),
+  })
 }

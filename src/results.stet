@@ -7,6 +7,7 @@ import ./estimates {
   average_people, Estimate, Figure, in_regions, panelists_behind, people_in, panelists_reached,
   panelists_watching, people_reached, Viewer,
 }
+import ./groups { Grouping }
 import ./matching { Counted }
 import ./measuring { Measurement }
 import ./population { Population }
@@ -114,18 +115,12 @@ pub fn break_down(measured: Measurement, least: Threshold, asked: Areas? = none)
 
   claim is_breakdown(result, measured, least) and has_areas(result, measured, least, asked)
 
-  totals = measured.population
-  age_groups = List.filled_by(
-    totals.age_groups.size,
-    i => (totals.age_group_name(i), Int(totals.age_groups[i].people)),
-  )
-  regions = totals.regions.map(region => (Text(region.id), Int(region.people)))
-  by_region = by_group(measured, least, regions, cell => cell.region)
+  regions = by_group(measured, least, :by_region)
   Breakdown {
     total: summarize(measured, least),
-    age_groups: by_group(measured, least, age_groups, cell => cell.age_group),
-    regions: by_region,
-    areas: asked.map(it => by_area(measured, least, it, by_region)),
+    age_groups: by_group(measured, least, :by_age),
+    regions,
+    areas: asked.map(it => by_area(measured, least, it, regions)),
   }
 }
 
@@ -140,26 +135,13 @@ pub spec fn is_breakdown(breakdown: Breakdown, measured: Measurement, least: Thr
     and are_groups(regions, measured, least, cell => cell.region)
 }
 
-// `groups` has each group's name and population.
-fn by_group(
-  measured: Measurement,
-  least: Threshold,
-  groups: [(Text, Int)],
-  group_of: fn(Cell) -> Size,
-) -> List<GroupResult> {
-  claim result.map(it => (it.group, it.population)) == groups
-  claim are_groups(result, measured, least, group_of)
+fn by_group(measured: Measurement, least: Threshold, grouping: Grouping) -> List<GroupResult> {
+  claim result.map(it => (it.group, it.population))
+    == grouping.groups_in(measured.population).map(it => (it.name, Int(it.people)))
+  claim are_groups(result, measured, least, cell => grouping.position_of(cell))
 
-  var members = List.filled(groups.size, List<Viewer>())
-  for at, viewer in measured.viewers {
-    invariant members.size == groups.size
-    invariant every i, group in members {
-      group == measured.viewers[..at].filter(it => group_of(it.weighted.cell) == i)
-    }
-
-    members[group_of(viewer.weighted.cell)].push(viewer)
-  }
-
+  groups = grouping.groups_in(measured.population)
+  members = members_of(measured.viewers, grouping, groups.size)
   reach = withholding.disclose_parts(members.map(viewers => estimates.reach(viewers)), least)
   average = withholding.disclose_parts(
     members.map(viewers => estimates.average(viewers, measured.length, :all_modes)),
@@ -167,11 +149,29 @@ fn by_group(
   )
 
   List.filled_by(groups.size, i => GroupResult {
-    group: groups[i].0,
-    population: groups[i].1,
+    group: groups[i].name,
+    population: groups[i].people,
     reach: reach[i],
     average_audience: average[i],
   })
+}
+
+// Each group's viewers, found in one pass.
+fn members_of(viewers: [Viewer], grouping: Grouping, count: Size) -> List<List<Viewer>> {
+  claim result == range_list(0, count)
+    .map(i => viewers.filter(it => grouping.position_of(it.weighted.cell) == i))
+
+  var members = List.filled(count, List<Viewer>())
+  for at, viewer in viewers {
+    invariant members.size == count
+    invariant every i, group in members {
+      group == viewers[..at].filter(it => grouping.position_of(it.weighted.cell) == i)
+    }
+
+    members[grouping.position_of(viewer.weighted.cell)].push(viewer)
+  }
+
+  members
 }
 
 spec fn are_groups(

@@ -7,8 +7,8 @@ import ./estimates {
   Cohort, different_panelists, Identity, Mean, mean_people_reached, mean_population,
   panelists_reached, people_reached, Percent, tenths_of_percent,
 }
+import ./groups { Group, Grouping }
 import ./measuring { Measurement }
-import ./population { Population }
 import ./weeks { can_be_averaged, measurements, Week }
 import ./withholding { are_disclosed, is_disclosed, Threshold }
 
@@ -29,9 +29,6 @@ pub data WeeklyReach is Json {
   regions: List<GroupMean>,
 }
 
-// A region goes by its id, since its position may change from week to week.
-type Group = age_group(Size) | region(Text)
-
 pub fn summarize(weeks: [Week], least: Threshold) -> WeeklyReach {
   proved require can_be_averaged(measurements(weeks))
 
@@ -42,8 +39,8 @@ pub fn summarize(weeks: [Week], least: Threshold) -> WeeklyReach {
   WeeklyReach {
     weeks: by_week(weeks, least),
     total: total_of(measured, least),
-    age_groups: by_group(measured, age_groups_of(first), least),
-    regions: by_group(measured, regions_of(first), least),
+    age_groups: by_group(measured, Grouping.by_age.groups_in(first), least),
+    regions: by_group(measured, Grouping.by_region.groups_in(first), least),
   }
 }
 
@@ -53,23 +50,9 @@ pub spec fn is_summary(reply: WeeklyReach, weeks: [Week], least: Threshold) -> B
   first = measured[0].population
   are_listed(reply.weeks, weeks, least)
     and is_total(reply.total, measured, least)
-    and are_groups(reply.age_groups, measured, age_groups_of(first), least)
-    and are_groups(reply.regions, measured, regions_of(first), least)
+    and are_groups(reply.age_groups, measured, Grouping.by_age.groups_in(first), least)
+    and are_groups(reply.regions, measured, Grouping.by_region.groups_in(first), least)
     and reply.regions.map(it => it.group) == first.regions.map(it => Text(it.id))
-}
-
-fn age_groups_of(totals: Population) -> List<Group> {
-  claim result.size == totals.age_groups.size
-    and every i, group in result { group == :age_group(i) }
-
-  List.filled_by(totals.age_groups.size, i => Group.age_group(i))
-}
-
-fn regions_of(totals: Population) -> List<Group> {
-  claim result.size == totals.regions.size
-    and every i, group in result { group == :region(totals.regions[i].id) }
-
-  totals.regions.map(region => Group.region(region.id))
 }
 
 fn total_of(measured: [Measurement], least: Threshold) -> Total {
@@ -142,16 +125,17 @@ spec fn cohorts_in(measured: [Measurement], group: Group) -> List<Cohort> {
   measured.filter_map(week => cohort_in(week, group))
 }
 
+// A region goes by its id, since its position may change from week to week.
 spec fn cohort_in(week: Measurement, group: Group) -> Cohort? {
   Measurement { population: totals, viewers, .. } = week
-  match group {
-    :age_group(i) => Cohort {
-      population: (try totals.age_groups.get(i)).people,
-      viewers: viewers.filter(it => it.weighted.cell.age_group == i),
+  match group.grouping {
+    :by_age => Cohort {
+      population: (try totals.age_groups.get(group.position)).people,
+      viewers: viewers.filter(it => it.weighted.cell.age_group == group.position),
     }
-    :region(id) => Cohort {
-      population: (try totals.regions.first_where(it => it.id == id)).people,
-      viewers: viewers.filter(it => totals.find_region(id) == it.weighted.cell.region),
+    :by_region => Cohort {
+      population: (try totals.regions.first_where(it => it.id == group.name)).people,
+      viewers: viewers.filter(it => totals.find_region(group.name) == it.weighted.cell.region),
     }
   }
 }
@@ -160,12 +144,12 @@ fn by_group(measured: [Measurement], groups: [Group], least: Threshold) -> List<
   proved require measured.size > 0
 
   claim are_groups(result, measured, groups, least)
-  claim every i, it in result { it.group == groups[i].name_in(measured[0].population) }
+  claim every i, it in result { it.group == groups[i].name }
 
   means = groups.map(group => mean_of(measured, group))
   reach = withholding.disclose_parts(means.map(mean => mean.reach), least)
   List.filled_by(groups.size, i => GroupMean {
-    group: groups[i].name_in(measured[0].population),
+    group: groups[i].name,
     population: means[i].population,
     reach: reach[i],
     percent: reach[i].map(_ => means[i].percent),
@@ -187,31 +171,12 @@ fn mean_of(measured: [Measurement], group: Group) -> Mean {
   estimates.mean_reach(cohorts)
 }
 
-fn Group.name_in(self, totals: Population) -> Text {
-  match self {
-    :age_group(i) => totals.age_group_name(i)
-    :region(id) => id
-  }
-}
-
 // Those who were in the group that week. Someone may be in the next age group a week later.
 fn cohort_of(week: Measurement, group: Group) -> Cohort {
   claim cohort_in(week, group) == result
 
-  Measurement { population: totals, viewers, .. } = week
-  match group {
-    :age_group(i) => Cohort {
-      population: totals.age_groups[i].people,
-      viewers: viewers.filter(it => it.weighted.cell.age_group == i),
-    }
-    :region(id) => {
-      i = totals.find_region(id) else panic("the measured weeks have the same regions")
-      Cohort {
-        population: totals.regions[i].people,
-        viewers: viewers.filter(it => it.weighted.cell.region == i),
-      }
-    }
-  }
+  own = group.within(week.population)
+  Cohort { population: own.people, viewers: week.viewers.filter(it => own.has(it.weighted.cell)) }
 }
 
 // Only the measured weeks are parts of the total, so one that was refused hides no other.
@@ -313,10 +278,17 @@ pub proof fn more_reached_shows_no_less(
     after.age_groups,
     fewer,
     more,
-    age_groups_of(totals),
+    Grouping.by_age.groups_in(totals),
     least,
   )
-  groups_reach_no_less(before.regions, after.regions, fewer, more, regions_of(totals), least)
+  groups_reach_no_less(
+    before.regions,
+    after.regions,
+    fewer,
+    more,
+    Grouping.by_region.groups_in(totals),
+    least,
+  )
 }
 
 pub spec fn shows_no_reach(reply: WeeklyReach) -> Bool {
@@ -342,8 +314,20 @@ pub proof fn few_reached_show_nothing(
 
   measured = measurements(weeks)
   estimates.mean_rests_on_no_more(everyone_in(measured), few)
-  groups_show_nothing(reply.age_groups, measured, age_groups_of(measured[0].population), few, least)
-  groups_show_nothing(reply.regions, measured, regions_of(measured[0].population), few, least)
+  groups_show_nothing(
+    reply.age_groups,
+    measured,
+    Grouping.by_age.groups_in(measured[0].population),
+    few,
+    least,
+  )
+  groups_show_nothing(
+    reply.regions,
+    measured,
+    Grouping.by_region.groups_in(measured[0].population),
+    few,
+    least,
+  )
   prove every i, listed in reply.weeks { listed.reach is none } by {
     if weeks[i].outcome is :measured(it) { estimates.reach_rests_on_no_more(it.viewers, few) }
   }

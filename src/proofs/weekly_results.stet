@@ -31,12 +31,13 @@ proof fn cohorts_reach_no_fewer(first: [Measurement], second: [Measurement], gro
     cohorts_reach_no_fewer(first[..last], second[..last], group)
     (before, after) = (first[last].viewers, second[last].viewers)
     totals = first[last].population
-    match group {
-      :age_group(i) => estimates.part_reaches_no_fewer(before, after, cell => cell.age_group == i)
-      :region(id) => estimates.part_reaches_no_fewer(
+    match group.grouping {
+      :by_age =>
+        estimates.part_reaches_no_fewer(before, after, cell => cell.age_group == group.position)
+      :by_region => estimates.part_reaches_no_fewer(
         before,
         after,
-        cell => totals.find_region(id) == cell.region,
+        cell => totals.find_region(group.name) == cell.region,
       )
     }
   }
