@@ -22,6 +22,7 @@ limits src/main.stet
 
   // So every figure is made where it's withheld.
   only src/results, src/weekly_results may use src/estimates.reach, src/estimates.average
+  only src/results may use src/estimates.estimate
   only src/weekly_results may use src/estimates.mean_reach
 
   // A change that skipped its proof would leave a hole in those of `State.rules`.

@@ -1,23 +1,6 @@
 // The rows of an answer's areas, which are worked out once the rest of it is settled.
 part of results
 
-fn GroupResult.shown(self, figure: Figure) -> Int? {
-  match figure {
-    :reach => @reach
-    :average_audience => @average_audience
-  }
-}
-
-fn estimate(viewers: [Viewer], length: Size, figure: Figure) -> Estimate {
-  claim result.people == people_in(viewers, length, figure)
-  claim result.panelists == panelists_behind(viewers, figure)
-
-  match figure {
-    :reach => estimates.reach(viewers)
-    :average_audience => estimates.average(viewers, length, :all_modes)
-  }
-}
-
 // `regions` is what the same answer shows of them, which decides what it can show of an area.
 fn by_area(
   measured: Measurement,
@@ -55,14 +38,18 @@ fn Column.disclose(self, asked: [Area]) -> List<Int?> {
   parts = List.filled_by(@regions.size, i => {
     members = viewers.filter(it => it.weighted.cell.region == i)
     Part {
-      panelists: estimate(members, length, @figure).panelists,
+      panelists: estimates.estimate(members, length, @figure).panelists,
       is_hidden: @is_withheld(i),
       subtotal: asked.find_where(area => area.has(population, i)),
     }
   })
 
   subtotals = asked.map(area => {
-    estimate(viewers.filter(it => area.has(population, it.weighted.cell.region)), length, @figure)
+    estimates.estimate(
+      viewers.filter(it => area.has(population, it.weighted.cell.region)),
+      length,
+      @figure,
+    )
   })
 
   shown = withholding.disclose_subtotals(subtotals, parts, @least)

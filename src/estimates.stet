@@ -225,6 +225,16 @@ spec fn weighted_seconds(viewers: [Viewer], counted: Counted) -> Int {
 // The two figures of a group, which are withheld separately.
 pub type Figure = reach | average_audience
 
+pub fn estimate(viewers: [Viewer], length: Size, figure: Figure) -> Estimate {
+  claim result.people == people_in(viewers, length, figure)
+  claim result.panelists == panelists_behind(viewers, figure)
+
+  match figure {
+    :reach => reach(viewers)
+    :average_audience => average(viewers, length, :all_modes)
+  }
+}
+
 pub spec fn people_in(viewers: [Viewer], length: Int, figure: Figure) -> Int {
   match figure {
     :reach => people_reached(viewers)

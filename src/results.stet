@@ -31,6 +31,13 @@ pub Summary is Json { writes_null = true }
 pub data GroupResult { group: Text, population: Int, reach: Int?, average_audience: Int? }
 pub GroupResult is Json { writes_null = true }
 
+fn GroupResult.shown(self, figure: Figure) -> Int? {
+  match figure {
+    :reach => @reach
+    :average_audience => @average_audience
+  }
+}
+
 pub data Breakdown is Json {
   total: Summary,
   age_groups: List<GroupResult>,
@@ -142,18 +149,28 @@ fn by_group(measured: Measurement, least: Threshold, grouping: Grouping) -> List
 
   groups = grouping.groups_in(measured.population)
   members = members_of(measured.viewers, grouping, groups.size)
-  reach = withholding.disclose_parts(members.map(viewers => estimates.reach(viewers)), least)
-  average = withholding.disclose_parts(
-    members.map(viewers => estimates.average(viewers, measured.length, :all_modes)),
-    least,
-  )
-
+  reach = disclose_groups(members, measured.length, :reach, least)
+  average = disclose_groups(members, measured.length, :average_audience, least)
   List.filled_by(groups.size, i => GroupResult {
     group: groups[i].name,
     population: groups[i].people,
     reach: reach[i],
     average_audience: average[i],
   })
+}
+
+fn disclose_groups(
+  members: [List<Viewer>],
+  length: Size,
+  figure: Figure,
+  least: Threshold,
+) -> List<Int?> {
+  claim shows_groups(result, members, length, figure, least)
+
+  withholding.disclose_parts(
+    members.map(viewers => estimates.estimate(viewers, length, figure)),
+    least,
+  )
 }
 
 // Each group's viewers, found in one pass.
@@ -182,18 +199,29 @@ spec fn are_groups(
 ) -> Bool {
   members = range_list(0, groups.size)
     .map(i => measured.viewers.filter(it => group_of(it.weighted.cell) == i))
-  are_disclosed(
-    groups.map(group => group.reach),
-    members.map(viewers => people_reached(viewers)),
-    members.map(viewers => panelists_reached(viewers)),
-    least,
-  )
-    and are_disclosed(
+  shows_groups(groups.map(group => group.reach), members, measured.length, :reach, least)
+    and shows_groups(
       groups.map(group => group.average_audience),
-      members.map(viewers => average_people(viewers, measured.length, :all_modes)),
-      members.map(viewers => panelists_watching(viewers, :all_modes)),
+      members,
+      measured.length,
+      :average_audience,
       least,
     )
+}
+
+spec fn shows_groups(
+  shown: [Int?],
+  members: [List<Viewer>],
+  length: Int,
+  figure: Figure,
+  least: Threshold,
+) -> Bool {
+  are_disclosed(
+    shown,
+    members.map(viewers => people_in(viewers, length, figure)),
+    members.map(viewers => panelists_behind(viewers, figure)),
+    least,
+  )
 }
 
 // Which group is withheld to hide another may change, so a group's reach needn't still be shown.
