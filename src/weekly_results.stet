@@ -1,6 +1,7 @@
 // The weekly reach that's sent to researchers. Every figure here passes through withholding.stet.
 part proofs/weekly_results
 
+import format { Flat }
 import json { Json }
 import time { Date }
 import ./estimates {
@@ -15,12 +16,13 @@ import ./withholding { are_disclosed, is_disclosed, Threshold }
 pub data WeekResult { from: Date, panelists: Int?, reach: Int?, error: Text? }
 pub WeekResult is Json { writes_null = true }
 
-// `weeks` is how many were measured.
-pub data Total { weeks: Int, population: Int, reach: Int?, percent: Percent? }
-pub Total is Json { writes_null = true }
+// What's shown of a `Mean`. In a reply, its fields are written in line with the rest of their row.
+pub data ShownMean { population: Int, reach: Int?, percent: Percent? }
+pub ShownMean is Json { writes_null = true }
 
-pub data GroupMean { group: Text, population: Int, reach: Int?, percent: Percent? }
-pub GroupMean is Json { writes_null = true }
+// `weeks` is how many were measured.
+pub data Total is Json { weeks: Int, mean: Flat<ShownMean> }
+pub data GroupMean is Json { group: Text, mean: Flat<ShownMean> }
 
 pub data WeeklyReach is Json {
   weeks: List<WeekResult>,
@@ -65,26 +67,24 @@ fn total_of(measured: [Measurement], least: Threshold) -> Total {
     viewers: week.viewers,
   }))
 
-  reach = withholding.disclose(mean.reach, least)
-  Total {
-    weeks: measured.size,
-    population: mean.population,
-    reach,
-    percent: reach.map(_ => mean.percent),
-  }
+  Total { weeks: measured.size, mean: show(mean, withholding.disclose(mean.reach, least)) }
+}
+
+// `reach` is what may be shown of the mean's. The percent would give it away, so it goes with it.
+fn show(mean: Mean, reach: Int?) -> Flat<ShownMean> {
+  Flat(ShownMean { population: mean.population, reach, percent: reach.map(_ => mean.percent) })
 }
 
 spec fn is_total(total: Total, measured: [Measurement], least: Threshold) -> Bool {
   cohorts = everyone_in(measured)
   total.weeks == measured.size
-    and total.population == mean_population(cohorts)
     and is_disclosed(
-      total.reach,
+      total.mean.value.reach,
       mean_people_reached(cohorts),
       different_panelists(cohorts).size(),
       least,
     )
-    and is_percent(total.percent, total.reach, cohorts)
+    and has_population_and_percent(total.mean.value, cohorts)
 }
 
 spec fn everyone_in(measured: [Measurement]) -> List<Cohort> {
@@ -94,12 +94,13 @@ spec fn everyone_in(measured: [Measurement]) -> List<Cohort> {
   })
 }
 
-spec fn is_percent(percent: Percent?, reach: Int?, cohorts: [Cohort]) -> Bool {
-  if reach is none {
-    percent is none
-  } else {
-    percent is some(it) and it.units == tenths_of_percent(cohorts)
-  }
+spec fn has_population_and_percent(shown: ShownMean, cohorts: [Cohort]) -> Bool {
+  shown.population == mean_population(cohorts)
+    and if shown.reach is none {
+      shown.percent is none
+    } else {
+      shown.percent is some(it) and it.units == tenths_of_percent(cohorts)
+    }
 }
 
 spec fn are_groups(
@@ -109,14 +110,13 @@ spec fn are_groups(
   least: Threshold,
 ) -> Bool {
   are_disclosed(
-    shown.map(it => it.reach),
+    shown.map(it => it.mean.value.reach),
     groups.map(group => mean_people_reached(cohorts_in(measured, group))),
     groups.map(group => different_panelists(cohorts_in(measured, group)).size()),
     least,
   )
     and every i, it in shown {
-      cohorts = cohorts_in(measured, groups[i])
-      it.population == mean_population(cohorts) and is_percent(it.percent, it.reach, cohorts)
+      has_population_and_percent(it.mean.value, cohorts_in(measured, groups[i]))
     }
 }
 
@@ -150,9 +150,7 @@ fn by_group(measured: [Measurement], groups: [Group], least: Threshold) -> List<
   reach = withholding.disclose_parts(means.map(mean => mean.reach), least)
   List.filled_by(groups.size, i => GroupMean {
     group: groups[i].name,
-    population: means[i].population,
-    reach: reach[i],
-    percent: reach[i].map(_ => means[i].percent),
+    mean: show(means[i], reach[i]),
   })
 }
 
@@ -245,9 +243,15 @@ spec fn is_listed(listed: WeekResult, week: Week, least: Threshold) -> Bool {
 
 pub spec fn shows_no_less_reach(before: WeeklyReach, after: WeeklyReach) -> Bool {
   are_no_less(before.weeks.map(it => it.reach), after.weeks.map(it => it.reach))
-    and are_no_less([before.total.reach], [after.total.reach])
-    and are_no_less(before.age_groups.map(it => it.reach), after.age_groups.map(it => it.reach))
-    and are_no_less(before.regions.map(it => it.reach), after.regions.map(it => it.reach))
+    and are_no_less([before.total.mean.value.reach], [after.total.mean.value.reach])
+    and are_no_less(
+      before.age_groups.map(it => it.mean.value.reach),
+      after.age_groups.map(it => it.mean.value.reach),
+    )
+    and are_no_less(
+      before.regions.map(it => it.mean.value.reach),
+      after.regions.map(it => it.mean.value.reach),
+    )
 }
 
 spec fn are_no_less(before: [Int?], after: [Int?]) -> Bool {
@@ -292,12 +296,13 @@ pub proof fn more_reached_shows_no_less(
 }
 
 pub spec fn shows_no_reach(reply: WeeklyReach) -> Bool {
-  reply.total.reach is none
-    and reply.total.percent is none
+  is_withheld(reply.total.mean.value)
     and reply.weeks.all(it => it.reach is none)
-    and reply.age_groups.all(it => it.reach is none and it.percent is none)
-    and reply.regions.all(it => it.reach is none and it.percent is none)
+    and reply.age_groups.all(it => is_withheld(it.mean.value))
+    and reply.regions.all(it => is_withheld(it.mean.value))
 }
+
+spec fn is_withheld(mean: ShownMean) -> Bool { mean.reach is none and mean.percent is none }
 
 pub proof fn few_reached_show_nothing(
   reply: WeeklyReach,

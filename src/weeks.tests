@@ -3,7 +3,6 @@
 import random { Rng }
 import ./airings { Airing, AsRunLog }
 import ./days
-import ./estimates { Percent }
 import ./figures { is_partly_shown }
 import ./panel { Home, Meter, Panelist, Tenure }
 import ./population { AgeGroup, Population, Region }
@@ -11,7 +10,7 @@ import ./results
 import ./sampling
 import ./state { Program }
 import ./viewing { FromChannel, Interval, OnDemand, Report, Source }
-import ./weekly_results { WeeklyReach }
+import ./weekly_results { ShownMean, WeeklyReach }
 import ./withholding { Threshold }
 
 const catalog: List<Text> = ["a", "b", "c"]
@@ -118,10 +117,9 @@ fn withheld_of(parts: [Part], least: Threshold) -> List<Bool> {
   withheld
 }
 
-// Each figure has a population, a reach and a percent.
-fn check_means(figures: [(Int, Int?, Percent?)], parts: [Part], weeks: Int, least: Threshold) {
-  expect figures.map(it => it.1 is none) == withheld_of(parts, least)
-  for i, (people, reach, percent) in figures {
+fn check_means(figures: [ShownMean], parts: [Part], weeks: Int, least: Threshold) {
+  expect figures.map(it => it.reach is none) == withheld_of(parts, least)
+  for i, ShownMean { population: people, reach, percent } in figures {
     expect F64(people) == (parts[i].people / F64(weeks)).round()
     expect (percent is none) == (reach is none)
     if reach is some(shown) and percent is some(share) {
@@ -180,16 +178,11 @@ fn checked_answer(seed: u32) -> WeeklyReach {
   expect total.weeks == count
   expect actual.weeks.filter(week => week.error is none).map(week => week.reach is none)
     == withheld_of(named(parts, measured_weeks), least)
-  check_means(
-    [(total.population, total.reach, total.percent)],
-    named(parts, ["total"]),
-    count,
-    least,
-  )
+  check_means([total.mean.value], named(parts, ["total"]), count, least)
   expect actual.age_groups.map(it => it.group).join(" ") == "3-29 30-44 45+"
   expect actual.regions.map(it => it.group) == regions
   for groups in [actual.age_groups, actual.regions] {
-    figures = groups.map(it => (it.population, it.reach, it.percent))
+    figures = groups.map(it => it.mean.value)
     check_means(figures, named(parts, groups.map(it => it.group)), count, least)
   }
 
@@ -209,12 +202,12 @@ test "the model also meets refused weeks, and each list with only some of it wit
   set_time_limit(120s)
   answers = List.filled_by(60, seed => checked_answer(u32(seed)))
   expect answers.any(it => it.weeks[0].error is not none)
-    and answers.any(it => it.total.reach is none)
+    and answers.any(it => it.total.mean.value.reach is none)
   expect answers.any(
     it => it.total.weeks == 4 and is_partly_shown(it.weeks.map(week => week.reach))
   )
-  expect answers.any(it => is_partly_shown(it.age_groups.map(group => group.reach)))
-  expect answers.any(it => is_partly_shown(it.regions.map(group => group.reach)))
+  expect answers.any(it => is_partly_shown(it.age_groups.map(group => group.mean.value.reach)))
+  expect answers.any(it => is_partly_shown(it.regions.map(group => group.mean.value.reach)))
 }
 
 test "covering more programs never lowers a reach that both answers show" (seed: u32) {
@@ -224,8 +217,10 @@ test "covering more programs never lowers a reach that both answers show" (seed:
   min_seconds = 1 + rng.below(100)
   for count in 1..=catalog.size {
     actual = answer(state, catalog[..count], min_seconds, Threshold { panelists: 2 })
-    groups = (actual.age_groups + actual.regions).map(group => group.reach)
-    for i, figure in actual.weeks.map(week => week.reach) + groups + [actual.total.reach] {
+    groups = (actual.age_groups + actual.regions).map(group => group.mean.value.reach)
+    for i, figure in actual.weeks.map(week => week.reach)
+        + groups
+        + [actual.total.mean.value.reach] {
       reach = figure else continue
       expect highest[i] <= reach
       highest[i] = reach

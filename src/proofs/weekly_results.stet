@@ -11,7 +11,7 @@ proof fn groups_reach_no_less(
   require are_groups(before, first, groups, least), are_groups(after, second, groups, least)
   require weeks.reach_no_fewer(first, second)
 
-  claim are_no_less(before.map(it => it.reach), after.map(it => it.reach))
+  claim are_no_less(before.map(it => it.mean.value.reach), after.map(it => it.mean.value.reach))
 
   prove every group in groups {
     mean_people_reached(cohorts_in(first, group)) <= mean_people_reached(cohorts_in(second, group))
@@ -74,7 +74,7 @@ proof fn groups_show_nothing(
   require are_groups(shown, measured, groups, least), few.size < least.panelists
   require every week in measured { estimates.reaches_only(week.viewers, few) }
 
-  claim shown.all(it => it.reach is none and it.percent is none)
+  claim shown.all(it => is_withheld(it.mean.value))
 
   prove every group in groups {
     different_panelists(cohorts_in(measured, group)).size() <= few.size
