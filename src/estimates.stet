@@ -2,6 +2,7 @@
 part proofs/estimates
 
 import ./matching { Counted, Watched }
+import ./rounding { nearest }
 import ./weighting { Cell, one_person, Weighted }
 
 // How much of a program counts toward reach, unless a researcher says otherwise.
@@ -74,9 +75,8 @@ pub fn reach(viewers: [Viewer]) -> Estimate {
   // It's never more than the people that the panelists stand for.
   claim result.people * one_person <= viewers.sum(it => it.weighted.weight) + one_person / 2
 
-  weight = weigh_reached(viewers)
   Estimate {
-    people: (weight + one_person / 2) / one_person,
+    people: rounding.divide(weigh_reached(viewers), one_person),
     panelists: viewers.count(viewer => viewer.is_reached),
   }
 }
@@ -115,25 +115,17 @@ pub fn mean_reach(weeks: [Cohort]) -> Mean {
   reached =
     Set.of(weeks.flat_map(week => week.viewers.filter(it => it.is_reached).map(it => it.who)))
   prove weight == weekly_weight(weeks)
-  tenths = divide_rounding(weight, people * (one_person / 1_000))
+  tenths = rounding.divide(weight, people * (one_person / 1_000))
   prove tenths == tenths_of_percent(weeks) by { thousands_cancel(weight, people) }
   prove reached.size == different_panelists(weeks).size()
   Mean {
-    population: divide_rounding(people, weeks.size),
+    population: rounding.divide(people, weeks.size),
     reach: Estimate {
-      people: divide_rounding(weight, weeks.size * one_person),
+      people: rounding.divide(weight, weeks.size * one_person),
       panelists: reached.size,
     },
     percent: Percent.units(tenths),
   }
-}
-
-fn divide_rounding(total: Int, divisor: Int) -> Int {
-  require total >= 0, divisor > 0
-
-  claim result == nearest(total, divisor)
-
-  (total + divisor / 2) / divisor
 }
 
 pub spec fn is_mean(mean: Mean, weeks: [Cohort]) -> Bool {
@@ -198,8 +190,7 @@ pub fn average(viewers: [Viewer], length: Size, counted: Counted) -> Estimate {
   panelists = viewers.count(viewer => viewer.seconds(counted) > 0)
   if panelists == 0 { return Estimate { people: 0, panelists } }  // Perhaps nothing aired.
   total = viewers.sum(viewer => i128(viewer.weighted.weight) * viewer.seconds(counted))
-  divisor = i128(length) * one_person
-  Estimate { people: Int((total + divisor / 2) / divisor), panelists }
+  Estimate { people: rounding.divide(total, i128(length) * one_person), panelists }
 }
 
 // The seconds that the population watched, over the programs' length, to the nearest person.
@@ -210,12 +201,6 @@ pub spec fn average_people(viewers: [Viewer], length: Int, counted: Counted) -> 
 
 pub spec fn panelists_watching(viewers: [Viewer], counted: Counted) -> Int {
   viewers.count(viewer => seconds_of(viewer, counted) > 0)
-}
-
-spec fn nearest(total: Int, divisor: Int) -> Int {
-  require divisor > 0
-
-  (2 * total + divisor) / (2 * divisor)
 }
 
 spec fn weighted_seconds(viewers: [Viewer], counted: Counted) -> Int {
