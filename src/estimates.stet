@@ -330,7 +330,7 @@ pub proof fn average_is_within_population(viewers: [Viewer], length: Int, counte
 }
 
 pub proof fn more_reached_never_lowers_reach(before: [Viewer], after: [Viewer]) {
-  require reaches_no_fewer(before, after)
+  require viewers_stay_reached(before, after)
 
   claim people_reached(before) <= people_reached(after)
   claim panelists_reached(before) <= panelists_reached(after)
@@ -339,7 +339,7 @@ pub proof fn more_reached_never_lowers_reach(before: [Viewer], after: [Viewer]) 
 }
 
 // Whether they're the same panelists with the same weights, and all who were reached still are.
-pub spec fn reaches_no_fewer(before: [Viewer], after: [Viewer]) -> Bool {
+pub spec fn viewers_stay_reached(before: [Viewer], after: [Viewer]) -> Bool {
   before.size == after.size and every i, viewer in before {
     after[i].weighted == viewer.weighted and (after[i].is_reached or not viewer.is_reached)
   }
@@ -347,9 +347,9 @@ pub spec fn reaches_no_fewer(before: [Viewer], after: [Viewer]) -> Bool {
 
 // Any part of the panel that's chosen by cell, such as a region, reaches no fewer too.
 pub proof fn part_reaches_no_fewer(before: [Viewer], after: [Viewer], is_in: fn(Cell) -> Bool) {
-  require reaches_no_fewer(before, after)
+  require viewers_stay_reached(before, after)
 
-  claim reaches_no_fewer(
+  claim viewers_stay_reached(
     before.filter(it => is_in(it.weighted.cell)),
     after.filter(it => is_in(it.weighted.cell)),
   )
@@ -360,16 +360,16 @@ pub proof fn part_reaches_no_fewer(before: [Viewer], after: [Viewer], is_in: fn(
 }
 
 pub proof fn more_reached_never_lowers_mean(before: [Cohort], after: [Cohort]) {
-  require each_reaches_no_fewer(before, after)
+  require cohorts_stay_reached(before, after)
 
   claim mean_people_reached(before) <= mean_people_reached(after)
 
   more_reached_weigh_more_in_all(before, after)
 }
 
-pub spec fn each_reaches_no_fewer(before: [Cohort], after: [Cohort]) -> Bool {
+pub spec fn cohorts_stay_reached(before: [Cohort], after: [Cohort]) -> Bool {
   before.size == after.size
-    and every i, week in before { reaches_no_fewer(week.viewers, after[i].viewers) }
+    and every i, week in before { viewers_stay_reached(week.viewers, after[i].viewers) }
 }
 
 pub spec fn reaches_only(viewers: [Viewer], few: [Identity]) -> Bool {

@@ -254,7 +254,7 @@ pub proof fn more_reached_shows_no_less(
   require is_breakdown(before, first, least), is_breakdown(after, second, least)
   require has_areas(before, first, least, asked), has_areas(after, second, least, asked)
   require first.population == second.population
-  require estimates.reaches_no_fewer(first.viewers, second.viewers)
+  require estimates.viewers_stay_reached(first.viewers, second.viewers)
 
   claim shows_no_less_reach(before, after)
 

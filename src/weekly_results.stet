@@ -268,7 +268,7 @@ pub proof fn more_reached_shows_no_less(
   least: Threshold,
 ) {
   require is_summary(before, first, least), is_summary(after, second, least)
-  require weeks.each_reaches_no_fewer(first, second)
+  require weeks.weeks_stay_reached(first, second)
 
   claim shows_no_less_reach(before, after)
 

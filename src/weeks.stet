@@ -123,20 +123,20 @@ pub fn measurements(weeks: [Week]) -> List<Measurement> {
 }
 
 // Whether they're the same weeks and samples, and all who were reached in a week still are.
-pub spec fn reach_no_fewer(before: [Measurement], after: [Measurement]) -> Bool {
-  before.size == after.size and every i, week in before { reaches_no_fewer(week, after[i]) }
+pub spec fn measurements_stay_reached(before: [Measurement], after: [Measurement]) -> Bool {
+  before.size == after.size and every i, week in before { sample_stays_reached(week, after[i]) }
 }
 
-spec fn reaches_no_fewer(before: Measurement, after: Measurement) -> Bool {
+spec fn sample_stays_reached(before: Measurement, after: Measurement) -> Bool {
   before.population == after.population
-    and estimates.reaches_no_fewer(before.viewers, after.viewers)
+    and estimates.viewers_stay_reached(before.viewers, after.viewers)
 }
 
 // The same for weeks as they're listed, of which the same ones are refused.
-pub spec fn each_reaches_no_fewer(before: [Week], after: [Week]) -> Bool {
+pub spec fn weeks_stay_reached(before: [Week], after: [Week]) -> Bool {
   before.size == after.size and every i, week in before {
     match week.outcome {
-      :measured(was) => after[i].outcome is :measured(now) and reaches_no_fewer(was, now)
+      :measured(was) => after[i].outcome is :measured(now) and sample_stays_reached(was, now)
       :refused(_) => after[i].outcome is :refused(_)
     }
   }
@@ -153,11 +153,11 @@ pub proof fn more_programs_reach_no_fewer(
   require query.periods == wider.periods, query.min_seconds == wider.min_seconds
   require every program in query.programs { wider.programs.has(program) }
 
-  claim each_reaches_no_fewer(first, second)
+  claim weeks_stay_reached(first, second)
 
   prove every i, period in query.periods {
     if first[i].outcome is :measured(was) and second[i].outcome is :measured(now) {
-      reaches_no_fewer(was, now)
+      sample_stays_reached(was, now)
     }
   } by {
     if first[i].outcome is :measured(was) and second[i].outcome is :measured(now) {
@@ -173,9 +173,9 @@ pub proof fn more_programs_reach_no_fewer(
 }
 
 pub proof fn measurements_reach_no_fewer(before: [Week], after: [Week]) {
-  require each_reaches_no_fewer(before, after)
+  require weeks_stay_reached(before, after)
 
-  claim reach_no_fewer(measurements(before), measurements(after))
+  claim measurements_stay_reached(measurements(before), measurements(after))
 
   if before.size > 0 {
     measurements_reach_no_fewer(before[..before.size - 1], after[..after.size - 1])

@@ -1,7 +1,7 @@
 part of estimates
 
 proof fn more_reached_weigh_more(before: [Viewer], after: [Viewer]) {
-  require reaches_no_fewer(before, after)
+  require viewers_stay_reached(before, after)
 
   claim reached_weight(before) <= reached_weight(after)
   claim panelists_reached(before) <= panelists_reached(after)
@@ -12,7 +12,7 @@ proof fn more_reached_weigh_more(before: [Viewer], after: [Viewer]) {
 }
 
 proof fn more_reached_weigh_more_in_all(before: [Cohort], after: [Cohort]) {
-  require each_reaches_no_fewer(before, after)
+  require cohorts_stay_reached(before, after)
 
   claim 0 <= weekly_weight(before) <= weekly_weight(after)
 

@@ -187,7 +187,7 @@ pub proof fn more_programs_reach_no_fewer(
     query.min_seconds == wider.min_seconds
   require every program in query.programs { wider.programs.has(program) }
 
-  claim estimates.reaches_no_fewer(first.viewers, second.viewers)
+  claim estimates.viewers_stay_reached(first.viewers, second.viewers)
 }
 
 proof fn nobody_sees_more_than_aired(measured: Measurement, state: State, query: Query) {

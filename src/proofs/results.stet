@@ -9,7 +9,7 @@ proof fn groups_reach_no_less(
   group_of: fn(Cell) -> Size,
 ) {
   require are_groups(before, first, least, group_of), are_groups(after, second, least, group_of)
-  require before.size == after.size, estimates.reaches_no_fewer(first.viewers, second.viewers)
+  require before.size == after.size, estimates.viewers_stay_reached(first.viewers, second.viewers)
 
   claim have_no_less_reach(before, after)
 
@@ -35,7 +35,7 @@ proof fn areas_reach_no_less(
 ) {
   require has_areas(before, first, least, asked), has_areas(after, second, least, asked)
   require first.population == second.population
-  require estimates.reaches_no_fewer(first.viewers, second.viewers)
+  require estimates.viewers_stay_reached(first.viewers, second.viewers)
 
   claim before.areas is some(was) and after.areas is some(now) and have_no_less_reach(was, now)
 

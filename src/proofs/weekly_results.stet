@@ -9,7 +9,7 @@ proof fn groups_reach_no_less(
   least: Threshold,
 ) {
   require are_groups(before, first, groups, least), are_groups(after, second, groups, least)
-  require weeks.reach_no_fewer(first, second)
+  require weeks.measurements_stay_reached(first, second)
 
   claim are_no_less(before.map(it => it.mean.value.reach), after.map(it => it.mean.value.reach))
 
@@ -22,9 +22,9 @@ proof fn groups_reach_no_less(
 }
 
 proof fn cohorts_reach_no_fewer(first: [Measurement], second: [Measurement], group: Group) {
-  require weeks.reach_no_fewer(first, second)
+  require weeks.measurements_stay_reached(first, second)
 
-  claim estimates.each_reaches_no_fewer(cohorts_in(first, group), cohorts_in(second, group))
+  claim estimates.cohorts_stay_reached(cohorts_in(first, group), cohorts_in(second, group))
 
   if first.size > 0 {
     last = first.size - 1
@@ -51,7 +51,7 @@ proof fn weeks_reach_no_less(
   least: Threshold,
 ) {
   require are_listed(before, first, least), are_listed(after, second, least)
-  require weeks.each_reaches_no_fewer(first, second)
+  require weeks.weeks_stay_reached(first, second)
 
   claim are_no_less(before.map(it => it.reach), after.map(it => it.reach))
 
