@@ -23,7 +23,8 @@ limits src/main.stet
   // So every figure is made where it's withheld.
   only src/results, src/weekly_results may use src/estimates.reach, src/estimates.average
   only src/results may use src/estimates.estimate
-  only src/weekly_results may use src/estimates.mean_reach
+  only src/weekly_results may use src/weekly_means.mean_reach
+  only src/weekly_means may use src/estimates.weigh_reached
 
   // A change that skipped its proof would leave a hole in those of `State.rules`.
   nobody may use saved_state.Tx.skip_proof

@@ -4,6 +4,7 @@ part proofs/estimates
 import ./matching { Counted, Watched }
 import ./rounding { nearest }
 import ./weighting { Cell, one_person, Weighted }
+import ./weekly_means
 
 // How much of a program counts toward reach, unless a researcher says otherwise.
 pub const usual_min_seconds = 180
@@ -81,7 +82,7 @@ pub fn reach(viewers: [Viewer]) -> Estimate {
   }
 }
 
-fn weigh_reached(viewers: [Viewer]) -> Int {
+pub fn weigh_reached(viewers: [Viewer]) -> Int {
   claim result == reached_weight(viewers)
 
   viewers.sum(viewer => if viewer.is_reached { viewer.weighted.weight } else { 0 })
@@ -94,72 +95,8 @@ pub spec fn people_reached(viewers: [Viewer]) -> Int {
 
 pub spec fn panelists_reached(viewers: [Viewer]) -> Int { viewers.count(it => it.is_reached) }
 
-spec fn reached_weight(viewers: [Viewer]) -> Int {
+pub spec fn reached_weight(viewers: [Viewer]) -> Int {
   viewers.filter(viewer => viewer.is_reached).sum(viewer => viewer.weighted.weight)
-}
-
-// The whole population or one group of it, in one measured week.
-pub data Cohort { population: Int, viewers: List<Viewer> } where population > 0
-
-pub type Percent = Decimal(1)
-pub data Mean { population: Int, reach: Estimate, percent: Percent }
-
-// Takes the same group in each measured week. Nothing is rounded until the weeks are added up.
-pub fn mean_reach(weeks: [Cohort]) -> Mean {
-  proved require weeks.size > 0
-
-  claim is_mean(result, weeks)
-
-  people = weeks.sum(week => week.population)
-  weight = weeks.sum(week => weigh_reached(week.viewers))
-  reached =
-    Set.of(weeks.flat_map(week => week.viewers.filter(it => it.is_reached).map(it => it.who)))
-  prove weight == weekly_weight(weeks)
-  tenths = rounding.divide(weight, people * (one_person / 1_000))
-  prove tenths == tenths_of_percent(weeks) by { thousands_cancel(weight, people) }
-  prove reached.size == different_panelists(weeks).size()
-  Mean {
-    population: rounding.divide(people, weeks.size),
-    reach: Estimate {
-      people: rounding.divide(weight, weeks.size * one_person),
-      panelists: reached.size,
-    },
-    percent: Percent.units(tenths),
-  }
-}
-
-pub spec fn is_mean(mean: Mean, weeks: [Cohort]) -> Bool {
-  mean.population == mean_population(weeks)
-    and mean.reach.people == mean_people_reached(weeks)
-    and mean.reach.panelists == different_panelists(weeks).size()
-    and mean.percent.units == tenths_of_percent(weeks)
-}
-
-pub spec fn mean_population(weeks: [Cohort]) -> Int {
-  if weeks.is_empty() { 0 } else { nearest(weeks.sum(week => week.population), weeks.size) }
-}
-
-pub spec fn mean_people_reached(weeks: [Cohort]) -> Int {
-  if weeks.is_empty() { 0 } else { nearest(weekly_weight(weeks), weeks.size * one_person) }
-}
-
-// The mean reach over the mean population, in which the number of weeks cancels out.
-pub spec fn tenths_of_percent(weeks: [Cohort]) -> Int {
-  people = weeks.sum(week => week.population)
-  if people <= 0 { 0 } else { nearest(1_000 * weekly_weight(weeks), people * one_person) }
-}
-
-spec fn weekly_weight(weeks: [Cohort]) -> Int { weeks.sum(week => reached_weight(week.viewers)) }
-
-// Someone who was reached every week is in it once.
-pub spec fn different_panelists(weeks: [Cohort]) -> SpecSet<Identity> {
-  claim every who: Identity {
-    result.has(who) == any week in weeks {
-      any viewer in week.viewers { viewer.is_reached and viewer.who == who }
-    }
-  }
-
-  SpecSet.of(weeks.flat_map(week => week.viewers.filter(it => it.is_reached).map(it => it.who)))
 }
 
 pub spec fn seconds_of(viewer: Viewer, counted: Counted) -> Int {
@@ -359,29 +296,8 @@ pub proof fn part_reaches_no_fewer(before: [Viewer], after: [Viewer], is_in: fn(
   }
 }
 
-pub proof fn more_reached_never_lowers_mean(before: [Cohort], after: [Cohort]) {
-  require cohorts_stay_reached(before, after)
-
-  claim mean_people_reached(before) <= mean_people_reached(after)
-
-  more_reached_weigh_more_in_all(before, after)
-}
-
-pub spec fn cohorts_stay_reached(before: [Cohort], after: [Cohort]) -> Bool {
-  before.size == after.size
-    and every i, week in before { viewers_stay_reached(week.viewers, after[i].viewers) }
-}
-
 pub spec fn reaches_only(viewers: [Viewer], few: [Identity]) -> Bool {
   every viewer in viewers { not viewer.is_reached or few.has(viewer.who) }
-}
-
-pub proof fn mean_rests_on_no_more(weeks: [Cohort], few: [Identity]) {
-  require every week in weeks { reaches_only(week.viewers, few) }
-
-  claim different_panelists(weeks).size() <= few.size
-
-  pigeonhole(different_panelists(weeks).keys(), who => who, few)
 }
 
 pub proof fn reach_rests_on_no_more(viewers: [Viewer], few: [Identity]) {

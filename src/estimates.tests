@@ -4,9 +4,9 @@ fn watched(length: Int, live: Int, repeat: Int = 0, catch_up: Int = 0) -> Watche
   Watched { program: 0, length, live, repeat, catch_up }
 }
 
-fn viewer(weight: Int, programs: [Watched], home: Str = "h1") -> Viewer {
+fn viewer(weight: Int, programs: [Watched]) -> Viewer {
   Viewer(
-    Identity { home, id: "ann" },
+    Identity { home: "h1", id: "ann" },
     Weighted { cell: Cell { age_group: 0, region: 0 }, weight },
     programs,
     180,
@@ -52,31 +52,4 @@ test "the largest population can watch for years" {
 test "the modes' averages may be a person away from their total" {
   viewers = [viewer(one_person, [watched(600, 200, 200, 200)])]
   expect Counted.all.map(counted => average(viewers, 600, counted).people) == [1, 0, 0, 0]
-}
-
-// Each viewer is a home's Ann, who was reached, with her weight.
-fn week(population: Int, viewers: [(Str, Int)]) -> Cohort {
-  reached = viewers.map(((home, weight)) => viewer(weight, [watched(600, 600)], home))
-  Cohort { population, viewers: reached + [viewer(one_person, [], "idle")] }
-}
-
-test "a mean rests on different panelists, who may have the same id in different homes" {
-  (one, other) = (week(9, [("h1", one_person)]), week(9, [("h2", one_person)]))
-  expect mean_reach([one, one, one]).reach == Estimate { people: 1, panelists: 1 }
-  expect mean_reach([one, other, one]).reach == Estimate { people: 1, panelists: 2 }
-}
-
-test "a mean is rounded only at the end, and its percent is of the mean population" {
-  // Rounding each week first would give a reach of 2, and the mean of their percents is 32.5.
-  mean = mean_reach([week(3, [("h1", 1_500_000)]), week(8, [("h1", 1_200_000)])])
-  expect (mean.population, mean.reach.people, mean.percent.text()) == (6, 1, "24.5")
-
-  half = mean_reach([week(1_000, [("h1", one_person)]), week(1_000, [])])
-  expect (half.reach.people, half.percent.text()) == (1, "0.1")
-}
-
-test "the largest population can be reached for 53 weeks" {
-  everyone = week(3_000_000_000, List.filled(30, ("h1"[..], 100_000_000 * one_person)))
-  mean = mean_reach(List.filled(53, everyone))
-  expect (mean.reach.people, mean.percent.text()) == (3_000_000_000, "100.0")
 }

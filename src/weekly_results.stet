@@ -4,12 +4,13 @@ part proofs/weekly_results
 import format { Flat }
 import json { Json }
 import time { Date }
-import ./estimates {
-  Cohort, different_panelists, Identity, Mean, mean_people_reached, mean_population,
-  panelists_reached, people_reached, Percent, tenths_of_percent,
-}
+import ./estimates { Identity, panelists_reached, people_reached }
 import ./groups { Group, Grouping }
 import ./measuring { Measurement }
+import ./weekly_means {
+  Cohort, different_panelists, Mean, mean_people_reached, mean_population, Percent,
+  tenths_of_percent,
+}
 import ./weeks { can_be_averaged, measurements, Week }
 import ./withholding { are_disclosed, is_disclosed, Threshold }
 
@@ -62,7 +63,7 @@ fn total_of(measured: [Measurement], least: Threshold) -> Total {
 
   claim is_total(result, measured, least)
 
-  mean = estimates.mean_reach(measured.map(week => Cohort {
+  mean = weekly_means.mean_reach(measured.map(week => Cohort {
     population: week.population.people(),
     viewers: week.viewers,
   }))
@@ -157,7 +158,7 @@ fn by_group(measured: [Measurement], groups: [Group], least: Threshold) -> List<
 fn mean_of(measured: [Measurement], group: Group) -> Mean {
   proved require measured.size > 0
 
-  claim estimates.is_mean(result, cohorts_in(measured, group))
+  claim weekly_means.is_mean(result, cohorts_in(measured, group))
 
   var cohorts = List<Cohort>()
   for at, week in measured {
@@ -166,7 +167,7 @@ fn mean_of(measured: [Measurement], group: Group) -> Mean {
     cohorts.push(cohort_of(week, group))
   }
 
-  estimates.mean_reach(cohorts)
+  weekly_means.mean_reach(cohorts)
 }
 
 // Those who were in the group that week. Someone may be in the next age group a week later.
@@ -276,7 +277,7 @@ pub proof fn more_reached_shows_no_less(
   (fewer, more) = (measurements(first), measurements(second))
   totals = fewer[0].population
   weeks_reach_no_less(before.weeks, after.weeks, first, second, least)
-  estimates.more_reached_never_lowers_mean(everyone_in(fewer), everyone_in(more))
+  weekly_means.more_reached_never_lowers_mean(everyone_in(fewer), everyone_in(more))
   groups_reach_no_less(
     before.age_groups,
     after.age_groups,
@@ -318,7 +319,7 @@ pub proof fn few_reached_show_nothing(
   claim shows_no_reach(reply)
 
   measured = measurements(weeks)
-  estimates.mean_rests_on_no_more(everyone_in(measured), few)
+  weekly_means.mean_rests_on_no_more(everyone_in(measured), few)
   groups_show_nothing(
     reply.age_groups,
     measured,

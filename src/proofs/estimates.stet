@@ -1,6 +1,6 @@
 part of estimates
 
-proof fn more_reached_weigh_more(before: [Viewer], after: [Viewer]) {
+pub proof fn more_reached_weigh_more(before: [Viewer], after: [Viewer]) {
   require viewers_stay_reached(before, after)
 
   claim reached_weight(before) <= reached_weight(after)
@@ -8,18 +8,6 @@ proof fn more_reached_weigh_more(before: [Viewer], after: [Viewer]) {
 
   if before.size > 0 {
     more_reached_weigh_more(before[..before.size - 1], after[..after.size - 1])
-  }
-}
-
-proof fn more_reached_weigh_more_in_all(before: [Cohort], after: [Cohort]) {
-  require cohorts_stay_reached(before, after)
-
-  claim 0 <= weekly_weight(before) <= weekly_weight(after)
-
-  if before.size > 0 {
-    last = before.size - 1
-    more_reached_weigh_more_in_all(before[..last], after[..last])
-    more_reached_weigh_more(before[last].viewers, after[last].viewers)
   }
 }
 
@@ -49,12 +37,6 @@ proof fn rounded_parts(a: Int, b: Int, c: Int, divisor: Int) {
   spec off =
     nearest(a, divisor) + nearest(b, divisor) + nearest(c, divisor) - nearest(a + b + c, divisor)
   claim -1 <= off <= 1
-}
-
-proof fn thousands_cancel(weight: Int, people: Int) {
-  require weight >= 0, people > 0
-
-  claim nearest(weight, people * 1_000) == nearest(1_000 * weight, people * one_person)
 }
 
 proof fn one_more_share(viewers: [Viewer], figure: Figure, region: Int, is_in: fn(Int) -> Bool) {

@@ -17,14 +17,14 @@ proof fn groups_reach_no_less(
     mean_people_reached(cohorts_in(first, group)) <= mean_people_reached(cohorts_in(second, group))
   } by {
     cohorts_reach_no_fewer(first, second, group)
-    estimates.more_reached_never_lowers_mean(cohorts_in(first, group), cohorts_in(second, group))
+    weekly_means.more_reached_never_lowers_mean(cohorts_in(first, group), cohorts_in(second, group))
   }
 }
 
 proof fn cohorts_reach_no_fewer(first: [Measurement], second: [Measurement], group: Group) {
   require weeks.measurements_stay_reached(first, second)
 
-  claim estimates.cohorts_stay_reached(cohorts_in(first, group), cohorts_in(second, group))
+  claim weekly_means.cohorts_stay_reached(cohorts_in(first, group), cohorts_in(second, group))
 
   if first.size > 0 {
     last = first.size - 1
@@ -79,6 +79,6 @@ proof fn groups_show_nothing(
   prove every group in groups {
     different_panelists(cohorts_in(measured, group)).size() <= few.size
   } by {
-    estimates.mean_rests_on_no_more(cohorts_in(measured, group), few)
+    weekly_means.mean_rests_on_no_more(cohorts_in(measured, group), few)
   }
 }
