@@ -145,15 +145,15 @@ pub proof fn area_is_sum_of_regions(
 
   spec sum = range_list(0, totals.regions.size)
     .filter(region => area.has(totals, region))
-    .sum(region => estimates.unrounded(in_regions(viewers, i => i == region), figure))
+    .sum(region => region_sums.unrounded(in_regions(viewers, i => i == region), figure))
   claim if answer.areas is some(rows) and rows[at].shown(figure) is some(people) {
-    estimates.is_nearest(people, sum, measured.length, figure)
+    region_sums.is_nearest(people, sum, measured.length, figure)
   }
 
   members = in_regions(viewers, i => area.has(totals, i))
   prove members == in_regions(viewers, i => i < totals.regions.size and area.has(totals, i))
-  estimates.regions_add_up(viewers, figure, totals.regions.size, i => area.has(totals, i))
-  estimates.people_are_nearest(members, measured.length, figure)
+  region_sums.regions_add_up(viewers, figure, totals.regions.size, i => area.has(totals, i))
+  region_sums.people_are_nearest(members, measured.length, figure)
   if answer.areas is some(rows) and rows[at].shown(figure) is some(people) {
     prove Column { measured, least, regions: answer.regions, figure }.shows(
       rows.map(it => it.shown(figure)),

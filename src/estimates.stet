@@ -140,7 +140,7 @@ pub spec fn panelists_watching(viewers: [Viewer], counted: Counted) -> Int {
   viewers.count(viewer => seconds_of(viewer, counted) > 0)
 }
 
-spec fn weighted_seconds(viewers: [Viewer], counted: Counted) -> Int {
+pub spec fn weighted_seconds(viewers: [Viewer], counted: Counted) -> Int {
   viewers.sum(viewer => viewer.weighted.weight * seconds_of(viewer, counted))
 }
 
@@ -169,73 +169,6 @@ pub spec fn panelists_behind(viewers: [Viewer], figure: Figure) -> Int {
     :reach => panelists_reached(viewers)
     :average_audience => panelists_watching(viewers, :all_modes)
   }
-}
-
-// In millionths of a person, and for an average audience, not yet divided by the programs' length.
-pub spec fn unrounded(viewers: [Viewer], figure: Figure) -> Int {
-  viewers.sum(viewer => share_of(viewer, figure))
-}
-
-spec fn share_of(viewer: Viewer, figure: Figure) -> Int {
-  opaque
-  match figure {
-    :reach => if viewer.is_reached { viewer.weighted.weight } else { 0 }
-    :average_audience => viewer.weighted.weight * seconds_of(viewer, :all_modes)
-  }
-}
-
-// Whether `people` is within half a person of an unrounded figure.
-pub spec fn is_nearest(people: Int, exact: Int, length: Int, figure: Figure) -> Bool {
-  opaque
-  person = if figure is :reach { one_person } else { length * one_person }
-  -person <= 2 * (exact - people * person) < person
-}
-
-pub spec fn in_regions(viewers: [Viewer], is_in: fn(Int) -> Bool) -> List<Viewer> {
-  viewers.filter(it => is_in(it.weighted.cell.region))
-}
-
-// Each panelist is in one region, so regions can be added up one at a time.
-pub proof fn one_more_region(
-  viewers: [Viewer],
-  figure: Figure,
-  region: Int,
-  is_in: fn(Int) -> Bool,
-) {
-  spec before = in_regions(viewers, i => i < region and is_in(i))
-  spec added = in_regions(viewers, i => i == region)
-  spec after = in_regions(viewers, i => i < region + 1 and is_in(i))
-  claim panelists_behind(after, figure)
-    == panelists_behind(before, figure)
-      + if is_in(region) { panelists_behind(added, figure) } else { 0 }
-
-  if viewers.size > 0 {
-    one_more_region(viewers[..viewers.size - 1], figure, region, is_in)
-  }
-}
-
-pub proof fn regions_add_up(viewers: [Viewer], figure: Figure, count: Int, is_in: fn(Int) -> Bool) {
-  claim unrounded(in_regions(viewers, i => i < count and is_in(i)), figure)
-    == range_list(0, count)
-      .filter(is_in)
-      .sum(region => unrounded(in_regions(viewers, i => i == region), figure))
-
-  if count > 0 {
-    regions_add_up(viewers, figure, count - 1, is_in)
-    one_more_share(viewers, figure, count - 1, is_in)
-  }
-}
-
-pub proof fn people_are_nearest(viewers: [Viewer], length: Int, figure: Figure) {
-  require every viewer in viewers { seconds_of(viewer, :all_modes) <= length }
-
-  claim if panelists_behind(viewers, figure) > 0 {
-    is_nearest(people_in(viewers, length, figure), unrounded(viewers, figure), length, figure)
-  }
-
-  seconds_add_up(viewers)
-  prove unrounded(viewers, :reach) == reached_weight(viewers)
-  prove unrounded(viewers, :average_audience) == weighted_seconds(viewers, :all_modes)
 }
 
 // Each mode is rounded by itself, so together they may be one person off.

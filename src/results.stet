@@ -4,13 +4,14 @@ part area_results, subtracting, proofs/results, proofs/subtracting
 import json { Json }
 import ./areas { Area, Areas }
 import ./estimates {
-  average_people, Estimate, Figure, in_regions, panelists_behind, people_in, panelists_reached,
+  average_people, Estimate, Figure, panelists_behind, people_in, panelists_reached,
   panelists_watching, people_reached, Viewer,
 }
 import ./groups { Grouping }
 import ./matching { Counted }
 import ./measuring { Measurement }
 import ./population { Population }
+import ./region_sums { in_regions }
 import ./weighting { Cell }
 import ./withholding { are_disclosed, is_disclosed, Part, Threshold }
 

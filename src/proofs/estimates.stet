@@ -11,7 +11,7 @@ pub proof fn more_reached_weigh_more(before: [Viewer], after: [Viewer]) {
   }
 }
 
-proof fn seconds_add_up(viewers: [Viewer]) {
+pub proof fn seconds_add_up(viewers: [Viewer]) {
   claim every counted: Counted { weighted_seconds(viewers, counted) >= 0 }
   claim weighted_seconds(viewers, :all_modes)
     == weighted_seconds(viewers, :live)
@@ -37,16 +37,4 @@ proof fn rounded_parts(a: Int, b: Int, c: Int, divisor: Int) {
   spec off =
     nearest(a, divisor) + nearest(b, divisor) + nearest(c, divisor) - nearest(a + b + c, divisor)
   claim -1 <= off <= 1
-}
-
-proof fn one_more_share(viewers: [Viewer], figure: Figure, region: Int, is_in: fn(Int) -> Bool) {
-  spec before = in_regions(viewers, i => i < region and is_in(i))
-  spec added = in_regions(viewers, i => i == region)
-  spec after = in_regions(viewers, i => i < region + 1 and is_in(i))
-  claim unrounded(after, figure)
-    == unrounded(before, figure) + if is_in(region) { unrounded(added, figure) } else { 0 }
-
-  if viewers.size > 0 {
-    one_more_share(viewers[..viewers.size - 1], figure, region, is_in)
-  }
 }

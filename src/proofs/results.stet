@@ -138,6 +138,6 @@ proof fn panelists_add_up(
   if parts.size > 0 {
     last = parts.size - 1
     panelists_add_up(parts[..last], viewers, figure, by_part, by_region)
-    estimates.one_more_region(viewers, figure, last, by_region)
+    region_sums.one_more_region(viewers, figure, last, by_region)
   }
 }
