@@ -116,6 +116,14 @@ spec fn saw(
   }
 }
 
+// Whether it has just the airings of the query's programs, in the logs up to the period's last day.
+pub spec fn is_schedule_for(schedule: Schedule, state: State, query: Query) -> Bool {
+  every it: Broadcast {
+    schedule.aired.has(it)
+      == (query.programs.has(it.airing.program) and logged(state, query.period.to).has(it))
+  }
+}
+
 pub fn measure_sample(
   state: State,
   sample: Sample,
@@ -177,4 +185,11 @@ fn viewer_of(
   watched = seen.by_program(schedule)
   proof tally_matches(watched, before, member, schedule, state, query)
   Viewer(Identity { home: member.home, id: member.id }, member.weighted, watched, query.min_seconds)
+}
+
+// Whether two lists have the same airings of one program.
+pub spec fn agree_on(program: Text, a: [Broadcast], b: [Broadcast]) -> Bool {
+  every it: Broadcast {
+    if it.airing.program == program { a.has(it) == b.has(it) }
+  }
 }

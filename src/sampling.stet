@@ -1,5 +1,7 @@
 // Who is measured in a period, and with what weight. Nothing here knows which programs are asked
 // about. That's deliberate: if the sample depended on them, adding a program could lower reach.
+part proofs/sampling
+
 import error
 import time { Date }
 import ./days { Period }
@@ -114,13 +116,6 @@ spec fn candidates_in(state: State, period: Period) -> List<Candidate> {
     home,
     has_reported: reported_throughout(state, id, home, period),
   })
-}
-
-// So two states with the same homes and reports give the same sample.
-pub proof fn ignores_programs(one: State, other: State, period: Period) {
-  require identical(one.homes, other.homes), identical(one.reports, other.reports)
-
-  claim candidates_in(one, period) == candidates_in(other, period)
 }
 
 fn candidates(state: State, period: Period) -> List<Candidate> {

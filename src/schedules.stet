@@ -1,4 +1,6 @@
 // The airings of some programs, arranged for matching.
+part proofs/schedules
+
 import ./airings { Airing, Broadcast }
 import ./spans { covers, Span }
 
@@ -147,19 +149,6 @@ fn joined(
   }
 
   Aired { name: was.name, parts, length: spans.distinct_seconds(parts) }
-}
-
-// A program is the same beside other programs' airings.
-proof fn others_leave_alone(
-  program: Aired,
-  own: [Broadcast],
-  others: [Broadcast],
-  all: [Broadcast],
-) {
-  require is_program_of(program, own), every it in others { it.airing.program != program.name }
-  require all == own + others or all == others + own
-
-  claim is_program_of(program, all)
 }
 
 fn add_slots(

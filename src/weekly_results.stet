@@ -261,41 +261,6 @@ spec fn are_no_less(before: [Int?], after: [Int?]) -> Bool {
   }
 }
 
-pub proof fn more_reached_shows_no_less(
-  before: WeeklyReach,
-  after: WeeklyReach,
-  first: [Week],
-  second: [Week],
-  least: Threshold,
-) {
-  require is_summary(before, first, least), is_summary(after, second, least)
-  require weeks.weeks_stay_reached(first, second)
-
-  claim shows_no_less_reach(before, after)
-
-  weeks.measurements_reach_no_fewer(first, second)
-  (fewer, more) = (measurements(first), measurements(second))
-  totals = fewer[0].population
-  weeks_reach_no_less(before.weeks, after.weeks, first, second, least)
-  weekly_means.more_reached_never_lowers_mean(everyone_in(fewer), everyone_in(more))
-  groups_reach_no_less(
-    before.age_groups,
-    after.age_groups,
-    fewer,
-    more,
-    Grouping.by_age.groups_in(totals),
-    least,
-  )
-  groups_reach_no_less(
-    before.regions,
-    after.regions,
-    fewer,
-    more,
-    Grouping.by_region.groups_in(totals),
-    least,
-  )
-}
-
 pub spec fn shows_no_reach(reply: WeeklyReach) -> Bool {
   is_withheld(reply.total.mean.value)
     and reply.weeks.all(it => it.reach is none)
@@ -304,37 +269,3 @@ pub spec fn shows_no_reach(reply: WeeklyReach) -> Bool {
 }
 
 spec fn is_withheld(mean: ShownMean) -> Bool { mean.reach is none and mean.percent is none }
-
-pub proof fn few_reached_show_nothing(
-  reply: WeeklyReach,
-  weeks: [Week],
-  few: [Identity],
-  least: Threshold,
-) {
-  require is_summary(reply, weeks, least), few.size < least.panelists
-  require every week in measurements(weeks) {
-    week.viewers.all_distinct(it => it.who) and estimates.reaches_only(week.viewers, few)
-  }
-
-  claim shows_no_reach(reply)
-
-  measured = measurements(weeks)
-  weekly_means.mean_rests_on_no_more(everyone_in(measured), few)
-  groups_show_nothing(
-    reply.age_groups,
-    measured,
-    Grouping.by_age.groups_in(measured[0].population),
-    few,
-    least,
-  )
-  groups_show_nothing(
-    reply.regions,
-    measured,
-    Grouping.by_region.groups_in(measured[0].population),
-    few,
-    least,
-  )
-  prove every i, listed in reply.weeks { listed.reach is none } by {
-    if weeks[i].outcome is :measured(it) { estimates.reach_rests_on_no_more(it.viewers, few) }
-  }
-}

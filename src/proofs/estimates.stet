@@ -1,5 +1,43 @@
 part of estimates
 
+// Whether they're the same panelists with the same weights, and all who were reached still are.
+pub spec fn viewers_stay_reached(before: [Viewer], after: [Viewer]) -> Bool {
+  before.size == after.size and every i, viewer in before {
+    after[i].weighted == viewer.weighted and (after[i].is_reached or not viewer.is_reached)
+  }
+}
+
+pub proof fn more_reached_never_lowers_reach(before: [Viewer], after: [Viewer]) {
+  require viewers_stay_reached(before, after)
+
+  claim people_reached(before) <= people_reached(after)
+  claim panelists_reached(before) <= panelists_reached(after)
+
+  more_reached_weigh_more(before, after)
+}
+
+// Any part of the panel that's chosen by cell, such as a region, reaches no fewer too.
+pub proof fn part_reaches_no_fewer(before: [Viewer], after: [Viewer], is_in: fn(Cell) -> Bool) {
+  require viewers_stay_reached(before, after)
+
+  claim viewers_stay_reached(
+    before.filter(it => is_in(it.weighted.cell)),
+    after.filter(it => is_in(it.weighted.cell)),
+  )
+
+  if before.size > 0 {
+    part_reaches_no_fewer(before[..before.size - 1], after[..after.size - 1], is_in)
+  }
+}
+
+pub proof fn reach_rests_on_no_more(viewers: [Viewer], few: [Identity]) {
+  require viewers.all_distinct(it => it.who), reaches_only(viewers, few)
+
+  claim panelists_reached(viewers) <= few.size
+
+  pigeonhole(viewers.filter(it => it.is_reached), it => it.who, few)
+}
+
 pub proof fn more_reached_weigh_more(before: [Viewer], after: [Viewer]) {
   require viewers_stay_reached(before, after)
 

@@ -1,12 +1,5 @@
 part of measuring
 
-pub spec fn is_schedule_for(schedule: Schedule, state: State, query: Query) -> Bool {
-  every it: Broadcast {
-    schedule.aired.has(it)
-      == (query.programs.has(it.airing.program) and logged(state, query.period.to).has(it))
-  }
-}
-
 spec fn is_seen_by(
   seen: Seen,
   member: Member,
@@ -17,12 +10,6 @@ spec fn is_seen_by(
   seen.is_matched_to(schedule) and every interval: Interval {
     seen.intervals.has(interval)
       == (interval.panelist == member.id and was_reported(state, member.home, period, interval))
-  }
-}
-
-pub spec fn agree_on(program: Text, a: [Broadcast], b: [Broadcast]) -> Bool {
-  every it: Broadcast {
-    if it.airing.program == program { a.has(it) == b.has(it) }
   }
 }
 

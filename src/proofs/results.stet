@@ -1,5 +1,35 @@
 part of results
 
+pub proof fn more_reached_shows_no_less(
+  before: Breakdown,
+  after: Breakdown,
+  first: Measurement,
+  second: Measurement,
+  least: Threshold,
+  asked: Areas?,
+) {
+  require is_breakdown(before, first, least), is_breakdown(after, second, least)
+  require has_areas(before, first, least, asked), has_areas(after, second, least, asked)
+  require first.population == second.population
+  require estimates.viewers_stay_reached(first.viewers, second.viewers)
+
+  claim shows_no_less_reach(before, after)
+
+  estimates.more_reached_never_lowers_reach(first.viewers, second.viewers)
+  groups_reach_no_less(
+    before.age_groups,
+    after.age_groups,
+    first,
+    second,
+    least,
+    cell => cell.age_group,
+  )
+  groups_reach_no_less(before.regions, after.regions, first, second, least, cell => cell.region)
+  if asked is some(listed) {
+    areas_reach_no_less(before, after, first, second, least, listed)
+  }
+}
+
 proof fn groups_reach_no_less(
   before: [GroupResult],
   after: [GroupResult],
