@@ -214,7 +214,7 @@ no population is stored, or if it already has that region.
 The proofs take the store's word for how its tables work, and assume that memory and time don't run
 out. src/measuring.stet says what a measurement means, src/results.stet and src/weekly_results.stet
 what's shown of it, and src/promises.stet how two answers compare. Areas are in
-src/area_results.stet, and what sums can be done with them in src/subtracting.stet.
+src/area_results.stet, and what sums can be done with them in src/area_promises.stet.
 
 **Checked by the compiler:** only src/diaries.stet can read a report's intervals, and only the
 modules that answer researchers and producers can have them measured. package.stet has those limits.

@@ -125,42 +125,3 @@ spec fn Column.can_leave(self, is_left: fn(Int) -> Bool) -> Bool {
   (every i in 0..@regions.size { not (@is_withheld(i) and is_left(i)) })
     or panelists_behind(members, @figure) >= @least.panelists
 }
-
-// An area's figure, where it's shown, is the sum of its regions' figures before rounding, to the
-// nearest person. What this requires is claimed by `break_down` and `measuring.measure`.
-pub proof fn area_is_sum_of_regions(
-  answer: Breakdown,
-  measured: Measurement,
-  least: Threshold,
-  asked: Areas,
-  at: Size,
-  area: Area,
-  figure: Figure,
-) {
-  spec viewers = measured.viewers
-  spec totals = measured.population
-
-  require at < asked.size, asked[at] == area, has_areas(answer, measured, least, asked)
-  require every viewer in viewers { estimates.seconds_of(viewer, :all_modes) <= measured.length }
-
-  spec sum = range_list(0, totals.regions.size)
-    .filter(region => area.has(totals, region))
-    .sum(region => region_sums.unrounded(in_regions(viewers, i => i == region), figure))
-  claim if answer.areas is some(rows) and rows[at].shown(figure) is some(people) {
-    region_sums.is_nearest(people, sum, measured.length, figure)
-  }
-
-  members = in_regions(viewers, i => area.has(totals, i))
-  prove members == in_regions(viewers, i => i < totals.regions.size and area.has(totals, i))
-  region_sums.regions_add_up(viewers, figure, totals.regions.size, i => area.has(totals, i))
-  region_sums.people_are_nearest(members, measured.length, figure)
-  if answer.areas is some(rows) and rows[at].shown(figure) is some(people) {
-    prove Column { measured, least, regions: answer.regions, figure }.shows(
-      rows.map(it => it.shown(figure)),
-      asked,
-    )
-    prove rows.map(it => it.shown(figure))[at] == people
-    prove people == people_in(members, measured.length, figure)
-      and panelists_behind(members, figure) > 0
-  }
-}

@@ -1,6 +1,6 @@
 // Brings together a period's sample, what aired and what was watched. The spec functions here say
 // what a measurement means, in terms of the stored rows alone.
-part fractions, proofs/measuring
+part reach_promises, proofs/measuring
 
 import ./airings { Broadcast }
 import ./broadcasts { logged }

@@ -1,5 +1,5 @@
 // The results that are sent to people. Every figure here passes through withholding.stet.
-part area_results, subtracting, proofs/results, proofs/subtracting
+part area_results, area_promises, proofs/results, proofs/area_promises
 
 import json { Json }
 import ./areas { Area, Areas }

@@ -1,5 +1,6 @@
-// What dropping fractions of a second must never do to reach. The real times here are in
-// microseconds, and are any that would have been stored as the rows' whole seconds.
+// Promises about who is reached, which hold although fractions of a second are dropped. The real
+// times here are in microseconds, and are any that would have been stored as the rows' whole
+// seconds.
 part of measuring
 
 const one_second = 1_000_000
