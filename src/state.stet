@@ -1,4 +1,6 @@
-// The stored data, and the rules that every change to it has to keep.
+// The stored data. state_rules.stet has the rules that every change to it has to keep.
+part state_rules, proofs/state
+
 import error
 import json { Json }
 import time { Date }
@@ -123,100 +125,4 @@ pub fn State.reports_of(
     .through((home, meter, period.to))
 }
 
-// No meter is in service before its home consented.
-spec fn State.meters_follow_consent(self) -> Bool {
-  every id: Text {
-    if @homes.row(id) is some(home) {
-      every meter in home.meters { home.consented_on <= meter.tenure.from }
-    }
-  }
-}
-
-pub proof fn new_state_follows_consent() { claim State {}.meters_follow_consent() }
-
 pub const database = saved_state.Database<State>.new()
-
-pub State is saved_state.Stored {
-  fn rules(before: State, after: State, edit tx: Tx) {
-    // A new table won't compile until it's listed here.
-    State { keys, programs: _, homes, populations: _, logs, reports, erasures } = after
-
-    no_overlap = logs.all_changes(before.logs, ((channel, day), _, log) => {
-      not (day.plus_days(-1) is some(eve) and airings.runs_into(logs.get((channel, eve)), log))
-        and not (day.plus_days(1) is some(next)
-          and airings.runs_into(log, logs.get((channel, next))))
-    })
-
-    tx.guard_rule(
-      "a channel airs one thing at a time",
-      no_overlap,
-      message: "an airing overlaps one in the log of the day before or after",
-    )
-
-    keeps_history = homes.all_changes(before.homes, (_, earlier, later) => {
-      not (earlier is some(was) and later is some(home) and not home.continues(was))
-    })
-
-    tx.guard_rule(
-      "a home keeps its history",
-      keeps_history,
-      message: "consented_on can't change, and panelists and meters can't be dropped: end their tenure",
-    )
-
-    counts_once = homes.all_changes(before.homes, (_, _, later) => {
-      not (later is some(home) and not home.has_distinct_panelists())
-    })
-
-    kept_counts_once = tx.keeps_rule("each of a home's panelists has their own id", counts_once)
-    proved require kept_counts_once
-
-    in_known_region = homes.all_changes(before.homes, (_, earlier, later) => {
-      not (later is some(home)
-        and earlier?.region != home.region
-        and not after.accepts_region(home.region))
-    })
-
-    kept_in_known_region =
-      tx.keeps_rule("a home is only put in a population's region", in_known_region)
-    proved require kept_in_known_region
-
-    by_own_meter = reports.all_changes(before.reports, ((home, meter, _), _, report) => {
-      report is none
-        or (keys.get(tx.user_id)?.grant is some(:meter(own))
-          and own.home == home
-          and own.meter == meter)
-    })
-
-    tx.guard_rule("only a meter itself can save its report", by_own_meter)
-
-    with_consent = reports.all_changes(before.reports, ((id, _, day), _, report) => {
-      report is none or (homes.get(id) is some(home) and home.consented_on <= day)
-    })
-
-    tx.guard_rule("viewing is only saved with consent", with_consent)
-    if not tx.skips_proof {
-      proved require if before.meters_follow_consent() { after.meters_follow_consent() }
-      proved require if before.meters_follow_consent() { with_consent }
-    }
-
-    leaves_nothing = homes.all_changes(before.homes, (id, _, home) => {
-      home is not none or (erasures.has(id) and keys.count_by(it => it.home, id) == 0)
-    })
-
-    tx.guard_rule("a home's keys and viewing go with it", leaves_nothing)
-
-    starts_clean =
-      homes.all_changes(before.homes, (id, _, home) => home is none or not erasures.has(id))
-    tx.guard_rule(
-      "a new home doesn't inherit viewing",
-      starts_clean,
-      message: "a home with this id has withdrawn, and is still being erased",
-    )
-  }
-
-  // A key may be revoked while a request that used it is still running.
-  fn check_caller(self, user: saved_state.AppUser, _now: Moment) {
-    hash = user.key_hash else return
-    if @keys.find(it => it.token_hash, hash) is none { fail error.new(401, code: "key_revoked") }
-  }
-}
