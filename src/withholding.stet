@@ -20,7 +20,7 @@ pub fn disclose_parts(parts: [Estimate], least: Threshold) -> List<Int?> {
   claim are_disclosed(result, parts.map(it => it.people), parts.map(it => it.panelists), least)
 
   var shown = parts.map(part => disclose(part, least))
-  if shown.any(it => it is none) and find_smallest_sound(parts, least) is some(i) {
+  if shown.any(it => it is none) and find_smallest(parts, at => shown[at] is not none) is some(i) {
     shown[i] = none
   }
 
@@ -59,14 +59,16 @@ pub spec fn are_disclosed(
   is_right and hides_enough and hides_no_more
 }
 
-fn find_smallest_sound(parts: [Estimate], least: Threshold) -> Size? {
-  claim (result is none) == parts.all(part => part.panelists < least.panelists)
-  claim if result is some(i) { i < parts.size and parts[i].panelists >= least.panelists }
+// Which figure to withhold in order to hide others: the candidate with the fewest panelists, or the
+// first of them on a tie.
+fn find_smallest(figures: [Estimate], is_candidate: fn(Size) -> Bool) -> Size? {
+  claim (result is none) == every i in 0..figures.size { not is_candidate(i) }
+  claim if result is some(i) { i < figures.size and is_candidate(i) }
 
   var smallest: Size? = none
-  for i, part in parts {
-    if part.panelists < least.panelists { continue }
-    if smallest is some(best) and parts[best].panelists <= part.panelists { continue }
+  for i, figure in figures {
+    if not is_candidate(i) { continue }
+    if smallest is some(best) and figures[best].panelists <= figure.panelists { continue }
     smallest = i
   }
 
@@ -96,7 +98,7 @@ pub fn disclose_subtotals(subtotals: [Estimate], parts: [Part], least: Threshold
   if is_safe_to_leave(parts, least, subtotal => not is_shown(subtotal, shown)) { return shown }
 
   // One more is always enough, since a shown subtotal's hidden parts rest on enough by themselves.
-  cover = find_cover(subtotals, parts, shown) else return shown
+  cover = find_smallest(subtotals, at => can_cover(at, parts, shown)) else return shown
   shown[cover] = none
   prove not leaves_enough(cover, shown, parts, least)
 
@@ -130,24 +132,8 @@ pub fn is_shown(subtotal: Size?, shown: [Int?]) -> Bool {
   subtotal is some(i) and shown.get(i) is some(some(_))
 }
 
-// The smallest shown subtotal that has a hidden part. Withholding one that has none would hide
+// Whether it's a shown subtotal that has a hidden part. Withholding one that has none would hide
 // nothing, since its parts could be added up.
-fn find_cover(subtotals: [Estimate], parts: [Part], shown: [Int?]) -> Size? {
-  proved require shown.size == subtotals.size
-
-  claim (result is none) == every i in 0..shown.size { not can_cover(i, parts, shown) }
-  claim if result is some(i) { i < shown.size and can_cover(i, parts, shown) }
-
-  var smallest: Size? = none
-  for i, subtotal in subtotals {
-    if not can_cover(i, parts, shown) { continue }
-    if smallest is some(best) and subtotals[best].panelists <= subtotal.panelists { continue }
-    smallest = i
-  }
-
-  smallest
-}
-
 fn can_cover(at: Size, parts: [Part], shown: [Int?]) -> Bool {
   is_shown(at, shown) and parts.any(part => part.is_hidden and part.subtotal == at)
 }
