@@ -89,15 +89,12 @@ fn by_mode(measured: Measurement, least: Threshold) -> ByMode {
   claim is_split(result, measured, least)
 
   Measurement { length, viewers, .. } = measured
-  live = estimates.average(viewers, length, :live)
-  repeat = estimates.average(viewers, length, :repeat)
-  catch_up = estimates.average(viewers, length, :catch_up)
+  used = [Counted.live, :repeat, :catch_up].map(mode => {
+    average = estimates.average(viewers, length, mode)
+    if average.panelists > 0 { average } else { none }
+  })
 
-  var shown =
-    withholding.disclose_parts([live, repeat, catch_up].filter(it => it.panelists > 0), least)
-  if live.panelists == 0 { shown.insert(0, 0) }
-  if repeat.panelists == 0 { shown.insert(1, 0) }
-  if catch_up.panelists == 0 { shown.insert(2, 0) }
+  shown = withholding.disclose_among(used, least, otherwise: 0)
   ByMode { live: shown[0], repeat: shown[1], catch_up: shown[2] }
 }
 

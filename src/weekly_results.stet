@@ -4,7 +4,7 @@ part proofs/weekly_results
 import format { Flat }
 import json { Json }
 import time { Date }
-import ./estimates { Identity, panelists_reached, people_reached }
+import ./estimates { Estimate, Identity, panelists_reached, people_reached }
 import ./groups { Group, Grouping }
 import ./measuring { Measurement }
 import ./weekly_means {
@@ -182,34 +182,24 @@ fn cohort_of(week: Measurement, group: Group) -> Cohort {
 fn by_week(weeks: [Week], least: Threshold) -> List<WeekResult> {
   claim are_listed(result, weeks, least)
 
-  reach =
-    withholding.disclose_parts(measurements(weeks).map(it => estimates.reach(it.viewers)), least)
-  var listed = List<WeekResult>(), next = 0
-  for at, Week { from, outcome } in weeks {
-    invariant listed.size == at and every i, it in listed { is_listed(it, weeks[i], least) }
-    invariant next == measurements(weeks[..at]).size and next <= reach.size
-    invariant listed.filter(it => it.error is none).map(it => it.reach) == reach[..next]
+  entries = weeks.map(week => if week.outcome is :measured(it) {
+    estimates.reach(it.viewers)
+  } else {
+    none
+  })
 
-    match outcome {
-      :measured(it) => {
-        prove measurements(weeks)
-          == measurements(weeks[..at]) + [it] + measurements(weeks[at + 1..])
-        listed.push(WeekResult {
-          from,
-          panelists: it.viewers.size,
-          reach: reach[next],
-          error: none,
-        })
-
-        next += 1
-      }
-      :refused(why) => {
-        listed.push(WeekResult { from, panelists: none, reach: none, error: why.client_code() })
-      }
-    }
-  }
-
+  reach = withholding.disclose_among(entries, least, otherwise: none)
+  listed = List.filled_by(weeks.size, i => row_of(weeks[i], reach[i]))
+  proof measured_weeks_are_the_parts(weeks, entries, reach, listed)
   listed
+}
+
+fn row_of(week: Week, reach: Int?) -> WeekResult {
+  from = week.from
+  match week.outcome {
+    :measured(it) => WeekResult { from, panelists: it.viewers.size, reach, error: none }
+    :refused(why) => WeekResult { from, panelists: none, reach, error: why.client_code() }
+  }
 }
 
 spec fn are_listed(listed: [WeekResult], weeks: [Week], least: Threshold) -> Bool {

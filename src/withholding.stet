@@ -59,6 +59,61 @@ pub spec fn are_disclosed(
   is_right and hides_enough and hides_no_more
 }
 
+// For a list in which only some entries are parts of the total. The others are none, and neither
+// hide a part nor need hiding. Each keeps its place, and is shown as `otherwise`.
+pub fn disclose_among(entries: [Estimate?], least: Threshold, otherwise: Int?) -> List<Int?> {
+  claim result.size == entries.size
+  claim every i, entry in entries {
+    if entry is some(part) {
+      result[i] is none or is_disclosed(result[i], part.people, part.panelists, least)
+    } else {
+      result[i] == otherwise
+    }
+  }
+
+  claim are_disclosed(
+    figures_of_parts(result, entries),
+    entries.filter_map(it => it).map(it => it.people),
+    entries.filter_map(it => it).map(it => it.panelists),
+    least,
+  )
+
+  parts = entries.filter_map(it => it)
+  shown = disclose_parts(parts, least)
+  var figures = List<Int?>(), next = 0
+  for at, entry in entries {
+    invariant figures.size == at
+    invariant next == entries[..at].filter_map(it => it).size and next <= shown.size
+    invariant figures_of_parts(figures, entries[..at]) == shown[..next]
+    invariant every i, figure in figures {
+      if entries[i] is some(part) {
+        figure is none or is_disclosed(figure, part.people, part.panelists, least)
+      } else {
+        figure == otherwise
+      }
+    }
+
+    if entry is some(part) {
+      prove parts
+        == entries[..at].filter_map(it => it) + [part] + entries[at + 1..].filter_map(it => it)
+      figures.push(shown[next])
+      next += 1
+    } else {
+      figures.push(otherwise)
+    }
+  }
+
+  figures
+}
+
+// The figures whose entries are parts, in order.
+pub spec fn figures_of_parts(figures: [Int?], entries: [Estimate?]) -> List<Int?> {
+  if figures.is_empty() or figures.size != entries.size { return [] }
+  last = figures.size - 1
+  earlier = figures_of_parts(figures[..last], entries[..last])
+  if entries[last] is none { earlier } else { earlier + [figures[last]] }
+}
+
 // Which figure to withhold in order to hide others: the candidate with the fewest panelists, or the
 // first of them on a tie.
 fn find_smallest(figures: [Estimate], is_candidate: fn(Size) -> Bool) -> Size? {

@@ -21,6 +21,14 @@ test "a withheld part takes the smallest of the others with it" {
   expect shown([]) == []
 }
 
+test "an entry that isn't a part keeps its place, and neither hides a part nor needs hiding" {
+  (small, large) = (Estimate { people: 1, panelists: 30 }, Estimate { people: 2, panelists: 40 })
+  thin = Estimate { people: 3, panelists: 29 }
+  expect disclose_among([none, small, none, large], thirty, otherwise: 0) == [0, 1, 0, 2]
+  expect disclose_among([large, none, thin, small], thirty, otherwise: 0) == [2, 0, none, none]
+  expect disclose_among([none, large], thirty, otherwise: none) == [none, 2]
+}
+
 // Each subtotal is the panelists of its shown parts together, and those of each hidden part.
 // `outside` has the hidden parts that are in none.
 fn subtotals_shown(subtotals: [(Int, List<Int>)], outside: [Int] = []) -> List<Int> {

@@ -151,3 +151,33 @@ proof fn groups_show_nothing(
     weekly_means.mean_rests_on_no_more(cohorts_in(measured, group), few)
   }
 }
+
+proof fn measured_weeks_are_the_parts(
+  weeks: [Week],
+  entries: [Estimate?],
+  reach: [Int?],
+  listed: [WeekResult],
+) {
+  require entries.size == weeks.size, reach.size == weeks.size, listed.size == weeks.size
+  require every i, week in weeks {
+    listed[i].reach == reach[i] and match week.outcome {
+      :measured(it) => listed[i].error is none
+        and entries[i] is some(part)
+        and part.people == people_reached(it.viewers)
+        and part.panelists == panelists_reached(it.viewers)
+      :refused(_) => listed[i].error is not none and entries[i] is none
+    }
+  }
+
+  spec parts = entries.filter_map(it => it)
+  claim listed.filter(it => it.error is none).map(it => it.reach)
+    == withholding.figures_of_parts(reach, entries)
+  claim parts.map(it => it.people) == measurements(weeks).map(it => people_reached(it.viewers))
+  claim parts.map(it => it.panelists)
+    == measurements(weeks).map(it => panelists_reached(it.viewers))
+
+  if weeks.size > 0 {
+    last = weeks.size - 1
+    measured_weeks_are_the_parts(weeks[..last], entries[..last], reach[..last], listed[..last])
+  }
+}
