@@ -31,6 +31,8 @@ fn add_routes(edit router: http.Router<Client>) {
 
   // A year of reports takes much longer to read than a request usually gets. A question also
   // holds every airing of its programs, and can't be asked in parts, since reach doesn't add up.
+  // With a `time_limit`, `cpu` isn't a total. It only limits each stretch of computing in which
+  // other tasks can't run, so a question may take longer. 60 s is the most that it can be.
   router.with(http.Options { time_limit: 10m, cpu: 60s, memory: system.no_limit }, group => {
     producers.add_routes(edit group)
     research.add_routes(edit group)

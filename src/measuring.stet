@@ -24,7 +24,7 @@ pub data Measurement {
 }
 
 // A program counts toward reach once a panelist has seen `min_seconds` of it, or all but two
-// seconds.
+// seconds if that's less. It always takes at least one second, however short the program is.
 pub data Query { programs: Set<Text>, period: Period, min_seconds: Int }
 
 pub fn measure(state: State, query: Query) -> Measurement {

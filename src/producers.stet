@@ -21,6 +21,8 @@ pub fn add_routes(edit router: http.Router<Client>) {
 
 pub data ProgramSummary is Json { program: Text, title: Text, total: Summary }
 
+// The inputs are `Later` so that an unknown parameter is refused before they're read. Otherwise a
+// misspelled `from` would only be reported as missing, and a malformed program id would get 404.
 fn show_summary(
   producer: Producer,
   request: Request,

@@ -1,5 +1,5 @@
 // Rules about whole answers, most of which compare two. Nothing calls this code: `stet prove`
-// proves it.
+// proves it. The files that end in _promises.stet have those that need a module's private terms.
 import error
 import ./access { Producer }
 import ./areas { Areas }
@@ -58,7 +58,8 @@ pub fn areas_change_nothing_else(
   proof_only(plain == Breakdown { ..with_areas, areas: none })
 }
 
-// The same for weekly reach: in each week, in the total and in each group.
+// Asks for the weekly reach of some programs, and then of those and more. If the first gets an
+// answer, so does the second, and no week, group or total that both show is lower in it.
 pub fn more_programs_never_lower_weekly_reach(
   state: State,
   query: WeeklyQuery,

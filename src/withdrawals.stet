@@ -35,6 +35,8 @@ fn erase_batch(edit state: State, edit tx: Tx, home: Str) {
   if erased.size < reports_per_batch {
     state.erasures.remove(home)
   } else {
+    // `when_due` saves nothing of a step that leaves its row's time as it was. This changes the
+    // time by so little that the next batch is due at once.
     _ = state.erasures.update(home, due => { due += 1ms })
   }
 }
