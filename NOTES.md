@@ -57,14 +57,15 @@ These are the ones that neither SPEC.md nor README.md gives.
 - A home has one region, for all time, so a new one applies to all of its past. One that moves
   should be ended, and enrolled under a new id. Its people then count as new panelists.
 - A question gets 409 if no population applies, no home reported, an age group or region has nobody,
-  a home that reported is in a region with no total, or the weights can't be fitted. Groups are never
-  merged, and weights aren't capped.
+  a home that reported is in a region with no total, or the weights can't be fitted. Groups are
+  never merged, and weights aren't capped.
 - Raking stops after 10,000 rounds. So it can give up on a very lopsided panel that does have a fit,
   even where the weights differ only threefold.
 
 **Weekly reach**
-- The catalog's present genres apply to all weeks. An empty list, an unknown program, a genre that no
-  program has, or weeks that would run past the year 9999 get 400. A `null` list counts as left out.
+- The catalog's present genres apply to all weeks. An empty list, an unknown program, a genre that
+  no program has, or weeks that would run past the year 9999 get 400. A `null` list counts as left
+  out.
 - Each week has its own population, weights and ages, and catch-up counts in the week when it's
   watched. If no week can be measured, the question gets the first week's 409.
 - `percent` is 100 times the mean reach over the mean population.
