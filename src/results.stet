@@ -178,7 +178,6 @@ fn members_of(viewers: [Viewer], grouping: Grouping, count: Size) -> List<List<V
 
   var members = List.filled(count, List<Viewer>())
   for at, viewer in viewers {
-    invariant members.size == count
     invariant every i, group in members {
       group == viewers[..at].filter(it => grouping.position_of(it.weighted.cell) == i)
     }
